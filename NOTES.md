@@ -1,0 +1,15 @@
+# Notes
+
+## Open questions
+- **Who decides which flow a header belongs to?** SPEC.md doesn't say. The caller does, and passes the flow's number.
+- **How strong is the check?** SPEC.md doesn't say. A check of n bits lets about one wrong header in 2^n pass, so the caller chooses 8, 16 or 32 bits, and gets 16 by default.
+- **May the link reorder packets?** SPEC.md only speaks of losses, so the promise to restore every header is for a link that keeps their order.
+
+## Rules that must always hold
+1. Every header that arrives is restored bit for bit, as long as no more packets of its flow were lost in a row than the window allows. That includes the flow's first packets.
+2. No packet is longer than another form that would be safe for every reference that the receiver might hold, unless a refresh is due.
+3. A header that fails its check is never delivered.
+4. A packet that's refused does no more harm than a lost one. It changes no context, and no bytes crash the receiver.
+5. However long an outage was, the first refresh that arrives repairs its flow.
+6. One flow's traffic and losses never disturb another flow.
+7. Contexts never grow. All memory is set aside when the two ends are made.
