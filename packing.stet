@@ -1,0 +1,80 @@
+// Reads and writes fields of up to 64 bits, highest bit first. Packets are bytes. A stored header
+// is big-endian words, so that a field takes two aligned loads wherever it starts.
+
+import cursor/bits
+import ./lsb { BitCount, Width, mask }
+
+// Returns how many words a header takes. The last is spare, so that every field's word has a next.
+pub fn word_count(byte_count: Size) -> Size { byte_count.ceil_div(8) + 1 }
+
+// Returns the field that starts at bit `at`.
+pub fn get(words: [u64], at: Size, width: Width) -> u64 {
+  require at / 64 + 1 < words.size
+
+  shift = at % 64
+  ((words[at / 64] <<% shift) | (words[at / 64 + 1] >> 1 >> (63 - shift))) >> (64 - width)
+}
+
+// Inverts those bits of a field that are set in `change`.
+pub fn flip(edit words: [u64], at: Size, width: Width, change: u64) {
+  require at / 64 + 1 < words.size
+
+  shift = at % 64
+  top = change <<% (64 - width)
+  words[at / 64] ^= top >> shift
+  words[at / 64 + 1] ^= top <<% 1 <<% (63 - shift)
+}
+
+pub fn to_words(bytes: [u8], edit words: [u64]) {
+  require words.size == word_count(bytes.size)
+
+  whole = bytes.size / 8
+  for i in 0..whole { words[i] = bytes.load_be64(8 * i) }
+  words[whole] = bytes[8 * whole..].load_le64_padded().swap_bytes()
+}
+
+pub fn to_bytes(words: [u64], edit bytes: [u8]) {
+  require bytes.size == 8 * words.size
+
+  for i, word in words { bytes.store_be64(8 * i, word) }
+}
+
+// Writes packets into a buffer that's made once, which the library's growing writer can't do.
+pub type Writer {
+  buffer: List<u8>,
+  pub readonly position: Size = 0,  // In bits.
+  recent: u64 = 0,                  // The bits that were written last.
+}
+
+pub fn Writer.new(max_bytes: Size) -> Writer {
+  // Every write stores a whole word.
+  Writer { buffer: List.filled(max_bytes + 8, u8(0)) }
+}
+
+pub fn Writer.clear(edit self) { @position = 0 }
+
+// Writes the lowest `count` bits of the value.
+pub fn Writer.put(edit self, value: u64, count: BitCount) {
+  if count > 32 { @put_short(value >> 32, count - 32) }
+  @put_short(value, min(count, 32))
+}
+
+pub fn Writer.put_flag(edit self, flag: Bool) { @put_short(u64(Int(flag)), 1) }
+
+fn Writer.put_short(edit self, value: u64, count: BitCount) {
+  require count <= 32
+
+  @recent = (@recent <<% count) | (value & mask(count))
+  @buffer.store_be64(@position / 8, @recent <<% 1 <<% (63 - @position % 8 - count))
+  @position += count
+}
+
+// Returns the whole bytes that have been written.
+pub fn Writer.bytes(self) -> [u8] { @buffer[..@position / 8] }
+
+pub fn read(edit reader: bits.Reader, count: BitCount) -> u64 {
+  high = if count > 32 { u64(reader.unsigned(count - 32)) } else { 0 }
+  (high << 32) | u64(reader.unsigned(min(count, 32)))
+}
+
+pub fn read_flag(edit reader: bits.Reader) -> Bool { reader.unsigned(1) == 1 }
