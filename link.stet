@@ -1,0 +1,96 @@
+// What the two ends of a link agree on before they start.
+
+import crc
+import ./lsb { BitCount, Width }
+
+// The CRC in each packet. A wrong header passes one of n bits about once in 2^n tries.
+pub table Check | size: Size {
+  crc8          | 1
+  crc16         | 2
+  crc32         | 4
+}
+
+const crc8 = crc.Crc.of(0xe0)          // ROHC's polynomial
+const crc16 = crc.Crc.of(0x8408)       // HDLC's
+const crc32 = crc.Crc.of(0x82f6_3b78)  // iSCSI's
+
+internal fn Check.update(self, register: u32, bytes: [u8]) -> u32 {
+  match self {
+    :crc8 => crc8.update_raw(register, bytes)
+    :crc16 => crc16.update_raw(register, bytes)
+    :crc32 => crc32.update_raw(register, bytes)
+  }
+}
+
+// A sequence number has 16 bits, and has to tell a repeat from each distance up to window + 1.
+const max_window = 65_534
+
+// A check covers the flow's number as 32 bits.
+const max_flows = 1 << 32
+
+pub type BadLink = no_fields | empty_field(Size) | partial_byte | bad_window | bad_flow_count
+
+BadLink is Shown {
+  fn text(self) -> Text {
+    match self {
+      :no_fields => "a header needs at least one field"
+      :empty_field(index) => "field {index} needs at least one bit"
+      :partial_byte => "the fields have to add up to whole bytes"
+      :bad_window => "the window has to be from 0 to {max_window}"
+      :bad_flow_count => "the number of flows has to be from 1 to {max_flows}"
+    }
+  }
+}
+
+// `at` counts bits from the start of the header.
+pub data Field { at: Size, width: Width }
+
+pub type Link {
+  internal readonly fields: List<Field>,
+  pub readonly header_size: Size,  // In bytes.
+  pub readonly window: Int where 0 <= it <= max_window,
+  pub readonly flows: Int where 1 <= it <= max_flows,
+  pub readonly check: Check,
+  // The CRC of all of the above. Every check starts from it, so ends that disagree fail them.
+  internal readonly fingerprint: u32,
+}
+
+// `widths` has the size in bits of each of the header's fields, in order. Fields are big-endian.
+// `window` is how many packets of a flow may be lost in a row. Flows are numbered from 0.
+pub fn Link.new(widths: [Int], window: Int, flows: Int = 1, check: Check = :crc16) -> Link
+    fails BadLink {
+  if widths.is_empty() { fail :no_fields }
+  if widths.find_where(width => width < 1) is some(index) { fail :empty_field(index) }
+  if widths.sum(width => width % 8) % 8 != 0 { fail :partial_byte }
+  if not (0 <= window <= max_window) { fail :bad_window }
+  if not (1 <= flows <= max_flows) { fail :bad_flow_count }
+
+  fields = split_into_fields(widths)
+  var settings = fields.map(field => u8(field.width))
+  settings.put_be16(u16(window))
+  settings.put_be32(u32(flows - 1))
+  fingerprint = check.update(u32(lsb.mask(8 * check.size)), settings)
+  Link { fields, header_size: widths.sum() / 8, window, flows, check, fingerprint }
+}
+
+// A field of over 64 bits becomes several. Its lowest 64 stay together, in case it's a counter.
+fn split_into_fields(widths: [Int]) -> List<Field> {
+  var fields = List<Field>(), at = 0
+  for whole_width in widths {
+    end = at + whole_width
+    while at < end {
+      width = (end - at - 1) % 64 + 1
+      fields.push(Field { at, width })
+      at += width
+    }
+  }
+
+  fields
+}
+
+// How many headers the receiver might hold: the last one, or the one before each possible loss.
+internal fn Link.references(self) -> Size { @window + 1 }
+
+internal fn Link.flow_bits(self) -> BitCount { (@flows - 1).bit_width() }
+
+internal fn Link.sequence_bits(self) -> BitCount { @references().bit_width() }
