@@ -70,7 +70,7 @@ fn Writer.put_short(edit self, value: u64, count: BitCount) {
 }
 
 // Returns the whole bytes that have been written.
-pub fn Writer.bytes(self) -> [u8] { @buffer[..@position / 8] }
+pub fn Writer.bytes(self) -> edit [u8] { @buffer[..@position / 8] }
 
 pub fn read(edit reader: bits.Reader, count: BitCount) -> u64 {
   high = if count > 32 { u64(reader.unsigned(count - 32)) } else { 0 }

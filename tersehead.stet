@@ -2,8 +2,18 @@
 
 pub module
 
+import ./compressor
+import ./decompressor
 import ./link
+import ./wire
 
 pub type Link = link.Link
 pub type Check = link.Check
 pub type BadLink = link.BadLink
+
+pub type Compressor = compressor.Compressor
+pub type BadHeader = compressor.BadHeader
+
+pub type Decompressor = decompressor.Decompressor
+pub type Restored = decompressor.Restored
+pub type Refused = wire.Refused
