@@ -94,3 +94,5 @@ internal fn Link.references(self) -> Size { @window + 1 }
 internal fn Link.flow_bits(self) -> BitCount { (@flows - 1).bit_width() }
 
 internal fn Link.sequence_bits(self) -> BitCount { @references().bit_width() }
+
+internal fn Link.index_bits(self) -> BitCount { (@fields.size - 1).bit_width() }

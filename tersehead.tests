@@ -27,3 +27,45 @@ test "ends that disagree about the fields deliver nothing" {
   expect receiver.decompress(sender.compress(0, [1, 2, 3, 4]), edit header) fails :failed_check(0)
   expect header == [0, 0, 0, 0]
 }
+
+// Returns the packets of one flow whose header is a 32-bit constant and then each of the numbers.
+fn packets_of(link: Link, numbers: [u32]) -> List<List<u8>> {
+  var sender = Compressor(link)
+  numbers.map(number => copy sender.compress(0, header_of(number)))
+}
+
+fn header_of(number: u32) -> List<u8> { concat(["STET", number.be_bytes()]) }
+
+test "a header that doesn't change takes one byte and its check" {
+  packets = packets_of(Link([32, 32], window: 2), [7, 7, 7, 7, 7])
+  expect packets.map(packet => packet.size) == [13, 13, 13, 3, 3]
+}
+
+test "every pattern of losses within the window is survived" {
+  window = each(0..4)
+  link = Link([32, 32], window)
+  numbers: List<u32> = [5, 5, 900, 5, 6, 7, 8, 9, 0xffff_ffff, 0]
+  packets = packets_of(link, numbers)
+  for losses in 0..1 << packets.size {
+    var receiver = Decompressor(link), header = [u8(0); 8], in_a_row = 0
+    for i, packet in packets {
+      in_a_row = if (losses >> i) & 1 == 1 { in_a_row + 1 } else { 0 }
+      if in_a_row > window { break }
+      if in_a_row > 0 { continue }
+      _ = receiver.decompress(packet, edit header)
+      expect header == header_of(numbers[i])
+    }
+  }
+}
+
+test "a delta is refused without a context, twice, or after too many losses" {
+  link = Link([32, 32], window: 1)
+  packets = packets_of(link, [1, 1, 1, 1, 1, 1])
+  var receiver = Decompressor(link), header = [u8(0); 8]
+  expect receiver.decompress(packets[2], edit header) fails :no_context(0)
+  _ = receiver.decompress(packets[1], edit header)
+  _ = receiver.decompress(packets[2], edit header)
+  expect receiver.decompress(packets[2], edit header) fails :out_of_window(0)
+  expect receiver.decompress(packets[5], edit header) fails :out_of_window(0)
+  expect receiver.decompress(packets[4], edit header) succeeds
+}

@@ -1,27 +1,44 @@
 // The format of a compressed header. Bits go highest first.
 //
+//   is a refresh    1 bit
 //   flow number     as many bits as the link's last flow needs
-//   sequence        16 bits. It counts the flow's packets
-//   header          all of it
+//   a refresh or a delta
 //   padding         up to a whole byte: the bits of the sequence above its low ones, as a free check
 //   check           1, 2 or 4 bytes
+//
+// A refresh needs no context:
+//
+//   sequence        16 bits. It counts the flow's packets
+//   header          all of it
+//
+// A delta is restored from the last header that arrived:
+//
+//   sequence        its low bits, which say how many packets ago that was
+//   patches         a list. Each has a count, and that many low bits of the field
+//
+// A list is about some of the fields, in order. Each item starts with a 1 and the field's index,
+// and a 0 follows the last. A count takes as many bits as the field's width does when it's written
+// out.
 //
 // The check is a CRC of the context that the receiver is left with, and not of the packet, so it
 // catches a wrong reference as well as damage. It covers the link's settings, the flow number, the
 // sequence and the header.
 
 import cursor/bits
-import ./link { Link }
-import ./lsb
+import ./link { Field, Link }
+import ./lsb { BitCount }
 import ./packing { Writer }
 
-pub type Refused = truncated | malformed | failed_check(Int)
+// The number is the flow that the packet names, which damage may have changed.
+pub type Refused = truncated | malformed | no_context(Int) | out_of_window(Int) | failed_check(Int)
 
 Refused is Shown {
   fn text(self) -> Text {
     match self {
       :truncated => "the packet ends inside its compressed header"
       :malformed => "the packet names a flow, a field or a size that the link doesn't have"
+      :no_context(flow) => "flow {flow} is waiting for its first refresh"
+      :out_of_window(flow) => "a packet of flow {flow} is a repeat, or follows too many losses"
       :failed_check(flow) => "a header of flow {flow} failed its check"
     }
   }
@@ -29,8 +46,42 @@ Refused is Shown {
 
 // Returns the most bytes that a compressed header can take.
 pub fn max_size(link: Link) -> Size {
-  (link.flow_bits() + 16).ceil_div(8) + link.header_size + link.check.size
+  items = link.fields.sum(field => 1 + link.index_bits() + count_bits(field) + field.width)
+  (1 + link.flow_bits() + 16 + items + 1).ceil_div(8) + link.check.size
 }
+
+pub fn put_item(edit writer: Writer, link: Link, index: Size) {
+  writer.put((u64(1) << link.index_bits()) | u64(index), 1 + link.index_bits())
+}
+
+pub fn put_list_end(edit writer: Writer) { writer.put_flag(false) }
+
+// Calls `visit` with the index of each item's field, to read the rest of the item.
+pub fn read_list<E>(
+  edit reader: bits.Reader,
+  link: Link,
+  visit: fn(edit bits.Reader, Size) fails E,
+) {
+  var first_allowed = 0
+  while packing.read_flag(edit reader) {
+    index = reader.unsigned(link.index_bits())
+    if index < first_allowed or index >= link.fields.size { fail Refused.malformed }
+    visit(edit reader, index)
+    first_allowed = index + 1
+  }
+}
+
+pub fn put_count(edit writer: Writer, field: Field, count: BitCount) {
+  writer.put(u64(count), count_bits(field))
+}
+
+pub fn read_count(edit reader: bits.Reader, field: Field) -> BitCount {
+  count = reader.unsigned(count_bits(field))
+  if count > field.width { fail Refused.malformed }
+  count
+}
+
+fn count_bits(field: Field) -> BitCount { field.width.bit_width() }
 
 // Returns the part of the check that seldom changes.
 pub fn digest(link: Link, flow: Int) -> u32 {

@@ -1,0 +1,42 @@
+// The sender's record of a flow's newest header, and of each earlier one that the receiver might
+// hold in its place.
+
+import ./link { Field, Link }
+import ./lsb { BitCount }
+import ./packing
+
+// A ring of headers, each of `slot_size` words. `newest` is the index of a header's first word.
+pub type History { words: List<u64>, slot_size: Size, newest: Size = 0 }
+
+pub fn History.new(link: Link) -> History {
+  slot_size = packing.word_count(link.header_size)
+  History { words: List.filled((link.references() + 1) * slot_size, u64(0)), slot_size }
+}
+
+// Adds a header, and forgets the oldest.
+pub fn History.push(edit self, header: [u8]) {
+  @newest = if @newest + @slot_size == @words.size { 0 } else { @newest + @slot_size }
+  packing.to_words(header, edit @words[@newest..@newest + @slot_size])
+}
+
+pub fn History.value(self, field: Field) -> u64 { @value_in(@newest, field) }
+
+// Returns the fewest low bits that restore the newest value from every reference.
+pub fn History.bits_needed(self, field: Field) -> BitCount {
+  value = @value(field)
+  var needed: BitCount = 0, slot = @before(@newest)
+  while slot != @newest {
+    needed = max(needed, lsb.bits_needed(value, @value_in(slot, field), field.width))
+    slot = @before(slot)
+  }
+
+  needed
+}
+
+fn History.before(self, slot: Size) -> Size {
+  (if slot == 0 { @words.size } else { slot }) - @slot_size
+}
+
+fn History.value_in(self, slot: Size, field: Field) -> u64 {
+  packing.get(@words, 64 * slot + field.at, field.width)
+}
