@@ -1,8 +1,11 @@
 // The sending end of a link.
 
 import ./history { History }
+import ./learner { Learner }
 import ./link { Link }
+import ./lsb { BitCount }
 import ./packing { Writer }
+import ./patterns { Patterns }
 import ./wire
 
 pub type BadHeader = unknown_flow(Int) | wrong_size(Size)
@@ -27,9 +30,18 @@ type Flow {
   number: Int,
   sequence: u16 = 0,
   history: History,
-  digest: u32,
+  patterns: Patterns,
+  trackers: List<Tracker>,
   // While this is above 0, the receiver may have no context.
   refreshes_owed: Size,
+}
+
+type Tracker {
+  learner: Learner,
+  // While this is above 0, some reference has another pattern, so the packet has to carry this one.
+  announcements_owed: Size = 0,
+  // The fewest low bits that are safe for the newest header.
+  needed: BitCount = 0,
 }
 
 pub fn Compressor.new(take link: Link) -> Compressor {
@@ -46,9 +58,8 @@ pub fn Compressor.compress(edit self, flow: Int, header: [u8]) -> edit [u8] fail
   if header.size != @link.header_size { fail :wrong_size(header.size) }
   edit context = @flows.get(flow) else fail :unknown_flow(flow)
 
-  context.sequence +%= 1
-  context.history.push(header)
-  check = wire.check_of(@link, context.digest, context.sequence, header)
+  context.advance(@link, header)
+  check = wire.check_of(@link, context.patterns, context.sequence, header)
   if context.refreshes_owed > 0 {
     context.refreshes_owed -= 1
     context.write_refresh(edit @packet, @link, check)
@@ -70,9 +81,31 @@ fn Flow.new(link: Link, number: Int) -> Flow {
   Flow {
     number,
     history: History(link),
-    digest: wire.digest(link, number),
+    patterns: Patterns(link, number),
+    trackers: List.filled(link.fields.size, Tracker { learner: Learner() }),
     refreshes_owed: link.references(),
   }
+}
+
+// Takes in the next header, and works out what each field needs.
+fn Flow.advance(edit self, link: Link, header: [u8]) {
+  @sequence +%= 1
+  @history.push(header)
+  var has_new_pattern = false
+  for index, field in link.fields {
+    edit tracker = @trackers[index]
+    if tracker.announcements_owed > 0 { tracker.announcements_owed -= 1 }
+    pattern = tracker.learner.observe(@patterns.of_field[index], @history.step(field))
+    if pattern != @patterns.of_field[index] {
+      @patterns.of_field[index] = pattern
+      tracker.announcements_owed = link.references()
+      has_new_pattern = true
+    }
+
+    tracker.needed = @history.bits_needed(field, pattern)
+  }
+
+  if has_new_pattern { @patterns.summarize(link, @number) }
 }
 
 fn Flow.write_refresh(self, edit writer: Writer, link: Link, check: u32) {
@@ -81,6 +114,12 @@ fn Flow.write_refresh(self, edit writer: Writer, link: Link, check: u32) {
   writer.put(u64(@number), link.flow_bits())
   writer.put(@sequence, 16)
   for field in link.fields { writer.put(@history.value(field), field.width) }
+  for index in @patterns.moving() {
+    wire.put_item(edit writer, link, index)
+    wire.put_pattern(edit writer, link.fields[index], @patterns.of_field[index])
+  }
+
+  wire.put_list_end(edit writer)
   wire.put_ending(edit writer, link, @sequence, check)
 }
 
@@ -90,11 +129,17 @@ fn Flow.write_delta(self, edit writer: Writer, link: Link, check: u32) {
   writer.put(u64(@number), link.flow_bits())
   writer.put(@sequence, link.sequence_bits())
   for index, field in link.fields {
-    needed = @history.bits_needed(field)
-    if needed == 0 { continue }
+    tracker = @trackers[index]
+    has_pattern = tracker.announcements_owed > 0
+    if tracker.needed == 0 and not has_pattern { continue }
     wire.put_item(edit writer, link, index)
-    wire.put_count(edit writer, field, needed)
-    writer.put(@history.value(field), needed)
+    writer.put_flag(has_pattern)
+    if has_pattern {
+      wire.put_pattern(edit writer, field, @patterns.of_field[index])
+    }
+
+    wire.put_count(edit writer, field, tracker.needed)
+    writer.put(@history.value(field), tracker.needed)
   }
 
   wire.put_list_end(edit writer)

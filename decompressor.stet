@@ -5,6 +5,7 @@ import cursor/bits
 import ./link { Field, Link }
 import ./lsb { BitCount }
 import ./packing
+import ./patterns { Pattern, Patterns }
 import ./wire { Refused }
 
 // `payload` is the rest of the packet.
@@ -13,16 +14,29 @@ pub data Restored { flow: Int, payload: [u8] }
 pub type Decompressor { pub readonly link: Link, contexts: List<Context>, draft: Draft }
 
 // What the last good packet of a flow left behind. `sequence` is none until there has been one.
-type Context { sequence: u16? = none, words: List<u64> }
+type Context { sequence: u16? = none, words: List<u64>, patterns: Patterns }
 
 // A packet is restored here, so that nothing else changes until it has passed its check.
-type Draft { sequence: u16 = 0, words: List<u64>, bytes: List<u8> }
+type Draft {
+  sequence: u16 = 0,
+  words: List<u64>,
+  bytes: List<u8>,
+  is_patched: List<Bool>,
+  // Most packets leave the context's patterns as they are, and then `patterns` isn't used.
+  has_patterns: Bool = false,
+  patterns: Patterns,
+}
 
 pub fn Decompressor.new(take link: Link) -> Decompressor {
   words = List.filled(packing.word_count(link.header_size), u64(0))
   Decompressor {
-    contexts: List.filled_by(link.flows, _ => Context { words }),
-    draft: Draft { words, bytes: List.filled(8 * words.size, u8(0)) },
+    contexts: List.filled_by(link.flows, flow => Context { words, patterns: Patterns(link, flow) }),
+    draft: Draft {
+      words,
+      bytes: List.filled(8 * words.size, u8(0)),
+      is_patched: List.filled(link.fields.size, false),
+      patterns: Patterns(link, 0),
+    },
     link,
   }
 }
@@ -44,6 +58,7 @@ pub fn Decompressor.decompress(edit self, packet: [u8], edit header: [u8]) -> Re
 fn Context.adopt(edit self, edit draft: Draft) {
   @sequence = draft.sequence
   swap(edit @words, edit draft.words)
+  if draft.has_patterns { swap(edit @patterns, edit draft.patterns) }
 }
 
 // Restores a header and checks it. Returns its flow.
@@ -58,7 +73,9 @@ fn Draft.read(edit self, edit reader: bits.Reader, link: Link, contexts: [Contex
   }
 
   packing.to_bytes(@words, edit @bytes)
-  check = wire.check_of(link, wire.digest(link, flow), @sequence, @bytes[..link.header_size])
+  if @has_patterns { @patterns.summarize(link, flow) }
+  patterns = if @has_patterns { @patterns } else { context.patterns }
+  check = wire.check_of(link, patterns, @sequence, @bytes[..link.header_size])
   if not wire.read_ending(edit reader, link, @sequence, check) { fail Refused.failed_check(flow) }
   flow
 }
@@ -69,6 +86,12 @@ fn Draft.read_refresh(edit self, edit reader: bits.Reader, link: Link) {
   for field in link.fields {
     packing.flip(edit @words, field.at, field.width, packing.read(edit reader, field.width))
   }
+
+  @has_patterns = true
+  @patterns.of_field.fill(Pattern {})
+  wire.read_list(edit reader, link, (edit item, index) => {
+    @patterns.of_field[index] = wire.read_pattern(edit item, link.fields[index])
+  })
 }
 
 fn Draft.read_delta(edit self, edit reader: bits.Reader, link: Link, context: Context, flow: Int) {
@@ -79,16 +102,43 @@ fn Draft.read_delta(edit self, edit reader: bits.Reader, link: Link, context: Co
 
   @sequence = last_sequence +% u16(distance)
   @words.copy_from(context.words)
+  @has_patterns = false
+  @is_patched.fill(false)
   wire.read_list(edit reader, link, (edit item, index) => {
     field = link.fields[index]
+    var pattern = context.patterns.of_field[index]
+    if packing.read_flag(edit item) {
+      pattern = wire.read_pattern(edit item, field)
+      @set_pattern(context, index, pattern)
+    }
+
     count = wire.read_count(edit item, field)
-    @restore(field, packing.read(edit item, count), count)
+    @restore(field, pattern, distance, packing.read(edit item, count), count)
+    @is_patched[index] = true
   })
+
+  for index in context.patterns.moving() {
+    if @is_patched[index] { continue }
+    @restore(link.fields[index], context.patterns.of_field[index], distance, 0, 0)
+  }
+}
+
+fn Draft.set_pattern(edit self, context: Context, index: Size, pattern: Pattern) {
+  if not @has_patterns { @patterns.of_field.copy_from(context.patterns.of_field) }
+  @has_patterns = true
+  @patterns.of_field[index] = pattern
 }
 
 // Replaces a field's value in the reference with its new one.
-fn Draft.restore(edit self, field: Field, low_bits: u64, count: BitCount) {
+fn Draft.restore(
+  edit self,
+  field: Field,
+  pattern: Pattern,
+  distance: u64,
+  low_bits: u64,
+  count: BitCount,
+) {
   reference = packing.get(@words, field.at, field.width)
-  value = lsb.restore(low_bits, count, reference, field.width)
+  value = lsb.restore(low_bits, count, pattern.guess(reference, distance), field.width)
   packing.flip(edit @words, field.at, field.width, value ^ reference)
 }

@@ -4,6 +4,7 @@
 import ./link { Field, Link }
 import ./lsb { BitCount }
 import ./packing
+import ./patterns { Pattern }
 
 // A ring of headers, each of `slot_size` words. `newest` is the index of a header's first word.
 pub type History { words: List<u64>, slot_size: Size, newest: Size = 0 }
@@ -21,12 +22,19 @@ pub fn History.push(edit self, header: [u8]) {
 
 pub fn History.value(self, field: Field) -> u64 { @value_in(@newest, field) }
 
+// Returns how far the field moved from the header before.
+pub fn History.step(self, field: Field) -> u64 {
+  (@value(field) -% @value_in(@before(@newest), field)) & lsb.mask(field.width)
+}
+
 // Returns the fewest low bits that restore the newest value from every reference.
-pub fn History.bits_needed(self, field: Field) -> BitCount {
+pub fn History.bits_needed(self, field: Field, pattern: Pattern) -> BitCount {
   value = @value(field)
-  var needed: BitCount = 0, slot = @before(@newest)
+  var needed: BitCount = 0, slot = @before(@newest), distance = u64(1)
   while slot != @newest {
-    needed = max(needed, lsb.bits_needed(value, @value_in(slot, field), field.width))
+    guess = pattern.guess(@value_in(slot, field), distance)
+    needed = max(needed, lsb.bits_needed(value, guess, field.width))
+    distance += 1
     slot = @before(slot)
   }
 

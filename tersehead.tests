@@ -41,10 +41,22 @@ test "a header that doesn't change takes one byte and its check" {
   expect packets.map(packet => packet.size) == [13, 13, 13, 3, 3]
 }
 
+test "a field that advances by a stride soon costs nothing, up or down, and as it wraps" {
+  stride = u32.wrap(each(1, 160, -7, 1 << 30))
+  packets = packets_of(Link([32, 32], window: 2), List.filled_by(40, i => 99 +% u32(i) *% stride))
+  expect packets[6..].all(packet => packet.size == 3)
+}
+
+test "after a jump, a stride carries on" {
+  numbers = List.filled_by(16, i => u32(160 * i + if i < 10 { 0 } else { 1000 }))
+  sizes = packets_of(Link([32, 32], window: 2), numbers).map(packet => packet.size)
+  expect sizes[9..] == [3, 5, 5, 5, 3, 3, 3]
+}
+
 test "every pattern of losses within the window is survived" {
   window = each(0..4)
   link = Link([32, 32], window)
-  numbers: List<u32> = [5, 5, 900, 5, 6, 7, 8, 9, 0xffff_ffff, 0]
+  numbers: List<u32> = [5, 5, 900, 5, 6, 7, 8, 9, 10, 0xffff_ffff, 0]
   packets = packets_of(link, numbers)
   for losses in 0..1 << packets.size {
     var receiver = Decompressor(link), header = [u8(0); 8], in_a_row = 0

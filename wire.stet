@@ -10,24 +10,28 @@
 //
 //   sequence        16 bits. It counts the flow's packets
 //   header          all of it
+//   patterns        a list, of the fields that aren't constant. Each has its pattern
 //
 // A delta is restored from the last header that arrived:
 //
 //   sequence        its low bits, which say how many packets ago that was
-//   patches         a list. Each has a count, and that many low bits of the field
+//   patches         a list. Each has a 0, or a 1 and a new pattern. Then it has a count, and that
+//                   many low bits of the field. A field with no patch keeps to its pattern
 //
 // A list is about some of the fields, in order. Each item starts with a 1 and the field's index,
 // and a 0 follows the last. A count takes as many bits as the field's width does when it's written
 // out.
+// A pattern is a count, and that many bits of its stride in two's complement.
 //
 // The check is a CRC of the context that the receiver is left with, and not of the packet, so it
 // catches a wrong reference as well as damage. It covers the link's settings, the flow number, the
-// sequence and the header.
+// patterns, the sequence and the header.
 
 import cursor/bits
 import ./link { Field, Link }
 import ./lsb { BitCount }
 import ./packing { Writer }
+import ./patterns { Pattern, Patterns }
 
 // The number is the flow that the packet names, which damage may have changed.
 pub type Refused = truncated | malformed | no_context(Int) | out_of_window(Int) | failed_check(Int)
@@ -46,7 +50,7 @@ Refused is Shown {
 
 // Returns the most bytes that a compressed header can take.
 pub fn max_size(link: Link) -> Size {
-  items = link.fields.sum(field => 1 + link.index_bits() + count_bits(field) + field.width)
+  items = link.fields.sum(field => 2 + link.index_bits() + 2 * count_bits(field) + 2 * field.width)
   (1 + link.flow_bits() + 16 + items + 1).ceil_div(8) + link.check.size
 }
 
@@ -83,13 +87,21 @@ pub fn read_count(edit reader: bits.Reader, field: Field) -> BitCount {
 
 fn count_bits(field: Field) -> BitCount { field.width.bit_width() }
 
-// Returns the part of the check that seldom changes.
-pub fn digest(link: Link, flow: Int) -> u32 {
-  link.check.update(link.fingerprint, u32(flow).be_bytes())
+pub fn put_pattern(edit writer: Writer, field: Field, pattern: Pattern) {
+  stride_bits = lsb.bits_needed(pattern.stride, 0, field.width)
+  put_count(edit writer, field, stride_bits)
+  writer.put(pattern.stride, stride_bits)
 }
 
-pub fn check_of(link: Link, digest: u32, sequence: u16, header: [u8]) -> u32 {
-  link.check.update(link.check.update(digest, sequence.be_bytes()), header)
+pub fn read_pattern(edit reader: bits.Reader, field: Field) -> Pattern {
+  stride_bits = read_count(edit reader, field)
+  Pattern {
+    stride: lsb.restore(packing.read(edit reader, stride_bits), stride_bits, 0, field.width),
+  }
+}
+
+pub fn check_of(link: Link, patterns: Patterns, sequence: u16, header: [u8]) -> u32 {
+  link.check.update(link.check.update(patterns.digest, sequence.be_bytes()), header)
 }
 
 pub fn put_ending(edit writer: Writer, link: Link, sequence: u16, check: u32) {
