@@ -28,6 +28,7 @@ pub type Compressor {
 
 type Flow {
   number: Int,
+  is_started: Bool = false,
   sequence: u16 = 0,
   history: History,
   patterns: Patterns,
@@ -40,8 +41,9 @@ type Tracker {
   learner: Learner,
   // While this is above 0, some reference has another pattern, so the packet has to carry this one.
   announcements_owed: Size = 0,
-  // The fewest low bits that are safe for the newest header.
+  // The fewest low bits that are safe for the newest header, and whether they go in a patch.
   needed: BitCount = 0,
+  is_patched: Bool = false,
 }
 
 pub fn Compressor.new(take link: Link) -> Compressor {
@@ -90,19 +92,24 @@ fn Flow.new(link: Link, number: Int) -> Flow {
 // Takes in the next header, and works out what each field needs.
 fn Flow.advance(edit self, link: Link, header: [u8]) {
   @sequence +%= 1
-  @history.push(header)
+  if @is_started { @history.push(header) } else { @history.fill(header) }
+  @is_started = true
   var has_new_pattern = false
   for index, field in link.fields {
     edit tracker = @trackers[index]
     if tracker.announcements_owed > 0 { tracker.announcements_owed -= 1 }
-    pattern = tracker.learner.observe(@patterns.of_field[index], @history.step(field))
-    if pattern != @patterns.of_field[index] {
+    present = @patterns.of_field[index]
+    tracker.needed = @history.bits_needed(field, present)
+    pattern = tracker.learner.observe(link, field, present, @history.step(field), tracker.needed)
+    if pattern != present {
       @patterns.of_field[index] = pattern
       tracker.announcements_owed = link.references()
+      tracker.needed = @history.bits_needed(field, pattern)
       has_new_pattern = true
     }
 
-    tracker.needed = @history.bits_needed(field, pattern)
+    tracker.is_patched = tracker.announcements_owed > 0
+      or wire.takes_patch(link, field, pattern.usual_bits, tracker.needed)
   }
 
   if has_new_pattern { @patterns.summarize(link, @number) }
@@ -130,8 +137,8 @@ fn Flow.write_delta(self, edit writer: Writer, link: Link, check: u32) {
   writer.put(@sequence, link.sequence_bits())
   for index, field in link.fields {
     tracker = @trackers[index]
+    if not tracker.is_patched { continue }
     has_pattern = tracker.announcements_owed > 0
-    if tracker.needed == 0 and not has_pattern { continue }
     wire.put_item(edit writer, link, index)
     writer.put_flag(has_pattern)
     if has_pattern {
@@ -143,5 +150,10 @@ fn Flow.write_delta(self, edit writer: Writer, link: Link, check: u32) {
   }
 
   wire.put_list_end(edit writer)
+  for index in @patterns.moving() {
+    if @trackers[index].is_patched { continue }
+    writer.put(@history.value(link.fields[index]), @patterns.of_field[index].usual_bits)
+  }
+
   wire.put_ending(edit writer, link, @sequence, check)
 }

@@ -119,7 +119,9 @@ fn Draft.read_delta(edit self, edit reader: bits.Reader, link: Link, context: Co
 
   for index in context.patterns.moving() {
     if @is_patched[index] { continue }
-    @restore(link.fields[index], context.patterns.of_field[index], distance, 0, 0)
+    pattern = context.patterns.of_field[index]
+    low_bits = packing.read(edit reader, pattern.usual_bits)
+    @restore(link.fields[index], pattern, distance, low_bits, pattern.usual_bits)
   }
 }
 

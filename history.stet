@@ -20,6 +20,12 @@ pub fn History.push(edit self, header: [u8]) {
   packing.to_words(header, edit @words[@newest..@newest + @slot_size])
 }
 
+// Begins with a header, as if it had always been that. Otherwise the learner would take the first
+// header for a jump in every field.
+pub fn History.fill(edit self, header: [u8]) {
+  for _ in 0..@words.size / @slot_size { @push(header) }
+}
+
 pub fn History.value(self, field: Field) -> u64 { @value_in(@newest, field) }
 
 // Returns how far the field moved from the header before.

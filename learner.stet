@@ -1,7 +1,13 @@
 // Watches one field, and proposes its pattern. A poor proposal costs bytes but never a header,
 // since the compressor works out what's safe for whichever pattern it's given.
+//
+// A stride is taken up as soon as it repeats. A field that strays from its pattern is also reviewed
+// for a while, to see whether another would have been cheaper.
 
+import ./link { Field, Link }
+import ./lsb { BitCount }
 import ./patterns { Pattern }
+import ./wire
 
 // Two equal steps aren't enough, since a flag that's set for one packet makes those.
 const steps_for_a_stride = 3
@@ -9,13 +15,80 @@ const steps_for_a_stride = 3
 pub type Learner {
   step: u64 = 0,  // How far the field last moved.
   run: Size = 0,  // How many steps in a row were that one, up to `steps_for_a_stride`.
+  review: Review = Review {},
+}
+
+type Review {
+  packets: Size = 0,  // This is 0 between reviews.
+  lowest_step: Int = Int.max_value(),
+  highest_step: Int = Int.min_value(),
+  most_needed: BitCount = 0,
+  // The bits that the field took, and that it would have taken if it had only been sent in patches.
+  cost: Int = 0,
+  cost_of_patches: Int = 0,
 }
 
 pub fn Learner.new() -> Learner { Learner {} }
 
-// Takes the field's next step, and returns the pattern to use from now on.
-pub fn Learner.observe(edit self, pattern: Pattern, step: u64) -> Pattern {
+// Takes the field's next step, and the low bits that it needs under its present pattern. Returns
+// the pattern to use from now on.
+pub fn Learner.observe(
+  edit self,
+  link: Link,
+  field: Field,
+  pattern: Pattern,
+  step: u64,
+  needed: BitCount,
+) -> Pattern {
   @run = if step == @step { min(@run + 1, steps_for_a_stride) } else { 1 }
   @step = step
-  if @run == steps_for_a_stride { Pattern { stride: step } } else { pattern }
+
+  if @review.packets > 0 or needed > 0 or pattern.usual_bits > 0 {
+    @review.add(link, field, pattern, lsb.signed(step, field.width), needed)
+    if @review.packets == review_length(link) {
+      return replace(edit @review, Review {}).verdict(link, field, pattern)
+    }
+  }
+
+  // An irregular field repeats a step now and then by chance, so it waits for its review.
+  if @run == steps_for_a_stride and pattern.usual_bits == 0 {
+    Pattern { stride: step }
+  } else {
+    pattern
+  }
+}
+
+// One jump is patched until it leaves the window, so a review has to be several times as long to
+// tell it from a habit.
+fn review_length(link: Link) -> Size { max(32, 8 * link.references()) }
+
+fn Review.add(edit self, link: Link, field: Field, pattern: Pattern, step: Int, needed: BitCount) {
+  @packets += 1
+  @lowest_step = min(@lowest_step, step)
+  @highest_step = max(@highest_step, step)
+  @most_needed = max(@most_needed, needed)
+  @cost += wire.field_size(link, field, pattern.usual_bits, needed)
+  @cost_of_patches += wire.field_size(link, field, 0, needed)
+}
+
+fn Review.verdict(self, link: Link, field: Field, pattern: Pattern) -> Pattern {
+  stride = @best_stride(field, pattern.stride)
+  if @lowest_step == @highest_step { return Pattern { stride } }
+
+  // A change has to earn back, within one review, roughly what it costs to announce.
+  cost_of_change = link.references() * 2 * wire.patch_size(link, field, 0)
+  cost_of_most = @packets * @most_needed
+  if min(cost_of_most, @cost_of_patches) + cost_of_change >= @cost {
+    return Pattern { ..pattern, stride }
+  }
+
+  Pattern { stride, usual_bits: if cost_of_most < @cost_of_patches { @most_needed } else { 0 } }
+}
+
+// Moves the stride to the middle of the steps, if they were closer to each other than to it.
+fn Review.best_stride(self, field: Field, stride: u64) -> u64 {
+  present = i128(lsb.signed(stride, field.width))
+  (lowest, highest) = (i128(@lowest_step), i128(@highest_step))
+  if highest - lowest >= max(lowest - present, present - highest) { return stride }
+  u64.wrap((lowest + highest) / 2) & lsb.mask(field.width)
 }

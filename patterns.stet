@@ -1,10 +1,12 @@
 // What both ends know about how each field of a flow behaves.
 
 import ./link { Link }
+import ./lsb { BitCount }
 
 // The field goes up by `stride` with each packet, and wraps at its width. So a stride can also
 // count down, and a constant has a stride of 0.
-pub data Pattern { stride: u64 = 0 }
+// A field that seldom keeps exactly to its stride also has `usual_bits` low bits in every delta.
+pub data Pattern { stride: u64 = 0, usual_bits: BitCount = 0 }
 
 pub fn Pattern.is_constant(self) -> Bool { self == Pattern {} }
 
@@ -43,7 +45,7 @@ pub fn Patterns.summarize(edit self, link: Link, flow: Int) {
     @moving_count += 1
 
     var bytes = [u8(0); 16]
-    bytes.store_be64(0, u64(index))
+    bytes.store_be64(0, (u64(index) << 8) | u64(pattern.usual_bits))
     bytes.store_be64(8, pattern.stride)
     @digest = link.check.update(@digest, bytes)
   }

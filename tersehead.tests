@@ -1,3 +1,5 @@
+import random
+
 test "a header comes back with its flow and its payload" {
   link = Link([4, 12, 16], window: 2, flows: 3, check: each(Check.all))
   var sender = Compressor(link), receiver = Decompressor(link)
@@ -51,6 +53,28 @@ test "after a jump, a stride carries on" {
   numbers = List.filled_by(16, i => u32(160 * i + if i < 10 { 0 } else { 1000 }))
   sizes = packets_of(Link([32, 32], window: 2), numbers).map(packet => packet.size)
   expect sizes[9..] == [3, 5, 5, 5, 3, 3, 3]
+}
+
+fn sizes_of(numbers: [u32]) -> List<Size> {
+  packets_of(Link([32, 32], window: 2), numbers).map(packet => packet.size)
+}
+
+test "a random field costs its own bits, and nothing once it settles" {
+  var rng = random.new(1)
+  sizes = sizes_of(List.filled_by(300, i => if i < 200 { u32(rng.below(4096)) } else { 77 }))
+  expect sizes[40..200].all(size => size <= 5)
+  expect sizes[270..].all(size => size == 3)
+}
+
+test "a clock that jitters around a stride costs just its jitter" {
+  var rng = random.new(2)
+  sizes = sizes_of(List.filled_by(300, i => u32(1_000_000 + 90_000 * i + rng.below(4))))
+  expect sizes[80..].all(size => size == 3)
+}
+
+test "rare jumps don't make a steady field dearer" {
+  sizes = sizes_of(List.filled_by(500, i => u32(160 * i + 100_000 * (i / 50))))
+  for i in 50..500 { expect (sizes[i] == 3) == (i % 50 > 2) }
 }
 
 test "every pattern of losses within the window is survived" {

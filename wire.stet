@@ -16,12 +16,15 @@
 //
 //   sequence        its low bits, which say how many packets ago that was
 //   patches         a list. Each has a 0, or a 1 and a new pattern. Then it has a count, and that
-//                   many low bits of the field. A field with no patch keeps to its pattern
+//                   many low bits of the field
+//   usual bits      for each field that has no patch, as many low bits as its pattern says
 //
 // A list is about some of the fields, in order. Each item starts with a 1 and the field's index,
-// and a 0 follows the last. A count takes as many bits as the field's width does when it's written
-// out.
-// A pattern is a count, and that many bits of its stride in two's complement.
+// and a 0 follows the last. A count takes as many bits as the field's width does, written in
+// binary.
+//
+// A pattern is a count, that many bits of its stride in two's complement, and then its usual bits
+// as another count.
 //
 // The check is a CRC of the context that the receiver is left with, and not of the packet, so it
 // catches a wrong reference as well as damage. It covers the link's settings, the flow number, the
@@ -50,8 +53,27 @@ Refused is Shown {
 
 // Returns the most bytes that a compressed header can take.
 pub fn max_size(link: Link) -> Size {
-  items = link.fields.sum(field => 2 + link.index_bits() + 2 * count_bits(field) + 2 * field.width)
+  items = link.fields.sum(field => 2 + link.index_bits() + 3 * count_bits(field) + 2 * field.width)
   (1 + link.flow_bits() + 16 + items + 1).ceil_div(8) + link.check.size
+}
+
+// Returns how many bits a patch takes, if it has no pattern.
+pub fn patch_size(link: Link, field: Field, count: BitCount) -> Size {
+  2 + link.index_bits() + count_bits(field) + count
+}
+
+// A field is patched if its usual bits are too few, or so many that a patch is shorter.
+pub fn takes_patch(link: Link, field: Field, usual_bits: BitCount, needed: BitCount) -> Bool {
+  needed > usual_bits or patch_size(link, field, needed) < usual_bits
+}
+
+// Returns how many bits a field adds to a delta, if its pattern isn't new.
+pub fn field_size(link: Link, field: Field, usual_bits: BitCount, needed: BitCount) -> Size {
+  if takes_patch(link, field, usual_bits, needed) {
+    patch_size(link, field, needed)
+  } else {
+    usual_bits
+  }
 }
 
 pub fn put_item(edit writer: Writer, link: Link, index: Size) {
@@ -91,13 +113,13 @@ pub fn put_pattern(edit writer: Writer, field: Field, pattern: Pattern) {
   stride_bits = lsb.bits_needed(pattern.stride, 0, field.width)
   put_count(edit writer, field, stride_bits)
   writer.put(pattern.stride, stride_bits)
+  put_count(edit writer, field, pattern.usual_bits)
 }
 
 pub fn read_pattern(edit reader: bits.Reader, field: Field) -> Pattern {
   stride_bits = read_count(edit reader, field)
-  Pattern {
-    stride: lsb.restore(packing.read(edit reader, stride_bits), stride_bits, 0, field.width),
-  }
+  stride = lsb.restore(packing.read(edit reader, stride_bits), stride_bits, 0, field.width)
+  Pattern { stride, usual_bits: read_count(edit reader, field) }
 }
 
 pub fn check_of(link: Link, patterns: Patterns, sequence: u16, header: [u8]) -> u32 {
