@@ -8,9 +8,9 @@ import ./packing { Writer }
 import ./patterns { Patterns }
 import ./wire
 
-pub type BadHeader = unknown_flow(Int) | wrong_size(Size)
+pub type BadInput = unknown_flow(Int) | wrong_size(Size)
 
-BadHeader is Shown {
+BadInput is Shown {
   fn text(self) -> Text {
     match self {
       :unknown_flow(flow) => "the link has no flow {flow}"
@@ -19,8 +19,11 @@ BadHeader is Shown {
   }
 }
 
+pub type RefreshInterval = Int where it >= 1
+
 pub type Compressor {
   pub readonly link: Link,
+  refresh_every: RefreshInterval?,
   flows: List<Flow>,
   packet: Writer,
   alternative: Writer,  // Holds a refresh while it's compared with a delta.
@@ -35,6 +38,7 @@ type Flow {
   trackers: List<Tracker>,
   // While this is above 0, the receiver may have no context.
   refreshes_owed: Size,
+  deltas_in_a_row: Int = 0,
 }
 
 type Tracker {
@@ -46,8 +50,11 @@ type Tracker {
   is_patched: Bool = false,
 }
 
-pub fn Compressor.new(take link: Link) -> Compressor {
+// At least one in every `refresh_every` packets of a flow is a refresh, so that it recovers from a
+// long outage by itself. Pass none if the receiver can ask for refreshes.
+pub fn Compressor.new(take link: Link, refresh_every: RefreshInterval? = 128) -> Compressor {
   Compressor {
+    refresh_every,
     flows: List.filled_by(link.flows, number => Flow(link, number)),
     packet: Writer(wire.max_size(link)),
     alternative: Writer(wire.max_size(link)),
@@ -56,27 +63,35 @@ pub fn Compressor.new(take link: Link) -> Compressor {
 }
 
 // Returns the bytes to send in place of the header. The payload can follow them directly.
-pub fn Compressor.compress(edit self, flow: Int, header: [u8]) -> edit [u8] fails BadHeader {
+pub fn Compressor.compress(edit self, flow: Int, header: [u8]) -> edit [u8] fails BadInput {
   if header.size != @link.header_size { fail :wrong_size(header.size) }
   edit context = @flows.get(flow) else fail :unknown_flow(flow)
 
   context.advance(@link, header)
   check = wire.check_of(@link, context.patterns, context.sequence, header)
-  if context.refreshes_owed > 0 {
-    context.refreshes_owed -= 1
+  var is_refresh = context.is_refresh_due(@refresh_every)
+  if is_refresh {
     context.write_refresh(edit @packet, @link, check)
-    return @packet.bytes()
+  } else {
+    context.write_delta(edit @packet, @link, check)
+
+    // When most of a header changes, a refresh can be as short. It wins a tie, as it also repairs.
+    if @packet.bytes().size > header.size {
+      context.write_refresh(edit @alternative, @link, check)
+      is_refresh = @alternative.position <= @packet.position
+      if is_refresh { swap(edit @packet, edit @alternative) }
+    }
   }
 
-  context.write_delta(edit @packet, @link, check)
-
-  // When most of a header changes, a refresh can be as short. It wins a tie, as it also repairs.
-  if @packet.bytes().size > header.size {
-    context.write_refresh(edit @alternative, @link, check)
-    if @alternative.position <= @packet.position { swap(edit @packet, edit @alternative) }
-  }
-
+  context.note_sent(is_refresh)
   @packet.bytes()
+}
+
+// Makes a flow's next packets refreshes, and enough of them that one outlasts a window of losses.
+// Call it when the receiver is known to have lost its context.
+pub fn Compressor.refresh(edit self, flow: Int) fails BadInput {
+  edit context = @flows.get(flow) else fail :unknown_flow(flow)
+  context.refreshes_owed = @link.references()
 }
 
 fn Flow.new(link: Link, number: Int) -> Flow {
@@ -87,6 +102,15 @@ fn Flow.new(link: Link, number: Int) -> Flow {
     trackers: List.filled(link.fields.size, Tracker { learner: Learner() }),
     refreshes_owed: link.references(),
   }
+}
+
+fn Flow.is_refresh_due(self, refresh_every: RefreshInterval?) -> Bool {
+  @refreshes_owed > 0 or (refresh_every is some(interval) and @deltas_in_a_row >= interval - 1)
+}
+
+fn Flow.note_sent(edit self, is_refresh: Bool) {
+  if @refreshes_owed > 0 { @refreshes_owed -= 1 }
+  @deltas_in_a_row = if is_refresh { 0 } else { @deltas_in_a_row + 1 }
 }
 
 // Takes in the next header, and works out what each field needs.

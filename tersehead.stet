@@ -12,7 +12,8 @@ pub type Check = link.Check
 pub type BadLink = link.BadLink
 
 pub type Compressor = compressor.Compressor
-pub type BadHeader = compressor.BadHeader
+pub type RefreshInterval = compressor.RefreshInterval
+pub type BadInput = compressor.BadInput
 
 pub type Decompressor = decompressor.Decompressor
 pub type Restored = decompressor.Restored

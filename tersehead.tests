@@ -13,6 +13,7 @@ test "a header that isn't the link's is refused" {
   var sender = Compressor(Link([16], window: 2, flows: 2))
   expect sender.compress(0, [1, 2, 3]) fails :wrong_size(3)
   expect sender.compress(2, [1, 2]) fails :unknown_flow(2)
+  expect sender.refresh(2) fails :unknown_flow(2)
   expect sender.compress(-1, [1, 2]) fails :unknown_flow(-1)
 }
 
@@ -32,7 +33,7 @@ test "ends that disagree about the fields deliver nothing" {
 
 // Returns the packets of one flow whose header is a 32-bit constant and then each of the numbers.
 fn packets_of(link: Link, numbers: [u32]) -> List<List<u8>> {
-  var sender = Compressor(link)
+  var sender = Compressor(link, refresh_every: none)
   numbers.map(number => copy sender.compress(0, header_of(number)))
 }
 
@@ -104,4 +105,56 @@ test "a delta is refused without a context, twice, or after too many losses" {
   expect receiver.decompress(packets[2], edit header) fails :out_of_window(0)
   expect receiver.decompress(packets[5], edit header) fails :out_of_window(0)
   expect receiver.decompress(packets[4], edit header) succeeds
+}
+
+fn is_refresh(packet: [u8]) -> Bool { packet[0] >= 0x80 }
+
+test "refreshes come at the start, at the interval, and when they're asked for" {
+  var sender = Compressor(Link([32, 32], window: 1), refresh_every: 5), forms = ""
+  for i in 0..20 {
+    if i == 9 { sender.refresh(0) }
+    forms.add(if is_refresh(sender.compress(0, header_of(7))) { "R" } else { "." })
+  }
+
+  expect forms == "RR....R..RR....R...."
+}
+
+test "after an outage of any length, nothing wrong is delivered, and the next refresh repairs it" {
+  link = Link([32, 32], window: 2)
+  outage = each(3..40)
+  var sender = Compressor(link, refresh_every: 25), receiver = Decompressor(link)
+  var header = [u8(0); 8], is_repaired = false
+  for i in 0..90 {
+    // The stride changes during the outage.
+    sent = header_of(u32(if i < 11 { 160 * i } else { 320 * i }))
+    packet = copy sender.compress(0, sent)
+    if 10 <= i < 10 + outage { continue }
+    if i >= 10 and is_refresh(packet) { is_repaired = true }
+    if i < 10 or is_repaired {
+      _ = receiver.decompress(packet, edit header)
+      expect header == sent
+    } else {
+      expect receiver.decompress(packet, edit header) fails _
+    }
+  }
+
+  expect is_repaired
+}
+
+test "either end can start again while the other carries on" {
+  link = Link([32, 32], window: 1)
+  var sender = Compressor(link), receiver = Decompressor(link), header = [u8(0); 8]
+  for i in 0..60 {
+    if i == 20 { sender = Compressor(link) }
+    if i == 40 { receiver = Decompressor(link) }
+    if i == 41 { sender.refresh(0) }
+    packet = copy sender.compress(0, header_of(u32(3 * i)))
+    if i == 20 or i == 41 { continue }  // The first refresh is lost.
+    if i == 40 {
+      expect receiver.decompress(packet, edit header) fails :no_context(0)
+    } else {
+      _ = receiver.decompress(packet, edit header)
+      expect header == header_of(u32(3 * i))
+    }
+  }
 }
