@@ -1,0 +1,30 @@
+import random
+import tersehead { Compressor }
+import ./plain { Context }
+import ./traffic { Settings, Source }
+
+test "each packet is the shortest that's safe, byte for byte" (seed: u32) {
+  set_time_limit(120s)
+  var rng = random.new(seed)
+  settings = Settings.random(edit rng)
+  var sender = Compressor(settings.link(), refresh_every: none)
+  var sources = List.filled_by(settings.flows, _ => Source(settings.widths, edit rng))
+  var past = List.filled(settings.flows, List<Context>())
+  for _ in 0..200 {
+    flow = rng.below(settings.flows)
+    header = sources[flow].next(edit rng)
+    packet = copy sender.compress(flow, header)
+    (next, _) = plain.decode(settings, past.map(each => each.last()), packet)
+      else panic("the plain decoder refused a packet")
+    expect next.flow == flow and plain.header_of(settings, next) == header
+
+    var shortest = plain.refresh(settings, next)
+    if past[flow].size > settings.window {
+      delta = plain.shortest_delta(settings, past[flow].last_items(settings.window + 1), next)
+      if delta.size < shortest.size { shortest = delta }
+    }
+
+    expect packet == shortest
+    past[flow].push(next)
+  }
+}
