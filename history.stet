@@ -7,7 +7,7 @@ import ./packing
 import ./patterns { Pattern }
 
 // A ring of headers, each of `slot_size` words. `newest` is the index of a header's first word.
-pub type History { words: List<u64>, slot_size: Size, newest: Size = 0 }
+pub type History { words: List<u64>, pub readonly slot_size: Size, newest: Size = 0 }
 
 pub fn History.new(link: Link) -> History {
   slot_size = packing.word_count(link.header_size)
@@ -16,6 +16,8 @@ pub fn History.new(link: Link) -> History {
 
 // Adds a header, and forgets the oldest.
 pub fn History.push(edit self, header: [u8]) {
+  require packing.word_count(header.size) == @slot_size
+
   @newest = if @newest + @slot_size == @words.size { 0 } else { @newest + @slot_size }
   packing.to_words(header, edit @words[@newest..@newest + @slot_size])
 }

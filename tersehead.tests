@@ -158,3 +158,10 @@ test "either end can start again while the other carries on" {
     }
   }
 }
+
+test "a refresh is sent whenever it's no longer than the delta" {
+  var sender = Compressor(Link([8, 8, 8, 8], window: 0), refresh_every: none)
+  _ = sender.compress(0, [0, 0, 0, 0])
+  expect not is_refresh(sender.compress(0, [128, 128, 0, 0]))
+  expect is_refresh(sender.compress(0, [0, 0, 128, 128]))
+}
