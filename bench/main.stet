@@ -1,0 +1,50 @@
+// Times both ends on 40-byte headers, and checks that every header comes back.
+
+import random
+import tersehead { Compressor, Decompressor, Link }
+import ../demo/voice { Call }
+
+const header_size = 40
+
+fn main() {
+  count = 1_000_000
+  for (window, flows) in [(4, 1), (4, 1000), (62, 1)] {
+    var calls = List.filled_by(flows, id => Call(u32(id))), headers = List<u8>()
+    for i in 0..count { headers.extend(calls[i % flows].next_header()) }
+    measure("voice", Link(voice.widths, window, flows), headers)
+  }
+
+  var rng = random.new(1)
+  measure("noise", Link(voice.widths, window: 4), rng.bytes(count * header_size))
+}
+
+fn measure(name: Str, link: Link, headers: [u8]) {
+  count = headers.size / header_size
+  var sender = Compressor(link), receiver = Decompressor(link)
+  var stream = List.filled(2 * headers.size, u8(0)), header = [u8(0); header_size]
+  stream.clear()
+
+  start = Clock.monotonic()
+  var flow = 0
+  for original in headers.chunks(header_size) {
+    stream.extend(sender.compress(flow, original))
+    flow = if flow + 1 == link.flows { 0 } else { flow + 1 }
+  }
+
+  middle = Clock.monotonic()
+  var rest = stream[..]
+  for original in headers.chunks(header_size) {
+    rest = receiver.decompress(rest, edit header).payload
+    if header != original { panic("a header came back wrong") }
+  }
+
+  end = Clock.monotonic()
+  size = (F64(stream.size) / F64(count)).to_fixed(2)
+  Console.print(
+    "{name}, window {link.window}, {link.flows.with_noun("flow", "flows")}: {size} bytes, "
+      + "{nanoseconds(middle - start, count)} ns to compress, "
+      + "{nanoseconds(end - middle, count)} ns to restore"
+  )
+}
+
+fn nanoseconds(total: Duration, count: Size) -> Int { total.micros() * 1000 / count }
