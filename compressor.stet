@@ -36,6 +36,12 @@ type Flow {
   history: History,
   patterns: Patterns,
   trackers: List<Tracker>,
+  // A mask over the header. It leaves out the settled constants, which are most fields, so that
+  // they cost nothing until they change.
+  watched: List<u64>,
+  // The first `patch_count` of these are the fields that a delta of the newest header patches.
+  patched: List<Size>,
+  patch_count: Size = 0,
   // While this is above 0, the receiver may have no context.
   refreshes_owed: Size,
   deltas_in_a_row: Int = 0,
@@ -48,6 +54,8 @@ type Tracker {
   // The fewest low bits that are safe for the newest header, and whether they go in a patch.
   needed: BitCount = 0,
   is_patched: Bool = false,
+  // Every reference gives the field's exact value, and will for as long as it keeps to its stride.
+  is_settled: Bool = true,
 }
 
 // At least one in every `refresh_every` packets of a flow is a refresh, so that it recovers from a
@@ -100,6 +108,8 @@ fn Flow.new(link: Link, number: Int) -> Flow {
     history: History(link),
     patterns: Patterns(link, number),
     trackers: List.filled(link.fields.size, Tracker { learner: Learner() }),
+    watched: List.filled(packing.word_count(link.header_size), u64(0)),
+    patched: List.filled(link.fields.size, 0),
     refreshes_owed: link.references(),
   }
 }
@@ -118,25 +128,56 @@ fn Flow.advance(edit self, link: Link, header: [u8]) {
   @sequence +%= 1
   if @is_started { @history.push(header) } else { @history.fill(header) }
   @is_started = true
-  var has_new_pattern = false
-  for index, field in link.fields {
-    edit tracker = @trackers[index]
-    if tracker.announcements_owed > 0 { tracker.announcements_owed -= 1 }
-    present = @patterns.of_field[index]
-    tracker.needed = @history.bits_needed(field, present)
-    pattern = tracker.learner.observe(link, field, present, @history.step(field), tracker.needed)
-    if pattern != present {
-      @patterns.of_field[index] = pattern
-      tracker.announcements_owed = link.references()
-      tracker.needed = @history.bits_needed(field, pattern)
-      has_new_pattern = true
+  var has_new_pattern = false, next_bit = 0
+  @patch_count = 0
+  for word in 0..@watched.size - 1 {
+    pending = @watched[word] | @history.changes(word)
+    while next_bit < 64 * (word + 1) {
+      // The fields that are done include one that began in the word before.
+      left = pending & (u64.max_value() >> max(next_bit - 64 * word, 0))
+      if left == 0 { break }
+      index = link.field_of_bit[64 * word + left.leading_zeros()]
+      field = link.fields[index]
+      next_bit = field.at + field.width
+      step = @history.step(field)
+      if @trackers[index].is_settled and step == @patterns.of_field[index].stride { continue }
+      if @track(link, index, step) { has_new_pattern = true }
     }
-
-    tracker.is_patched = tracker.announcements_owed > 0
-      or wire.takes_patch(link, field, pattern.usual_bits, tracker.needed)
   }
 
   if has_new_pattern { @patterns.summarize(link, @number) }
+}
+
+// Works out what one field needs. Returns whether it has a new pattern.
+fn Flow.track(edit self, link: Link, index: Size, step: u64) -> Bool {
+  field = link.fields[index]
+  present = @patterns.of_field[index]
+  edit tracker = @trackers[index]
+  if tracker.announcements_owed > 0 { tracker.announcements_owed -= 1 }
+
+  // If every reference led to the last value, one more stride leads from them all to this one.
+  if tracker.needed > 0 or step != present.stride {
+    tracker.needed = @history.bits_needed(field, present)
+  }
+
+  pattern = tracker.learner.observe(link, field, present, step, tracker.needed)
+  if pattern != present {
+    @patterns.of_field[index] = pattern
+    tracker.announcements_owed = link.references()
+    tracker.needed = @history.bits_needed(field, pattern)
+  }
+
+  tracker.is_patched = tracker.announcements_owed > 0
+    or wire.takes_patch(link, field, pattern.usual_bits, tracker.needed)
+  if tracker.is_patched {
+    @patched[@patch_count] = index
+    @patch_count += 1
+  }
+
+  tracker.is_settled = not tracker.is_patched and tracker.learner.is_settled(pattern)
+  is_watched = not (tracker.is_settled and pattern.is_constant())
+  packing.set(edit @watched, field.at, field.width, if is_watched { u64.max_value() } else { 0 })
+  pattern != present
 }
 
 fn Flow.write_refresh(self, edit writer: Writer, link: Link, check: u32) {
@@ -159,9 +200,9 @@ fn Flow.write_delta(self, edit writer: Writer, link: Link, check: u32) {
   writer.put_flag(false)
   writer.put(u64(@number), link.flow_bits())
   writer.put(@sequence, link.sequence_bits())
-  for index, field in link.fields {
+  for index in @patched[..@patch_count] {
+    field = link.fields[index]
     tracker = @trackers[index]
-    if not tracker.is_patched { continue }
     has_pattern = tracker.announcements_owed > 0
     wire.put_item(edit writer, link, index)
     writer.put_flag(has_pattern)

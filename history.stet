@@ -30,6 +30,11 @@ pub fn History.fill(edit self, header: [u8]) {
 
 pub fn History.value(self, field: Field) -> u64 { @value_in(@newest, field) }
 
+// Returns the bits of one word that differ from the header before.
+pub fn History.changes(self, word: Size) -> u64 {
+  @words[@newest + word] ^ @words[@before(@newest) + word]
+}
+
 // Returns how far the field moved from the header before.
 pub fn History.step(self, field: Field) -> u64 {
   (@value(field) -% @value_in(@before(@newest), field)) & lsb.mask(field.width)

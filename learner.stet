@@ -14,7 +14,8 @@ const steps_for_a_stride = 3
 
 pub type Learner {
   step: u64 = 0,  // How far the field last moved.
-  run: Size = 0,  // How many steps in a row were that one, up to `steps_for_a_stride`.
+  // How many steps in a row were that one, up to `steps_for_a_stride`.
+  run: Size = steps_for_a_stride,
   review: Review = Review {},
 }
 
@@ -56,6 +57,14 @@ pub fn Learner.observe(
   } else {
     pattern
   }
+}
+
+// Whether a step of the pattern's stride, which needs no bits, would change nothing here.
+pub fn Learner.is_settled(self, pattern: Pattern) -> Bool {
+  @review.packets == 0
+    and @run == steps_for_a_stride
+    and @step == pattern.stride
+    and pattern.usual_bits == 0
 }
 
 // One jump is patched until it leaves the window, so a review has to be several times as long to

@@ -47,7 +47,8 @@ pub data Field { at: Size, width: Width }
 
 pub type Link {
   internal readonly fields: List<Field>,
-  pub readonly header_size: Size,  // In bytes.
+  internal readonly field_of_bit: List<u32>,  // For each bit of the header, its field's index.
+  pub readonly header_size: Size,             // In bytes.
   pub readonly window: Int where 0 <= it <= max_window,
   pub readonly flows: Int where 1 <= it <= max_flows,
   pub readonly check: Check,
@@ -70,7 +71,9 @@ pub fn Link.new(widths: [Int], window: Int, flows: Int = 1, check: Check = :crc1
   settings.put_be16(u16(window))
   settings.put_be32(u32(flows - 1))
   fingerprint = check.update(u32(lsb.mask(8 * check.size)), settings)
-  Link { fields, header_size: widths.sum() / 8, window, flows, check, fingerprint }
+  var field_of_bit = List<u32>()
+  for index, field in fields { field_of_bit.grow_by(field.width, u32(index)) }
+  Link { fields, field_of_bit, header_size: widths.sum() / 8, window, flows, check, fingerprint }
 }
 
 // A field of over 64 bits becomes several. Its lowest 64 stay together, in case it's a counter.

@@ -25,6 +25,12 @@ pub fn flip(edit words: [u64], at: Size, width: Width, change: u64) {
   words[at / 64 + 1] ^= top <<% 1 <<% (63 - shift)
 }
 
+pub fn set(edit words: [u64], at: Size, width: Width, value: u64) {
+  require at / 64 + 1 < words.size
+
+  flip(edit words, at, width, value ^ get(words, at, width))
+}
+
 pub fn to_words(bytes: [u8], edit words: [u64]) {
   require words.size == word_count(bytes.size)
 
