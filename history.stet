@@ -6,58 +6,81 @@ import ./lsb { BitCount }
 import ./packing
 import ./patterns { Pattern }
 
-// A ring of headers, each of `slot_size` words. `newest` is the index of a header's first word.
-pub type History { words: List<u64>, pub readonly slot_size: Size, newest: Size = 0 }
+// A ring of headers, in which each slot is followed by an older one. It's stored as a row for each
+// word of the header, so that a field's past values are side by side and can be tested as vectors.
+pub type History { rows: List<u64>, slots: Size, newest: Size = 0, previous: Size = 1 }
 
 pub fn History.new(link: Link) -> History {
-  slot_size = packing.word_count(link.header_size)
-  History { words: List.filled((link.references() + 1) * slot_size, u64(0)), slot_size }
+  slots = link.references() + 1
+  History { rows: List.filled(packing.word_count(link.header_size) * slots, u64(0)), slots }
 }
 
 // Adds a header, and forgets the oldest.
 pub fn History.push(edit self, header: [u8]) {
-  require packing.word_count(header.size) == @slot_size
+  require @fits(header)
 
-  @newest = if @newest + @slot_size == @words.size { 0 } else { @newest + @slot_size }
-  packing.to_words(header, edit @words[@newest..@newest + @slot_size])
+  @previous = @newest
+  @newest = (if @newest == 0 { @slots } else { @newest }) - 1
+  packing.each_word(header, (row, word) => { @rows[row * @slots + @newest] = word })
 }
 
 // Begins with a header, as if it had always been that. Otherwise the learner would take the first
 // header for a jump in every field.
 pub fn History.fill(edit self, header: [u8]) {
-  for _ in 0..@words.size / @slot_size { @push(header) }
+  require @fits(header)
+
+  packing.each_word(header, (row, word) => @rows[row * @slots..(row + 1) * @slots].fill(word))
+}
+
+pub fn History.fits(self, header: [u8]) -> Bool {
+  packing.word_count(header.size) * @slots == @rows.size
 }
 
 pub fn History.value(self, field: Field) -> u64 { @value_in(@newest, field) }
 
 // Returns the bits of one word that differ from the header before.
-pub fn History.changes(self, word: Size) -> u64 {
-  @words[@newest + word] ^ @words[@before(@newest) + word]
+pub fn History.changes(self, row: Size) -> u64 {
+  @rows[row * @slots + @newest] ^ @rows[row * @slots + @previous]
 }
 
 // Returns how far the field moved from the header before.
 pub fn History.step(self, field: Field) -> u64 {
-  (@value(field) -% @value_in(@before(@newest), field)) & lsb.mask(field.width)
+  (@value(field) -% @value_in(@previous, field)) & lsb.mask(field.width)
 }
 
 // Returns the fewest low bits that restore the newest value from every reference.
 pub fn History.bits_needed(self, field: Field, pattern: Pattern) -> BitCount {
+  start = field.at / 64 * @slots
+  (high, low) = (@rows[start..start + @slots], @rows[start + @slots..start + 2 * @slots])
   value = @value(field)
-  var needed: BitCount = 0, slot = @before(@newest), distance = u64(1)
-  while slot != @newest {
-    guess = pattern.guess(@value_in(slot, field), distance)
-    needed = max(needed, lsb.bits_needed(value, guess, field.width))
-    distance += 1
-    slot = @before(slot)
-  }
-
-  needed
+  recent = misses(high[@newest + 1..], low[@newest + 1..], 1, field, pattern, value)
+  older = misses(high[..@newest], low[..@newest], @slots - @newest, field, pattern, value)
+  (recent | older).bit_width()
 }
 
-fn History.before(self, slot: Size) -> Size {
-  (if slot == 0 { @words.size } else { slot }) - @slot_size
+// Merges how far off the guess is from each of a run of references. The first is `distance` packets
+// back.
+simd fn misses(
+  high: [u64],
+  low: [u64],
+  distance: Size,
+  field: Field,
+  pattern: Pattern,
+  value: u64,
+) -> u64 {
+  require low.size == high.size
+
+  var merged = u64(0), advance = pattern.guess(0, u64(distance))
+  for i in 0..high.size {
+    reference = packing.extract(high[i], low[i], field.at, field.width)
+    merged |= lsb.miss(value, reference +% advance, field.width)
+    advance +%= pattern.stride
+  }
+
+  merged
 }
 
 fn History.value_in(self, slot: Size, field: Field) -> u64 {
-  packing.get(@words, 64 * slot + field.at, field.width)
+  at = field.at / 64 * @slots + slot
+  packing.extract(@rows[at], @rows[at + @slots], field.at, field.width)
 }

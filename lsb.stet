@@ -27,13 +27,14 @@ pub fn restore(low_bits: u64, count: BitCount, guess: u64, width: Width) -> u64 
 pub fn bits_needed(value: u64, guess: u64, width: Width) -> BitCount {
   claim result <= width
 
-  signed_size(signed(value -% guess, width))
+  miss(value, guess, width).bit_width()
 }
 
-// Returns the fewest bits that hold a number in two's complement. Zero takes none.
-fn signed_size(number: Int) -> BitCount {
-  // The numbers 0, -1, 1, -2, 2… become 0, 1, 2, 3, 4…
-  ((u64.wrap(number) <<% 1) ^ u64.wrap(number >> 63)).bit_width()
+// Returns how far off a guess is, as a number with just as many bits as are needed. The errors
+// 0, -1, 1, -2, 2… give 0, 1, 2, 3, 4…
+pub fn miss(value: u64, guess: u64, width: Width) -> u64 {
+  error = Int.wrap((value -% guess) <<% (64 - width)) >> (64 - width)
+  (u64.wrap(error) <<% 1) ^ u64.wrap(error >> 63)
 }
 
 // That many bits or more always restore the value, and fewer never do.
@@ -48,11 +49,12 @@ pub proof fn needs_exactly(value: u64, guess: u64, width: Width, count: BitCount
   prove (((guess +% u64.wrap(signed(error, count))) & mask(width)) == value)
     == ((u64.wrap(signed(error, count)) & mask(width)) == (error & mask(width))) by bits
   fits_exactly(error, width, count)
+  prove miss(error, 0, width) == miss(value, guess, width) by bits
 }
 
 proof fn fits_exactly(error: u64, width: Width, count: BitCount) {
   require count <= width
 
   claim ((u64.wrap(signed(error, count)) & mask(width)) == (error & mask(width)))
-    == (count >= signed_size(signed(error, width))) by bits
+    == (count >= miss(error, 0, width).bit_width()) by bits
 }

@@ -11,8 +11,13 @@ pub fn word_count(byte_count: Size) -> Size { byte_count.ceil_div(8) + 1 }
 pub fn get(words: [u64], at: Size, width: Width) -> u64 {
   require at / 64 + 1 < words.size
 
+  extract(words[at / 64], words[at / 64 + 1], at, width)
+}
+
+// The same, given the word that the field starts in and the one after it.
+pub fn extract(high: u64, low: u64, at: Size, width: Width) -> u64 {
   shift = at % 64
-  ((words[at / 64] <<% shift) | (words[at / 64 + 1] >> 1 >> (63 - shift))) >> (64 - width)
+  ((high <<% shift) | (low >> 1 >> (63 - shift))) >> (64 - width)
 }
 
 // Inverts those bits of a field that are set in `change`.
@@ -31,12 +36,13 @@ pub fn set(edit words: [u64], at: Size, width: Width, value: u64) {
   flip(edit words, at, width, value ^ get(words, at, width))
 }
 
-pub fn to_words(bytes: [u8], edit words: [u64]) {
-  require words.size == word_count(bytes.size)
-
+// Calls `visit` with the index and value of each word of a header. The last is padded with zeros.
+pub fn each_word(bytes: [u8], visit: fn(Size, u64)) {
   whole = bytes.size / 8
-  for i in 0..whole { words[i] = bytes.load_be64(8 * i) }
-  words[whole] = bytes[8 * whole..].load_le64_padded().swap_bytes()
+  for i in 0..whole { visit(i, bytes.load_be64(8 * i)) }
+  if 8 * whole < bytes.size {
+    visit(whole, bytes[8 * whole..].load_le64_padded().swap_bytes())
+  }
 }
 
 pub fn to_bytes(words: [u64], edit bytes: [u8]) {
