@@ -72,6 +72,17 @@ pub fn Compressor.new(take link: Link, refresh_every: RefreshInterval? = 128) ->
 
 // Returns the bytes to send in place of the header. The payload can follow them directly.
 pub fn Compressor.compress(edit self, flow: Int, header: [u8]) -> edit [u8] fails BadInput {
+  @write_packet(flow, header)
+  @packet.bytes()
+}
+
+fn Compressor.write_packet(edit self, flow: Int, header: [u8]) fails BadInput {
+  claim never allocates
+  claim fails == (header.size != @link.header_size or not (0 <= flow < @flows.size))
+  claim every other in 0..@flows.size {
+    (succeeds and other == flow) or identical(@flows[other], (old @flows)[other])
+  }
+
   if header.size != @link.header_size { fail :wrong_size(header.size) }
   edit context = @flows.get(flow) else fail :unknown_flow(flow)
 
@@ -92,7 +103,6 @@ pub fn Compressor.compress(edit self, flow: Int, header: [u8]) -> edit [u8] fail
   }
 
   context.note_sent(is_refresh)
-  @packet.bytes()
 }
 
 // Makes a flow's next packets refreshes, and enough of them that one outlasts a window of losses.

@@ -48,11 +48,36 @@ pub fn Decompressor.decompress(edit self, packet: [u8], edit header: [u8]) -> Re
   from packet
   require header.size == @link.header_size
 
+  claim never allocates
+  claim terminates
+
+  // A packet that's refused is as good as lost, and one that isn't only touches its own flow.
+  claim if fails { header == old header and identical(@contexts, old @contexts) }
+  claim if succeeds {
+    every other in 0..@contexts.size {
+      other == result.flow or identical(@contexts[other], (old @contexts)[other])
+    }
+  }
+
+  // What's delivered is followed in the packet by its own check.
+  claim if succeeds {
+    context = @contexts[result.flow]
+    context.sequence is some(sequence)
+      and wire.check_of(@link, context.patterns, sequence, header)
+        == wire.sent_check(@link, packet[..packet.size - result.payload.size])
+  }
+
   var reader = bits.reader(packet)
   flow = @draft.read(edit reader, @link, @contexts) catch cursor.Error(_) { fail :truncated }
+  size = reader.position / 8
+  restored = @draft.bytes[..header.size]
+  patterns = if @draft.has_patterns { @draft.patterns } else { @contexts[flow].patterns }
+  check = wire.check_of(@link, patterns, @draft.sequence, restored)
+  if check != wire.sent_check(@link, packet[..size]) { fail :failed_check(flow) }
+
+  header.copy_from(restored)
   @contexts[flow].adopt(edit @draft)
-  header.copy_from(@draft.bytes[..header.size])
-  Restored { flow, payload: packet[reader.position / 8..] }
+  Restored { flow, payload: packet[size..] }
 }
 
 fn Context.adopt(edit self, edit draft: Draft) {
@@ -61,7 +86,7 @@ fn Context.adopt(edit self, edit draft: Draft) {
   if draft.has_patterns { swap(edit @patterns, edit draft.patterns) }
 }
 
-// Restores a header and checks it. Returns its flow.
+// Reads a whole compressed header, and returns its flow.
 fn Draft.read(edit self, edit reader: bits.Reader, link: Link, contexts: [Context]) -> Int {
   is_refresh = packing.read_flag(edit reader)
   flow = reader.unsigned(link.flow_bits())
@@ -72,11 +97,9 @@ fn Draft.read(edit self, edit reader: bits.Reader, link: Link, contexts: [Contex
     @read_delta(edit reader, link, context, flow)
   }
 
+  if not wire.read_ending(edit reader, link, @sequence) { fail Refused.failed_check(flow) }
   packing.to_bytes(@words, edit @bytes)
   if @has_patterns { @patterns.summarize(link, flow) }
-  patterns = if @has_patterns { @patterns } else { context.patterns }
-  check = wire.check_of(link, patterns, @sequence, @bytes[..link.header_size])
-  if not wire.read_ending(edit reader, link, @sequence, check) { fail Refused.failed_check(flow) }
   flow
 }
 

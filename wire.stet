@@ -131,13 +131,23 @@ pub fn put_ending(edit writer: Writer, link: Link, sequence: u16, check: u32) {
   writer.put(check, 8 * link.check.size)
 }
 
-// Reads the padding and the check, and returns whether they're the ones that were expected.
-pub fn read_ending(edit reader: bits.Reader, link: Link, sequence: u16, check: u32) -> Bool {
+// Moves past the padding and the check. Returns whether the padding agrees with the sequence.
+pub fn read_ending(edit reader: bits.Reader, link: Link, sequence: u16) -> Bool {
   padding = padding_after(reader.position)
   sent_sequence = packing.read(edit reader, padding)
-  sent_check = packing.read(edit reader, 8 * link.check.size)
+  reader.skip(8 * link.check.size)
   sent_sequence == (u64(sequence) >> link.sequence_bits()) & lsb.mask(padding)
-    and sent_check == check
+}
+
+// Returns the check at the end of a compressed header.
+pub fn sent_check(link: Link, compressed: [u8]) -> u32 {
+  require compressed.size >= link.check.size
+
+  match link.check {
+    :crc8 => compressed[compressed.size - 1]
+    :crc16 => compressed.load_be16(compressed.size - 2)
+    :crc32 => compressed.load_be32(compressed.size - 4)
+  }
 }
 
 fn padding_after(position: Size) -> Int { (8 - position % 8) % 8 }
