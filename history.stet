@@ -50,34 +50,83 @@ pub fn History.step(self, field: Field) -> u64 {
 
 // Returns the fewest low bits that restore the newest value from every reference.
 pub fn History.bits_needed(self, field: Field, pattern: Pattern) -> BitCount {
+  claim result <= field.width
+  claim every slot in 0..@slots {
+    slot == @newest or @needed_from(slot, field, pattern) <= result
+  }
+
+  claim result == 0 or any slot in 0..@slots {
+    slot != @newest and @needed_from(slot, field, pattern) == result
+  }
+
   start = field.at / 64 * @slots
   (high, low) = (@rows[start..start + @slots], @rows[start + @slots..start + 2 * @slots])
   value = @value(field)
-  recent = misses(high[@newest + 1..], low[@newest + 1..], 1, field, pattern, value)
-  older = misses(high[..@newest], low[..@newest], @slots - @newest, field, pattern, value)
-  (recent | older).bit_width()
+  recent = widest_miss(high[@newest + 1..], low[@newest + 1..], 1, field, pattern, value)
+  older = widest_miss(high[..@newest], low[..@newest], @slots - @newest, field, pattern, value)
+  max(recent, older)
 }
 
-// Merges how far off the guess is from each of a run of references. The first is `distance` packets
+spec fn History.needed_from(self, slot: Int, field: Field, pattern: Pattern) -> Int {
+  distance = if slot > @newest { slot - @newest } else { slot + @slots - @newest }
+  guess = pattern.guess(@value_in(slot, field), u64.wrap(distance))
+  lsb.bits_needed(@value(field), guess, field.width)
+}
+
+// Returns the most bits that any of a run of references needs. The first is `distance` packets
 // back.
-simd fn misses(
+simd fn widest_miss(
   high: [u64],
   low: [u64],
   distance: Size,
   field: Field,
   pattern: Pattern,
   value: u64,
-) -> u64 {
+) -> BitCount {
   require low.size == high.size
+
+  claim result <= field.width
+  claim every i in 0..high.size {
+    needed_in(high[i], low[i], distance + i, field, pattern, value) <= result
+  }
+
+  claim result == 0 or any i in 0..high.size {
+    needed_in(high[i], low[i], distance + i, field, pattern, value) == result
+  }
 
   var merged = u64(0), advance = pattern.guess(0, u64(distance))
   for i in 0..high.size {
+    invariant advance == pattern.stride *% u64.wrap(distance + i)
+    invariant merged.bit_width() <= field.width
+    invariant every j in 0..i {
+      needed_in(high[j], low[j], distance + j, field, pattern, value) <= merged.bit_width()
+    }
+
+    invariant merged == 0 or any j in 0..i {
+      needed_in(high[j], low[j], distance + j, field, pattern, value) == merged.bit_width()
+    }
+
     reference = packing.extract(high[i], low[i], field.at, field.width)
-    merged |= lsb.miss(value, reference +% advance, field.width)
+    miss = lsb.miss(value, reference +% advance, field.width)
+    prove miss.bit_width() == needed_in(high[i], low[i], distance + i, field, pattern, value)
+    prove (merged | miss).bit_width() == max(merged.bit_width(), miss.bit_width()) by bits
+    merged |= miss
     advance +%= pattern.stride
   }
 
-  merged
+  merged.bit_width()
+}
+
+spec fn needed_in(
+  high: u64,
+  low: u64,
+  distance: Int,
+  field: Field,
+  pattern: Pattern,
+  value: u64,
+) -> Int {
+  reference = packing.extract(high, low, field.at, field.width)
+  lsb.bits_needed(value, pattern.guess(reference, u64.wrap(distance)), field.width)
 }
 
 fn History.value_in(self, slot: Size, field: Field) -> u64 {
