@@ -12,6 +12,8 @@ import ./wire { Refused }
 pub data Restored { flow: Int, payload: [u8] }
 
 pub type Decompressor { pub readonly link: Link, contexts: List<Context>, draft: Draft }
+  claim @contexts.size == @link.flows and @draft.suits(@link)
+  claim every context in @contexts { context.suits(@link) }
 
 // What the last good packet of a flow left behind. `sequence` is none until there has been one.
 type Context { sequence: u16? = none, words: List<u64>, patterns: Patterns }
@@ -25,6 +27,17 @@ type Draft {
   // Most packets leave the context's patterns as they are, and then `patterns` isn't used.
   has_patterns: Bool = false,
   patterns: Patterns,
+}
+
+spec fn Context.suits(self, link: Link) -> Bool {
+  @words.size == packing.word_count(link.header_size) and @patterns.suits(link)
+}
+
+spec fn Draft.suits(self, link: Link) -> Bool {
+  @words.size == packing.word_count(link.header_size)
+    and @bytes.size == 8 * @words.size
+    and @is_patched.size == link.fields.size
+    and @patterns.suits(link)
 }
 
 pub fn Decompressor.new(take link: Link) -> Decompressor {
@@ -49,6 +62,7 @@ pub fn Decompressor.decompress(edit self, packet: [u8], edit header: [u8]) -> Re
   require header.size == @link.header_size
 
   claim never allocates
+  claim never panics
   claim terminates
 
   // A packet that's refused is as good as lost, and one that isn't only touches its own flow.
@@ -149,6 +163,9 @@ fn Draft.read_delta(edit self, edit reader: bits.Reader, link: Link, context: Co
 }
 
 fn Draft.set_pattern(edit self, context: Context, index: Size, pattern: Pattern) {
+  require index < context.patterns.of_field.size
+  require @patterns.of_field.size == context.patterns.of_field.size
+
   if not @has_patterns { @patterns.of_field.copy_from(context.patterns.of_field) }
   @has_patterns = true
   @patterns.of_field[index] = pattern
@@ -163,6 +180,8 @@ fn Draft.restore(
   low_bits: u64,
   count: BitCount,
 ) {
+  require field.at / 64 + 1 < @words.size
+
   reference = packing.get(@words, field.at, field.width)
   value = lsb.restore(low_bits, count, pattern.guess(reference, distance), field.width)
   packing.flip(edit @words, field.at, field.width, value ^ reference)

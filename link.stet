@@ -55,6 +55,8 @@ pub type Link {
   // The CRC of all of the above. Every check starts from it, so ends that disagree fail them.
   internal readonly fingerprint: u32,
 }
+  claim @fields.size >= 1
+  claim every field in @fields { field.at + field.width <= 8 * @header_size }
 
 // `widths` has the size in bits of each of the header's fields, in order. Fields are big-endian.
 // `window` is how many packets of a flow may be lost in a row. Flows are numbered from 0.
@@ -62,7 +64,7 @@ pub fn Link.new(widths: [Int], window: Int, flows: Int = 1, check: Check = :crc1
     fails BadLink {
   if widths.is_empty() { fail :no_fields }
   if widths.find_where(width => width < 1) is some(index) { fail :empty_field(index) }
-  if widths.sum(width => width % 8) % 8 != 0 { fail :partial_byte }
+  if widths.sum() % 8 != 0 { fail :partial_byte }
   if not (0 <= window <= max_window) { fail :bad_window }
   if not (1 <= flows <= max_flows) { fail :bad_flow_count }
 
@@ -78,6 +80,11 @@ pub fn Link.new(widths: [Int], window: Int, flows: Int = 1, check: Check = :crc1
 
 // A field of over 64 bits becomes several. Its lowest 64 stay together, in case it's a counter.
 fn split_into_fields(widths: [Int]) -> List<Field> {
+  require every width in widths { width >= 1 }
+
+  claim result.size >= widths.size
+  claim every field in result { field.at + field.width <= widths.sum() }
+
   var fields = List<Field>(), at = 0
   for whole_width in widths {
     end = at + whole_width

@@ -24,6 +24,12 @@ pub type Patterns {
   moving_fields: List<Size>,
   moving_count: Size = 0,
 }
+  claim @moving_count <= @moving_fields.size
+  claim every index in @moving_fields { index < @moving_fields.size }
+
+pub fn Patterns.suits(self, link: Link) -> Bool {
+  @of_field.size == link.fields.size and @moving_fields.size == link.fields.size
+}
 
 // Every field starts as a constant.
 pub fn Patterns.new(link: Link, flow: Int) -> Patterns {
@@ -37,9 +43,13 @@ pub fn Patterns.new(link: Link, flow: Int) -> Patterns {
 }
 
 pub fn Patterns.summarize(edit self, link: Link, flow: Int) {
+  require @suits(link)
+
   @digest = link.check.update(link.fingerprint, u32(flow).be_bytes())
   @moving_count = 0
   for index, pattern in @of_field {
+    invariant @moving_count <= index
+
     if pattern.is_constant() { continue }
     @moving_fields[@moving_count] = index
     @moving_count += 1

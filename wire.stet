@@ -83,7 +83,7 @@ pub fn put_item(edit writer: Writer, link: Link, index: Size) {
 pub fn put_list_end(edit writer: Writer) { writer.put_flag(false) }
 
 // Calls `visit` with the index of each item's field, to read the rest of the item.
-pub fn read_list<E>(
+pub inline fn read_list<E>(
   edit reader: bits.Reader,
   link: Link,
   visit: fn(edit bits.Reader, Size) fails E,
@@ -133,6 +133,8 @@ pub fn put_ending(edit writer: Writer, link: Link, sequence: u16, check: u32) {
 
 // Moves past the padding and the check. Returns whether the padding agrees with the sequence.
 pub fn read_ending(edit reader: bits.Reader, link: Link, sequence: u16) -> Bool {
+  claim if succeeds { reader.position >= 8 * link.check.size }
+
   padding = padding_after(reader.position)
   sent_sequence = packing.read(edit reader, padding)
   reader.skip(8 * link.check.size)
