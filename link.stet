@@ -28,13 +28,23 @@ const max_window = 65_534
 // A check covers the flow's number as 32 bits.
 const max_flows = 1 << 32
 
-pub type BadLink = no_fields | empty_field(Size) | partial_byte | bad_window | bad_flow_count
+// A field's index is kept in 32 bits, and a field can be a single bit.
+const max_header_bits = 1 << 32
+
+pub type BadLink =
+  | no_fields
+  | empty_field(Size)
+  | too_large
+  | partial_byte
+  | bad_window
+  | bad_flow_count
 
 BadLink is Shown {
   fn text(self) -> Text {
     match self {
       :no_fields => "a header needs at least one field"
       :empty_field(index) => "field {index} needs at least one bit"
+      :too_large => "a header can have at most {max_header_bits} bits"
       :partial_byte => "the fields have to add up to whole bytes"
       :bad_window => "the window has to be from 0 to {max_window}"
       :bad_flow_count => "the number of flows has to be from 1 to {max_flows}"
@@ -64,6 +74,7 @@ pub fn Link.new(widths: [Int], window: Int, flows: Int = 1, check: Check = :crc1
     fails BadLink {
   if widths.is_empty() { fail :no_fields }
   if widths.find_where(width => width < 1) is some(index) { fail :empty_field(index) }
+  if widths.sum(width => i128(width)) > max_header_bits { fail :too_large }
   if widths.sum() % 8 != 0 { fail :partial_byte }
   if not (0 <= window <= max_window) { fail :bad_window }
   if not (1 <= flows <= max_flows) { fail :bad_flow_count }

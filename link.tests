@@ -9,6 +9,7 @@ test "impossible settings are refused" {
   expect Link([], 1) fails :no_fields
   expect Link([8, 0], 1) fails :empty_field(1)
   expect Link([-8, 16], 1) fails :empty_field(0)
+  expect Link([8, each(1 << 32, Int.max_value())], 1) fails :too_large
   expect Link([8, 7], 1) fails :partial_byte
   expect Link([8], each(-1, 65_535)) fails :bad_window
   expect Link([8], 1, flows: each(0, (1 << 32) + 1)) fails :bad_flow_count
