@@ -13,3 +13,17 @@
 5. However long an outage was, the first refresh that arrives repairs its flow.
 6. One flow's traffic and losses never disturb another flow.
 7. Contexts never grow. All memory is set aside when the two ends are made.
+
+## Other rules
+- A flow's first `window + 1` packets are refreshes, so a sender can restart at any time.
+- A periodic refresh is sent once. If it's lost, a flow that needed it waits for the next.
+- When a refresh is no longer than the delta, the refresh is sent.
+- A delta that repeats the last packet is refused. So is one that comes after a later packet.
+- A refresh is accepted whatever its age, since it may be from a sender that restarted. So a repeated one is delivered again, and a late one can stall its flow until the next.
+- A delta that follows more losses than the window allows is refused, even if it might have been restored.
+- A refused packet counts as a loss.
+- Which `Refused` a packet gets is only a hint. Damage or a stale context can cause any of them.
+- Ends whose links differ refuse each other's packets, as surely as the check allows.
+- A flow's number can be given to other traffic at any time. Its patterns are then learned again.
+- A field of over 64 bits is treated as several.
+- The fields have to add up to whole bytes. The format allows a window of up to 65,534, up to 2^32 flows, and up to 2^32 bits in a header.
