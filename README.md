@@ -28,7 +28,7 @@ fn main() {
 }
 ```
 
-It prints sizes of 17, 6, 3 and 3 bytes. `stet run demo/main.stet` draws two voice calls crossing a bad link.
+It prints sizes of 17, 7, 3 and 3 bytes. `stet run demo/main.stet` draws two voice calls crossing a bad link.
 
 | Call | What it does |
 |-|-|
@@ -56,7 +56,7 @@ With that header and a window of 4, a flow's contexts take under 3 KB for both e
 
 ## What's proved
 - For any width, value and guess, the number of low bits that's worked out restores the value. So does any larger number, and no smaller one does.
-- The sender's search of its stored headers returns the fewest bits that are enough for all of them.
+- The sender's search of its stored headers returns the fewest bits that are enough for all of them. That it stores the right headers, and when it may skip the search, are only tested.
 - A header is only delivered if the check that's computed from it equals the one in its packet. That this is the right CRC is only tested.
 - A refused packet changes no context, and leaves the caller's `header` as it was.
 - Compressing or restoring a header changes no other flow's context.
