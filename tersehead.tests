@@ -165,3 +165,13 @@ test "a refresh is sent whenever it's no longer than the delta" {
   expect not is_refresh(sender.compress(0, [128, 128, 0, 0]))
   expect is_refresh(sender.compress(0, [0, 0, 128, 128]))
 }
+
+test "a delta that patches a field twice is refused" {
+  link = Link([32, 32], window: 0)
+  var receiver = Decompressor(link), header = [u8(0); 8]
+  _ = receiver.decompress(packets_of(link, [7])[0], edit header)
+
+  // Each patch is of field 1, with no pattern and no low bits.
+  twice: List<u8> = [0b0_0_110_000, 0b000_110_00, 0b0000_0_000, 0, 0]
+  expect receiver.decompress(twice, edit header) fails :malformed
+}
