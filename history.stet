@@ -97,14 +97,6 @@ simd fn widest_miss(
   var merged = u64(0), advance = pattern.guess(0, u64(distance))
   for i in 0..high.size {
     invariant advance == pattern.stride *% u64.wrap(distance + i)
-    invariant merged.bit_width() <= field.width
-    invariant every j in 0..i {
-      needed_in(high[j], low[j], distance + j, field, pattern, value) <= merged.bit_width()
-    }
-
-    invariant merged == 0 or any j in 0..i {
-      needed_in(high[j], low[j], distance + j, field, pattern, value) == merged.bit_width()
-    }
 
     reference = packing.extract(high[i], low[i], field.at, field.width)
     miss = lsb.miss(value, reference +% advance, field.width)

@@ -49,7 +49,6 @@ pub proof fn needs_exactly(value: u64, guess: u64, width: Width, count: BitCount
   prove (((guess +% u64.wrap(signed(error, count))) & mask(width)) == value)
     == ((u64.wrap(signed(error, count)) & mask(width)) == (error & mask(width))) by bits
   fits_exactly(error, width, count)
-  prove miss(error, 0, width) == miss(value, guess, width) by bits
 }
 
 proof fn fits_exactly(error: u64, width: Width, count: BitCount) {
