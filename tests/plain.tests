@@ -87,7 +87,15 @@ fn item(settings: Settings, index: Int) -> Bits {
   bits_of(1, 1) + bits_of(index, digits(settings.widths.size - 1))
 }
 
-pub fn refresh(settings: Settings, next: Context) -> List<u8> {
+// The shortest safe packet that leaves the next context, given all the flow's earlier ones.
+pub fn shortest(settings: Settings, past: [Context], next: Context) -> List<u8> {
+  whole = refresh(settings, next)
+  if past.size <= settings.window { return whole }
+  delta = shortest_delta(settings, past.last_items(settings.window + 1), next)
+  if delta.size < whole.size { delta } else { whole }
+}
+
+fn refresh(settings: Settings, next: Context) -> List<u8> {
   var bits = bits_of(1, 1) + bits_of(next.flow, digits(settings.flows - 1))
   bits += bits_of(next.sequence, 16)
   for i, field in next.fields { bits += bits_of(field.value, settings.widths[i]) }
@@ -102,7 +110,7 @@ pub fn refresh(settings: Settings, next: Context) -> List<u8> {
 }
 
 // The shortest delta that takes each of the references to the next context.
-pub fn shortest_delta(settings: Settings, references: [Context], next: Context) -> List<u8> {
+fn shortest_delta(settings: Settings, references: [Context], next: Context) -> List<u8> {
   var bits = bits_of(0, 1) + bits_of(next.flow, digits(settings.flows - 1)), usual = Bits()
   bits += bits_of(next.sequence, digits(settings.window + 1))
   for i, field in next.fields {

@@ -18,13 +18,7 @@ test "each packet is the shortest that's safe, byte for byte" (seed: u32) {
       else panic("the plain decoder refused a packet")
     expect next.flow == flow and plain.header_of(settings, next) == header
 
-    var shortest = plain.refresh(settings, next)
-    if past[flow].size > settings.window {
-      delta = plain.shortest_delta(settings, past[flow].last_items(settings.window + 1), next)
-      if delta.size < shortest.size { shortest = delta }
-    }
-
-    expect packet == shortest
+    expect packet == plain.shortest(settings, past[flow], next)
     past[flow].push(next)
   }
 }

@@ -1,0 +1,54 @@
+// Runs the widest window, many flows and a large header, which are too slow for an ordinary test.
+
+import random
+import tersehead { Compressor, Decompressor, Link }
+
+fn main() {
+  widest_window()
+  many_flows()
+  large_header()
+}
+
+fn deliver(edit receiver: Decompressor, packet: [u8], flow: Int, sent: [u8]) {
+  var header = List.filled(sent.size, u8(0))
+  restored = receiver.decompress(packet, edit header)
+  if restored.flow != flow or header != sent { panic("a header came back wrong") }
+}
+
+// Only one packet arrives in each window, and the stride changes in the third.
+fn widest_window() {
+  link = Link([32, 32], window: 65_534)
+  var sender = Compressor(link, refresh_every: none), receiver = Decompressor(link)
+  var counter = u64(0)
+  for stride in [u64(0), 0, 5] {
+    for lost in 0..=link.window {
+      counter += stride
+      packet = sender.compress(0, counter.be_bytes())
+      if lost == link.window { deliver(edit receiver, packet, 0, counter.be_bytes()) }
+    }
+  }
+}
+
+fn many_flows() {
+  link = Link([32, 32], window: 1, flows: 70_000)
+  var sender = Compressor(link), receiver = Decompressor(link)
+  for round in 0..6 {
+    for flow in 0..link.flows {
+      header = u64(flow * round).be_bytes()
+      packet = sender.compress(flow, header)
+      if round % 2 == 1 { deliver(edit receiver, packet, flow, header) }
+    }
+  }
+}
+
+// Over 2^16 fields. Noise makes the longest deltas, and then the header settles.
+fn large_header() {
+  link = Link(List.filled(70_000, 8), window: 1)
+  var sender = Compressor(link), receiver = Decompressor(link), rng = random.new(1)
+  var header = List<u8>()
+  for round in 0..120 {
+    if round < 40 { header = rng.bytes(link.header_size) } else { header[69_999] +%= 1 }
+    packet = sender.compress(0, header)
+    if round % 2 == 1 { deliver(edit receiver, packet, 0, header) }
+  }
+}
