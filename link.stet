@@ -1,5 +1,7 @@
 // What the two ends of a link agree on before they start.
 
+part proofs/link
+
 import crc
 import ./lsb { BitCount, Width }
 
@@ -15,10 +17,39 @@ const crc16 = crc.Crc.of(0x8408)       // HDLC's
 const crc32 = crc.Crc.of(0x82f6_3b78)  // iSCSI's
 
 internal fn Check.update(self, register: u32, bytes: [u8]) -> u32 {
+  claim never panics
+  claim terminates
+  claim result == @crc(register, bytes)
+
   match self {
     :crc8 => crc8.update_raw(register, bytes)
     :crc16 => crc16.update_raw(register, bytes)
     :crc32 => crc32.update_raw(register, bytes)
+  }
+}
+
+// The CRC as it's defined, a bit at a time.
+internal spec fn Check.crc(self, register: u32, bytes: [u8]) -> u32 {
+  opaque
+
+  claim if @fits(register) { @fits(result) } by { crc_fits(self, register, bytes, bytes.size) }
+
+  crc.Crc.register_after(register, @polynomial(), bytes, bytes.size)
+}
+
+spec fn Check.polynomial(self) -> u32 {
+  match self {
+    :crc8 => 0xe0
+    :crc16 => 0x8408
+    :crc32 => 0x82f6_3b78
+  }
+}
+
+internal spec fn Check.fits(self, register: u32) -> Bool {
+  match self {
+    :crc8 => register <= 0xff
+    :crc16 => register <= 0xffff
+    :crc32 => true
   }
 }
 
@@ -55,6 +86,25 @@ BadLink is Shown {
 // `at` counts bits from the start of the header.
 pub data Field { at: Size, width: Width }
 
+pub spec fn Field.end(self) -> Int { @at + @width }
+
+// Returns how many bits the first `count` fields take.
+pub spec fn bits_before(fields: [Field], count: Int) -> Int {
+  if 0 < count <= fields.size { fields[count - 1].end() } else { 0 }
+}
+
+// The fields follow one another, with no gap and no overlap, and take `bits` in all.
+spec fn is_layout(fields: [Field], bits: Int) -> Bool {
+  bits == bits_before(fields, fields.size)
+    and every i in 0..fields.size { fields[i].at == bits_before(fields, i) }
+}
+
+spec fn is_index(field_of_bit: [u32], fields: [Field]) -> Bool {
+  every bit, index in field_of_bit {
+    index < fields.size and fields[index].at <= bit < fields[index].end()
+  }
+}
+
 pub type Link {
   internal readonly fields: List<Field>,
   internal readonly field_of_bit: List<u32>,  // For each bit of the header, its field's index.
@@ -65,13 +115,34 @@ pub type Link {
   // The CRC of all of the above. Every check starts from it, so ends that disagree fail them.
   internal readonly fingerprint: u32,
 }
-  claim @fields.size >= 1
+  claim 1 <= @fields.size <= 8 * @header_size <= max_header_bits
   claim every field in @fields { field.at + field.width <= 8 * @header_size }
+  claim @field_of_bit.size == 8 * @header_size and @check.fits(@fingerprint)
+  claim is_covered(@fields, @field_of_bit)
+
+spec fn is_covered(fields: [Field], field_of_bit: [u32]) -> Bool {
+  opaque
+
+  is_layout(fields, field_of_bit.size) and is_index(field_of_bit, fields)
+}
 
 // `widths` has the size in bits of each of the header's fields, in order. Fields are big-endian.
 // `window` is how many packets of a flow may be lost in a row. Flows are numbered from 0.
 pub fn Link.new(widths: [Int], window: Int, flows: Int = 1, check: Check = :crc16) -> Link
     fails BadLink {
+  claim never panics
+  claim succeeds
+    == (widths.size >= 1
+      and (every width in widths { width >= 1 })
+      and widths.sum() <= max_header_bits
+      and widths.sum() % 8 == 0
+      and 0 <= window <= max_window
+      and 1 <= flows <= max_flows)
+  claim if succeeds {
+    8 * result.header_size == widths.sum()
+      and (result.window, result.flows, result.check) == (window, flows, check)
+  }
+
   if widths.is_empty() { fail :no_fields }
   if widths.find_where(width => width < 1) is some(index) { fail :empty_field(index) }
   if widths.sum(width => i128(width)) > max_header_bits { fail :too_large }
@@ -80,26 +151,65 @@ pub fn Link.new(widths: [Int], window: Int, flows: Int = 1, check: Check = :crc1
   if not (1 <= flows <= max_flows) { fail :bad_flow_count }
 
   fields = split_into_fields(widths)
+  fingerprint = fingerprint_of(fields, window, flows, check)
+  field_of_bit = field_of_each_bit(fields)
+  Link { fields, field_of_bit, header_size: widths.sum() / 8, window, flows, check, fingerprint }
+}
+
+fn fingerprint_of(fields: [Field], window: Int, flows: Int, check: Check) -> u32 {
+  proved require fields.size <= max_header_bits
+  proved require 0 <= window <= max_window, 1 <= flows <= max_flows
+
+  claim never panics
+  claim check.fits(result)
+
   var settings = fields.map(field => u8(field.width))
   settings.put_be16(u16(window))
   settings.put_be32(u32(flows - 1))
-  fingerprint = check.update(u32(lsb.mask(8 * check.size)), settings)
-  var field_of_bit = List<u32>()
-  for index, field in fields { field_of_bit.grow_by(field.width, u32(index)) }
-  Link { fields, field_of_bit, header_size: widths.sum() / 8, window, flows, check, fingerprint }
+  check.update(u32(lsb.mask(8 * check.size)), settings)
+}
+
+fn field_of_each_bit(fields: [Field]) -> List<u32> {
+  spec bits = bits_before(fields, fields.size)
+  proved require fields.size <= max_header_bits, is_layout(fields, bits)
+
+  claim never panics
+  claim result.size == bits and is_index(result, fields)
+
+  var indexes = List<u32>()
+  for index, field in fields {
+    invariant indexes.size == bits_before(fields, index) and is_index(indexes, fields)
+    invariant indexes.size <= 64 * index
+
+    indexes.grow_by(field.width, u32(index))
+  }
+
+  indexes
 }
 
 // A field of over 64 bits becomes several. Its lowest 64 stay together, in case it's a counter.
 fn split_into_fields(widths: [Int]) -> List<Field> {
   require every width in widths { width >= 1 }
 
-  claim result.size >= widths.size
+  proved require widths.sum() <= max_header_bits
+
+  claim never panics
+  claim widths.size <= result.size <= widths.sum()
   claim every field in result { field.at + field.width <= widths.sum() }
+  claim is_layout(result, widths.sum())
 
   var fields = List<Field>(), at = 0
-  for whole_width in widths {
+  for i, whole_width in widths {
+    invariant at == widths[..i].sum() and i <= fields.size <= at and is_layout(fields, at)
+    invariant every field in fields { field.end() <= at }
+
+    prove widths[..i + 1].sum() <= widths.sum()
     end = at + whole_width
     while at < end {
+      invariant at <= end and fields.size <= at and is_layout(fields, at)
+      invariant fields.size >= i + Int(at > end - whole_width)
+      invariant every field in fields { field.end() <= at }
+
       width = (end - at - 1) % 64 + 1
       fields.push(Field { at, width })
       at += width
