@@ -21,7 +21,9 @@ pub fn History.push(edit self, header: [u8]) {
 
   @previous = @newest
   @newest = (if @newest == 0 { @slots } else { @newest }) - 1
-  packing.each_word(header, (row, word) => { @rows[row * @slots + @newest] = word })
+  for row in 0..header.size.ceil_div(8) {
+    @rows[row * @slots + @newest] = packing.load_word(header, row)
+  }
 }
 
 // Begins with a header, as if it had always been that. Otherwise the learner would take the first
@@ -29,7 +31,9 @@ pub fn History.push(edit self, header: [u8]) {
 pub fn History.fill(edit self, header: [u8]) {
   require @fits(header)
 
-  packing.each_word(header, (row, word) => @rows[row * @slots..(row + 1) * @slots].fill(word))
+  for row in 0..header.size.ceil_div(8) {
+    @rows[row * @slots..(row + 1) * @slots].fill(packing.load_word(header, row))
+  }
 }
 
 pub fn History.fits(self, header: [u8]) -> Bool {

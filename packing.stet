@@ -1,11 +1,23 @@
 // Reads and writes fields of up to 64 bits, highest bit first. Packets are bytes. A stored header
 // is big-endian words, so that a field takes two aligned loads wherever it starts.
 
+part proofs/packing
+
 import cursor/bits
+import ./bitstring { is_set, number }
 import ./lsb { BitCount, Width, mask }
 
 // Returns how many words a header takes. The last is spare, so that every field's word has a next.
 pub fn word_count(byte_count: Size) -> Size { byte_count.ceil_div(8) + 1 }
+
+pub spec fn word_bit(words: [u64], at: Int) -> Bool {
+  opaque
+
+  0 <= at < 64 * words.size and has_bit(words[at / 64], 63 - at % 64)
+}
+
+// Returns one of a header's words.
+pub spec fn word_of(header: [u8], index: Int) -> u64 { number(header, 64 * index, 64) }
 
 // Returns the field that starts at bit `at`.
 pub fn get(words: [u64], at: Size, width: Width) -> u64 {
@@ -24,6 +36,21 @@ pub fn extract(high: u64, low: u64, at: Size, width: Width) -> u64 {
 pub fn flip(edit words: [u64], at: Size, width: Width, change: u64) {
   require at / 64 + 1 < words.size
 
+  claim every bit in 0..64 * words.size {
+    word_bit(words, bit)
+      == (word_bit(old words, bit) != (bit >= at and has_bit(change, at + width - 1 - bit)))
+  } by {
+    unfold word_bit(words, bit)
+    unfold word_bit(old words, bit)
+    placed_bits(at % 64, width, change, bit % 64)
+    xor_bit((old words)[at / 64], change <<% (64 - width) >> (at % 64), 63 - bit % 64)
+    xor_bit(
+      (old words)[at / 64 + 1],
+      change <<% (64 - width) <<% 1 <<% (63 - at % 64),
+      63 - bit % 64,
+    )
+  }
+
   shift = at % 64
   top = change <<% (64 - width)
   words[at / 64] ^= top >> shift
@@ -33,22 +60,50 @@ pub fn flip(edit words: [u64], at: Size, width: Width, change: u64) {
 pub fn set(edit words: [u64], at: Size, width: Width, value: u64) {
   require at / 64 + 1 < words.size
 
+  claim every bit in 0..64 * words.size {
+    word_bit(words, bit)
+      == if at <= bit < at + width {
+        has_bit(value, at + width - 1 - bit)
+      } else {
+        word_bit(old words, bit)
+      }
+  } by {
+    get_has_bits(old words, at, width)
+    xor_bit(value, get(old words, at, width), at + width - 1 - bit)
+  }
+
   flip(edit words, at, width, value ^ get(words, at, width))
 }
 
-// Calls `visit` with the index and value of each word of a header. The last is padded with zeros.
-pub fn each_word(bytes: [u8], visit: fn(Size, u64)) {
-  whole = bytes.size / 8
-  for i in 0..whole { visit(i, bytes.load_be64(8 * i)) }
-  if 8 * whole < bytes.size {
-    visit(whole, bytes[8 * whole..].load_le64_padded().swap_bytes())
+// Returns one of a header's words. The last is padded with zeros.
+pub inline fn load_word(header: [u8], index: Size) -> u64 {
+  require 8 * index < header.size
+
+  claim result == word_of(header, index)
+
+  if 8 * index + 8 <= header.size {
+    proof loaded_word(header, index)
+    header.load_be64(8 * index)
+  } else {
+    word = header[8 * index..].load_le64_padded()
+    proof swapped_word(header, index, word)
+    word.swap_bytes()
   }
 }
 
 pub fn to_bytes(words: [u64], edit bytes: [u8]) {
   require bytes.size == 8 * words.size
 
-  for i, word in words { bytes.store_be64(8 * i, word) }
+  claim every bit in 0..64 * words.size { is_set(bytes, bit) == word_bit(words, bit) } by {
+    loaded_bit(bytes, 8 * (bit / 64), bit % 64)
+    unfold word_bit(words, bit)
+  }
+
+  for i, word in words {
+    invariant every done in 0..i { bytes.load_be64(8 * done) == words[done] }
+
+    bytes.store_be64(8 * i, word)
+  }
 }
 
 // Writes packets into a buffer that's made once, which the library's growing writer can't do.

@@ -9,7 +9,7 @@ test "a field of any width is read and changed in any place" (seed: u32) {
   width = rng.between(1, 64)
   at = rng.between(0, 8 * before.size - width)
   var words = List.filled(word_count(before.size), u64(0))
-  each_word(before, (i, word) => { words[i] = word })
+  for i in 0..words.size - 1 { words[i] = load_word(before, i) }
 
   var value = u64(0)
   for bit in at..at + width { value = (value << 1) | bit_at(before, bit) }
