@@ -4,7 +4,7 @@
 part proofs/packing
 
 import cursor/bits
-import ./bitstring { is_set, number }
+import ./bitstring { bits_of, is_set, number }
 import ./lsb { BitCount, Width, mask }
 
 // Returns how many words a header takes. The last is spare, so that every field's word has a next.
@@ -112,8 +112,34 @@ pub type Writer {
   pub readonly position: Size = 0,  // In bits.
   recent: u64 = 0,                  // The bits that were written last.
 }
+  claim @position <= 8 * @buffer.size
+
+// In bits.
+pub spec fn Writer.capacity(self) -> Int { 8 * (@buffer.size - 8) }
+
+pub spec fn Writer.written(self) -> List<Bool> {
+  opaque
+
+  claim result.size == @position
+
+  range_list(0, @position).map(at => @bit(at))
+}
+
+// The last byte is read from `recent` until it's whole.
+spec fn Writer.bit(self, at: Int) -> Bool {
+  if at / 8 < @position / 8 { is_set(@buffer, at) } else { has_bit(@recent, @position - 1 - at) }
+}
+
+// Whether this is the writer `before`, once it has written those bits.
+pub spec fn Writer.appended(self, before: Writer, added: [Bool]) -> Bool {
+  @capacity() == before.capacity()
+    and @position == before.position + added.size
+    and @written() == before.written() + added
+}
 
 pub fn Writer.new(max_bytes: Size) -> Writer {
+  claim result.capacity() == 8 * max_bytes
+
   // Every write stores a whole word.
   Writer { buffer: List.filled(max_bytes + 8, u8(0)) }
 }
@@ -122,14 +148,28 @@ pub fn Writer.clear(edit self) { @position = 0 }
 
 // Writes the lowest `count` bits of the value.
 pub fn Writer.put(edit self, value: u64, count: BitCount) {
-  if count > 32 { @put_short(value >> 32, count - 32) }
+  claim @appended(old self, bits_of(value, count))
+
+  if count > 32 {
+    proof in_halves(value, count)
+    @put_short(value >> 32, count - 32)
+  }
+
   @put_short(value, min(count, 32))
 }
 
-pub fn Writer.put_flag(edit self, flag: Bool) { @put_short(u64(Int(flag)), 1) }
+pub spec fn flag_bits(flag: Bool) -> List<Bool> { bits_of(u64(Int(flag)), 1) }
+
+pub fn Writer.put_flag(edit self, flag: Bool) {
+  claim @appended(old self, flag_bits(flag))
+
+  @put_short(u64(Int(flag)), 1)
+}
 
 fn Writer.put_short(edit self, value: u64, count: BitCount) {
   require count <= 32
+
+  claim @appended(old self, bits_of(value, count)) by { stored(old self, self, value, count) }
 
   @recent = (@recent <<% count) | (value & mask(count))
   @buffer.store_be64(@position / 8, @recent <<% 1 <<% (63 - @position % 8 - count))
@@ -139,7 +179,27 @@ fn Writer.put_short(edit self, value: u64, count: BitCount) {
 // Returns the whole bytes that have been written.
 pub fn Writer.bytes(self) -> edit [u8] { @buffer[..@position / 8] }
 
+// Returns all the bytes that a reader reads from.
+pub spec fn source(reader: bits.Reader) -> [u8] {
+  var ahead = reader
+  ahead.skip(reader.remaining()) catch _ { return [] }
+  ahead.bytes_read()
+}
+
+// Whether this is the reader `before`, once it has read `count` bits.
+pub spec fn has_read(reader: bits.Reader, before: bits.Reader, count: Int) -> Bool {
+  source(reader) == source(before) and reader.position == before.position + count
+}
+
 pub fn read(edit reader: bits.Reader, count: BitCount) -> u64 {
+  spec bytes = source(old reader)
+  spec at = old reader.position
+  claim succeeds == (at + count <= 8 * bytes.size)
+  claim if succeeds {
+    has_read(reader, old reader, count) and result == number(bytes, at, count)
+  }
+
+  proof from_halves(bytes, at, count)
   high = if count > 32 { u64(reader.unsigned(count - 32)) } else { 0 }
   (high << 32) | u64(reader.unsigned(min(count, 32)))
 }

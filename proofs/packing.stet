@@ -124,3 +124,93 @@ proof fn swapped_word(header: [u8], index: Int, word: u64) {
 
   bitstring.same_bits(word.swap_bytes(), word_of(header, index))
 }
+
+proof fn in_halves(value: u64, count: BitCount) {
+  require count > 32
+
+  spec halves = bits_of(value >> 32, count - 32) + bits_of(value, 32)
+  claim bits_of(value, count) == halves
+
+  prove every i in 0..count { bits_of(value, count)[i] == halves[i] } by {
+    bitstring.bit_of(value, count, i)
+    right_bit(value, 32, count - 33 - i)
+    if i < count - 32 {
+      bitstring.bit_of(value >> 32, count - 32, i)
+    } else {
+      bitstring.bit_of(value, 32, i + 32 - count)
+    }
+  }
+}
+
+// What `put_short` does to the bits that have been written.
+proof fn stored(before: Writer, after: Writer, value: u64, count: BitCount) {
+  spec byte = before.position / 8
+  spec word = after.recent <<% 1 <<% (63 - before.position % 8 - count)
+
+  require count <= 32, after.position == before.position + count
+  require after.recent == (before.recent <<% count) | (value & mask(count))
+  require after.buffer[..byte] == before.buffer[..byte], after.buffer.load_be64(byte) == word
+
+  spec expected = before.written() + bits_of(value, count)
+  claim after.written() == expected
+
+  unfold before.written()
+  unfold after.written()
+  bitstring.masked_bits(value, count)
+  prove every at in 0..after.position { after.bit(at) == expected[at] } by {
+    if at < 8 * byte {
+      prove after.buffer[..byte][at / 8] == before.buffer[..byte][at / 8]
+      unfold is_set(after.buffer, at)
+      unfold is_set(before.buffer, at)
+    } else {
+      k = after.position - 1 - at
+      loaded_bit(after.buffer, byte, at - 8 * byte)
+      left_bit(after.recent <<% 1, 63 - before.position % 8 - count, 63 - at + 8 * byte)
+      left_bit(after.recent, 1, k + 1)
+      prove after.bit(at) == has_bit(after.recent, k)
+      or_bit(before.recent <<% count, value & mask(count), k)
+      left_bit(before.recent, count, k)
+      if at >= before.position { bitstring.bit_of(value, count, at - before.position) }
+    }
+  }
+}
+
+// The bytes that a writer gives have its bits, whatever is put after them.
+pub proof fn bytes_are_written(writer: Writer, rest: [u8]) {
+  require writer.position % 8 == 0
+
+  claim bitstring.has_bits(writer.bytes() + rest, 0, writer.written())
+
+  unfold bitstring.has_bits(writer.bytes() + rest, 0, writer.written())
+  unfold writer.written()
+  prove every at in 0..writer.position {
+    is_set(writer.bytes() + rest, at) == is_set(writer.buffer, at)
+  } by {
+    unfold is_set(writer.bytes() + rest, at)
+    unfold is_set(writer.buffer, at)
+  }
+}
+
+proof fn from_halves(bytes: [u8], at: Int, count: BitCount) {
+  spec extra = max(count - 32, 0)
+  spec high = number(bytes, at, extra)
+  spec low = number(bytes, at + extra, count - extra)
+  claim high == bits.number_at(bytes, at, extra) and high <= 0xffff_ffff
+  claim low == bits.number_at(bytes, at + extra, count - extra)
+  claim number(bytes, at, count) == (high <<% 32) | low
+
+  bitstring.number_is_the_librarys(bytes, at, extra)
+  bitstring.number_is_the_librarys(bytes, at + extra, count - extra)
+  bitstring.number_fits(bytes, at, extra)
+  bitstring.number_has_bits(bytes, at, extra)
+  bitstring.number_has_bits(bytes, at + extra, count - extra)
+  bitstring.number_has_bits(bytes, at, count)
+  prove every k in 0..64 {
+    has_bit(number(bytes, at, count), k) == has_bit((high <<% 32) | low, k)
+  } by {
+    or_bit(high <<% 32, low, k)
+    left_bit(high, 32, k)
+  }
+
+  bitstring.same_bits(number(bytes, at, count), (high <<% 32) | low)
+}
