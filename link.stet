@@ -119,6 +119,7 @@ pub type Link {
   claim every field in @fields { field.at + field.width <= 8 * @header_size }
   claim @field_of_bit.size == 8 * @header_size and @check.fits(@fingerprint)
   claim is_covered(@fields, @field_of_bit)
+  claim @fingerprint == settings_crc(@fields, @window, @flows, @check)
 
 spec fn is_covered(fields: [Field], field_of_bit: [u32]) -> Bool {
   opaque
@@ -156,12 +157,25 @@ pub fn Link.new(widths: [Int], window: Int, flows: Int = 1, check: Check = :crc1
   Link { fields, field_of_bit, header_size: widths.sum() / 8, window, flows, check, fingerprint }
 }
 
+spec fn settings_crc(fields: [Field], window: Int, flows: Int, check: Check) -> u32 {
+  opaque
+
+  require window >= 0, flows >= 1
+
+  widths = fields.map(field => u8(field.width))
+  settings = widths + big_endian_bytes(window, 2) + big_endian_bytes(flows - 1, 4)
+  check.crc(u32(lsb.mask(8 * check.size)), settings)
+}
+
 fn fingerprint_of(fields: [Field], window: Int, flows: Int, check: Check) -> u32 {
   proved require fields.size <= max_header_bits
   proved require 0 <= window <= max_window, 1 <= flows <= max_flows
 
   claim never panics
   claim check.fits(result)
+  claim result == settings_crc(fields, window, flows, check) by {
+    unfold settings_crc(fields, window, flows, check)
+  }
 
   var settings = fields.map(field => u8(field.width))
   settings.put_be16(u16(window))
