@@ -28,6 +28,8 @@ pub type Compressor {
   packet: Writer,
   alternative: Writer,  // Holds a refresh while it's compared with a delta.
 }
+  claim @flows.size == @link.flows
+  claim every flow in @flows { flow.suits(@link) }
 
 type Flow {
   number: Int,
@@ -45,6 +47,14 @@ type Flow {
   // While this is above 0, the receiver may have no context.
   refreshes_owed: Size,
   deltas_in_a_row: Int = 0,
+}
+
+spec fn Flow.suits(self, link: Link) -> Bool {
+  @history.suits(link)
+    and @patterns.suits(link)
+    and @trackers.size == link.fields.size
+    and @watched.size == packing.word_count(link.header_size)
+    and @patched.size == link.fields.size
 }
 
 type Tracker {
@@ -113,6 +123,8 @@ pub fn Compressor.refresh(edit self, flow: Int) fails BadInput {
 }
 
 fn Flow.new(link: Link, number: Int) -> Flow {
+  claim result.suits(link)
+
   Flow {
     number,
     history: History(link),
@@ -135,6 +147,10 @@ fn Flow.note_sent(edit self, is_refresh: Bool) {
 
 // Takes in the next header, and works out what each field needs.
 fn Flow.advance(edit self, link: Link, header: [u8]) {
+  proved require @suits(link), header.size == link.header_size
+
+  claim @suits(link)
+
   @sequence +%= 1
   if @is_started { @history.push(header) } else { @history.fill(header) }
   @is_started = true
@@ -160,6 +176,8 @@ fn Flow.advance(edit self, link: Link, header: [u8]) {
 
 // Works out what one field needs. Returns whether it has a new pattern.
 fn Flow.track(edit self, link: Link, index: Size, step: u64) -> Bool {
+  proved require @suits(link)
+
   field = link.fields[index]
   present = @patterns.of_field[index]
   edit tracker = @trackers[index]
@@ -191,6 +209,8 @@ fn Flow.track(edit self, link: Link, index: Size, step: u64) -> Bool {
 }
 
 fn Flow.write_refresh(self, edit writer: Writer, link: Link, check: u32) {
+  proved require @suits(link)
+
   writer.clear()
   writer.put_flag(true)
   writer.put(u64(@number), link.flow_bits())
@@ -206,6 +226,8 @@ fn Flow.write_refresh(self, edit writer: Writer, link: Link, check: u32) {
 }
 
 fn Flow.write_delta(self, edit writer: Writer, link: Link, check: u32) {
+  proved require @suits(link)
+
   writer.clear()
   writer.put_flag(false)
   writer.put(u64(@number), link.flow_bits())
