@@ -1,11 +1,14 @@
 // The sending end of a link.
 
+part proofs/tracking
+
+import ./bitstring
 import ./history { History }
 import ./learner { Learner }
-import ./link { Link }
+import ./link { Field, Link, bits_before }
 import ./lsb { BitCount }
 import ./packing { Writer }
-import ./patterns { Patterns }
+import ./patterns { Pattern, Patterns }
 import ./wire
 
 pub type BadInput = unknown_flow(Int) | wrong_size(Size)
@@ -29,7 +32,7 @@ pub type Compressor {
   alternative: Writer,  // Holds a refresh while it's compared with a delta.
 }
   claim @flows.size == @link.flows
-  claim every flow in @flows { flow.suits(@link) }
+  claim every number, flow in @flows { flow.number == number and flow.is_sound(@link) }
 
 type Flow {
   number: Int,
@@ -37,6 +40,8 @@ type Flow {
   sequence: u16 = 0,
   history: History,
   patterns: Patterns,
+  // The patterns that each reference has, newest first.
+  earlier_patterns: ProofOnly<List<List<Pattern>>>,
   trackers: List<Tracker>,
   // A mask over the header. It leaves out the settled constants, which are most fields, so that
   // they cost nothing until they change.
@@ -47,14 +52,6 @@ type Flow {
   // While this is above 0, the receiver may have no context.
   refreshes_owed: Size,
   deltas_in_a_row: Int = 0,
-}
-
-spec fn Flow.suits(self, link: Link) -> Bool {
-  @history.suits(link)
-    and @patterns.suits(link)
-    and @trackers.size == link.fields.size
-    and @watched.size == packing.word_count(link.header_size)
-    and @patched.size == link.fields.size
 }
 
 type Tracker {
@@ -123,12 +120,17 @@ pub fn Compressor.refresh(edit self, flow: Int) fails BadInput {
 }
 
 fn Flow.new(link: Link, number: Int) -> Flow {
-  claim result.suits(link)
+  proved require 0 <= number < link.flows
 
+  claim result.number == number and result.refreshes_owed == link.window + 1
+  claim result.is_sound(link)
+
+  patterns = Patterns(link, number)
   Flow {
     number,
     history: History(link),
-    patterns: Patterns(link, number),
+    earlier_patterns: proof_only(range_list(0, link.references()).map(_ => patterns.of_field)),
+    patterns,
     trackers: List.filled(link.fields.size, Tracker { learner: Learner() }),
     watched: List.filled(packing.word_count(link.header_size), u64(0)),
     patched: List.filled(link.fields.size, 0),
@@ -147,37 +149,92 @@ fn Flow.note_sent(edit self, is_refresh: Bool) {
 
 // Takes in the next header, and works out what each field needs.
 fn Flow.advance(edit self, link: Link, header: [u8]) {
-  proved require @suits(link), header.size == link.header_size
+  proved require @is_sound(link), header.size == link.header_size
 
-  claim @suits(link)
+  claim never panics
+  claim terminates
+  claim @is_sound(link) and @is_started
+  claim @history.headers[0] == header and @sequence == old @sequence +% 1
+  claim if old @is_started {
+    @history.headers[1..] == (old @history.headers)[..link.references()]
+  }
+
+  claim @earlier_patterns == [old @patterns.of_field] + (old @earlier_patterns)[..link.window]
 
   @sequence +%= 1
   if @is_started { @history.push(header) } else { @history.fill(header) }
+  @earlier_patterns = proof_only([@patterns.of_field] + @earlier_patterns[..link.window])
   @is_started = true
-  var has_new_pattern = false, next_bit = 0
   @patch_count = 0
+  proof falls_due(old self, self, link)
+  if @track_fields(link) { @patterns.summarize(link, @number) }
+}
+
+// Tracks each field that's watched or has changed. Returns whether any has a new pattern.
+fn Flow.track_fields(edit self, link: Link) -> Bool {
+  proved require @is_tracked(link, 0)
+
+  claim never panics
+  claim @is_tracked(link, link.fields.size)
+  claim result or @patterns.of_field == old @patterns.of_field
+
+  var has_new_pattern = false, next_bit = 0
+  spec var done = 0
   for word in 0..@watched.size - 1 {
+    invariant @is_tracked(link, done) and next_bit == bits_before(link.fields, done)
+    invariant has_new_pattern or @patterns.of_field == old @patterns.of_field
+    invariant every bit in next_bit..64 * word { not @is_pending(bit) }
+
     pending = @watched[word] | @history.changes(word)
+    proof pending_word(self, link, word)
     while next_bit < 64 * (word + 1) {
+      decreases max(64 * (word + 1) - next_bit, 0)
+      invariant @is_tracked(link, done) and next_bit == bits_before(link.fields, done)
+      invariant has_new_pattern or @patterns.of_field == old @patterns.of_field
+      invariant every bit in next_bit..64 * (word + 1) {
+        @is_pending(bit) == has_bit(pending, 64 * word + 63 - bit)
+      }
+
       // The fields that are done include one that began in the word before.
       left = pending & (u64.max_value() >> max(next_bit - 64 * word, 0))
+      proof first_pending(pending, word, next_bit)
       if left == 0 { break }
+      proof skips_to(self, link, done, 64 * word + left.leading_zeros())
       index = link.field_of_bit[64 * word + left.leading_zeros()]
       field = link.fields[index]
       next_bit = field.at + field.width
+      spec done = index + 1
       step = @history.step(field)
-      if @trackers[index].is_settled and step == @patterns.of_field[index].stride { continue }
+      if @trackers[index].is_settled and step == @patterns.of_field[index].stride {
+        proof skips_quiet(self, link, index, index + 1)
+        continue
+      }
+
       if @track(link, index, step) { has_new_pattern = true }
     }
   }
 
-  if has_new_pattern { @patterns.summarize(link, @number) }
+  proof skips_the_rest(self, link, done)
+  has_new_pattern
 }
 
 // Works out what one field needs. Returns whether it has a new pattern.
 fn Flow.track(edit self, link: Link, index: Size, step: u64) -> Bool {
-  proved require @suits(link)
+  proved require index < link.fields.size, @is_tracked(link, index)
+  proved require step == history.step_of(@history.headers, link.fields[index])
 
+  claim never panics
+  claim @is_tracked(link, index + 1) by {
+    unfold @view(link, index).is_current(link)
+    tracks_one(old self, self, link, index)
+  }
+
+  claim result or @patterns.of_field == old @patterns.of_field
+  claim every bit in link.fields[index].end()..64 * @watched.size {
+    packing.word_bit(@watched, bit) == packing.word_bit(old @watched, bit)
+  }
+
+  proof unfold @view(link, index).is_due(link)
   field = link.fields[index]
   present = @patterns.of_field[index]
   edit tracker = @trackers[index]
@@ -197,9 +254,11 @@ fn Flow.track(edit self, link: Link, index: Size, step: u64) -> Bool {
 
   tracker.is_patched = tracker.announcements_owed > 0
     or wire.takes_patch(link, field, pattern.usual_bits, tracker.needed)
+  spec listed = @patched[..@patch_count]
   if tracker.is_patched {
     @patched[@patch_count] = index
     @patch_count += 1
+    prove @patched[..@patch_count] == listed + [index]
   }
 
   tracker.is_settled = not tracker.is_patched and tracker.learner.is_settled(pattern)

@@ -29,6 +29,14 @@ type Review {
   cost_of_patches: Int = 0,
 }
 
+pub spec fn Learner.suits(self, link: Link, field: Field) -> Bool {
+  @review.packets < review_length(link)
+    and @review.most_needed <= field.width
+    // No field takes 256 bits.
+    and 0 <= @review.cost <= 256 * @review.packets
+    and 0 <= @review.cost_of_patches <= 256 * @review.packets
+}
+
 pub fn Learner.new() -> Learner { Learner {} }
 
 // Takes the field's next step, and the low bits that it needs under its present pattern. Returns
@@ -41,6 +49,12 @@ pub fn Learner.observe(
   step: u64,
   needed: BitCount,
 ) -> Pattern {
+  proved require @suits(link, field), pattern.fits(field)
+  proved require step <= lsb.mask(field.width), needed <= field.width
+
+  claim never panics
+  claim @suits(link, field) and result.fits(field)
+
   @run = if step == @step { min(@run + 1, steps_for_a_stride) } else { 1 }
   @step = step
 

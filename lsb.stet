@@ -57,3 +57,18 @@ proof fn fits_exactly(error: u64, width: Width, count: BitCount) {
   claim ((u64.wrap(signed(error, count)) & mask(width)) == (error & mask(width)))
     == (count >= miss(error, 0, width).bit_width()) by bits
 }
+
+pub proof fn needs_nothing(value: u64, guess: u64, width: Width) {
+  claim (bits_needed(value, guess, width) == 0) == ((value -% guess) & mask(width) == 0) by bits
+}
+
+// A guess that was exact still is, once it has taken the same step as the value.
+pub proof fn steps_together(value: u64, last: u64, guess: u64, width: Width) {
+  spec step = (value -% last) & mask(width)
+  claim if (last -% guess) & mask(width) == 0 { bits_needed(value, guess +% step, width) == 0 }
+
+  needs_nothing(value, guess +% step, width)
+  prove if (last -% guess) & mask(width) == 0 {
+    (value -% (guess +% step)) & mask(width) == 0
+  } by bits
+}

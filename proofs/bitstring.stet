@@ -122,3 +122,13 @@ proof fn doubled(value: u64, count: BitCount, bit: Bool) {
 
   claim (value <<% 1) | u64(Int(bit)) == 2 * value + Int(bit) by bits
 }
+
+pub proof fn same_numbers(a: [u8], b: [u8], at: Int, count: BitCount) {
+  require every bit in at..at + count { is_set(a, bit) == is_set(b, bit) }
+
+  claim number(a, at, count) == number(b, at, count)
+
+  number_has_bits(a, at, count)
+  number_has_bits(b, at, count)
+  same_bits(number(a, at, count), number(b, at, count))
+}

@@ -199,3 +199,55 @@ proof fn stores_field(history: History, age: Int, field: Field) {
   stores_word(history, age, field.at / 64 + 1)
   packing.extracts_number(history.headers[age], field.at, field.width)
 }
+
+pub proof fn constant_needs_nothing(headers: [List<u8>], field: Field) {
+  require headers.size >= 2, every header in headers { header == headers[0] }
+
+  claim is_fewest(0, headers, field, Pattern {})
+
+  prove every age in 1..headers.size { needed_from(headers, age, field, Pattern {}) == 0 } by {
+    unfold needed_from(headers, age, field, Pattern {})
+    lsb.needs_nothing(value_of(headers[0], field), value_of(headers[0], field), field.width)
+  }
+
+  prove needed_from(headers, 1, field, Pattern {}) == 0
+}
+
+// If every reference led to the last value, one more stride leads from them all to the next.
+pub proof fn stride_carries_on(
+  before: [List<u8>],
+  after: [List<u8>],
+  field: Field,
+  pattern: Pattern,
+) {
+  require 2 <= before.size <= 1 << 16,
+    after.size == before.size,
+    after[1..] == before[..before.size - 1]
+
+  claim if is_fewest(0, before, field, pattern) and step_of(after, field) == pattern.stride {
+    is_fewest(0, after, field, pattern)
+  }
+
+  if is_fewest(0, before, field, pattern) and step_of(after, field) == pattern.stride {
+    prove every age in 1..after.size { needed_from(after, age, field, pattern) == 0 } by {
+      prove after[1] == before[0] and after[age] == before[age - 1]
+      (value, last) = (value_of(after[0], field), value_of(before[0], field))
+      reference = value_of(after[age], field)
+      old_guess = pattern.guess(reference, u64.wrap(age - 1))
+      unfold needed_from(after, age, field, pattern)
+      if age > 1 { unfold needed_from(before, age - 1, field, pattern) }
+      lsb.needs_nothing(last, old_guess, field.width)
+      one_more_stride(pattern, reference, age)
+      lsb.steps_together(value, last, old_guess, field.width)
+    }
+
+    prove needed_from(after, 1, field, pattern) == 0
+  }
+}
+
+proof fn one_more_stride(pattern: Pattern, reference: u64, age: Int) {
+  require 0 < age <= 1 << 16
+
+  claim pattern.guess(reference, u64.wrap(age))
+    == pattern.guess(reference, u64.wrap(age - 1)) +% pattern.stride
+}

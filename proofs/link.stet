@@ -1,32 +1,57 @@
 part of link
 
 // Each field starts where the one before it ends.
-pub proof fn fields_adjoin(link: Link, index: Int) {
-  require 0 <= index < link.fields.size
+internal proof fn Link.adjoins(self, index: Int) {
+  require 0 <= index < @fields.size
 
-  claim link.fields[index].at == bits_before(link.fields, index)
-  claim bits_before(link.fields, link.fields.size) == 8 * link.header_size
+  claim @fields[index].at == bits_before(@fields, index)
+  claim bits_before(@fields, @fields.size) == 8 * @header_size
 
-  unfold is_covered(link.fields, link.field_of_bit)
+  unfold is_covered(@fields, @field_of_bit)
 }
 
-pub proof fn fields_are_in_order(link: Link, first: Int, second: Int) {
-  require 0 <= first < second < link.fields.size
+proof fn Link.is_in_order(self, first: Int, second: Int) {
+  require 0 <= first < second < @fields.size
   decreases second
 
-  claim link.fields[first].end() <= link.fields[second].at
+  claim @fields[first].end() <= @fields[second].at
 
-  fields_adjoin(link, second)
-  if first < second - 1 { fields_are_in_order(link, first, second - 1) }
+  @adjoins(second)
+  if first < second - 1 { @is_in_order(first, second - 1) }
 }
 
-pub proof fn bit_is_in_its_field(link: Link, bit: Int) {
-  require 0 <= bit < 8 * link.header_size
+// The first `count` fields have the bits before a boundary, and the rest have those after it.
+internal proof fn Link.is_split_at(self, count: Int) {
+  require 0 <= count <= @fields.size
 
-  spec index = link.field_of_bit[bit]
-  claim index < link.fields.size and link.fields[index].at <= bit < link.fields[index].end()
+  spec boundary = bits_before(@fields, count)
+  claim every index, field in @fields {
+    if index < count { field.end() <= boundary } else { boundary <= field.at }
+  } by {
+    if index < count - 1 { @is_in_order(index, count - 1) }
+    if 0 < count <= index { @is_in_order(count - 1, index) }
+  }
+}
 
-  unfold is_covered(link.fields, link.field_of_bit)
+internal proof fn Link.has_field_at(self, bit: Int) {
+  require 0 <= bit < 8 * @header_size
+
+  spec index = @field_of_bit[bit]
+  claim index < @fields.size and @fields[index].at <= bit < @fields[index].end()
+
+  unfold is_covered(@fields, @field_of_bit)
+}
+
+internal proof fn Link.has_bits(self, index: Int) {
+  require 0 <= index < @fields.size
+
+  claim every bit, owner in @field_of_bit {
+    (owner == index) == (@fields[index].at <= bit < @fields[index].end())
+  } by {
+    @has_field_at(bit)
+    if owner < index { @is_in_order(owner, index) }
+    if index < owner { @is_in_order(index, owner) }
+  }
 }
 
 proof fn crc_fits(check: Check, register: u32, bytes: [u8], count: Int) {

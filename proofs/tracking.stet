@@ -1,0 +1,339 @@
+// Why the sender always knows what each field needs, though it skips most of them.
+
+part of compressor
+
+// What holds of a flow between packets.
+spec fn Flow.is_sound(self, link: Link) -> Bool {
+  @suits(link)
+    and @patterns.is_summarized(link, @number)
+    and if @is_started { @is_tracked(link, link.fields.size) } else { @is_blank() }
+}
+
+spec fn Flow.suits(self, link: Link) -> Bool {
+  0 <= @number < link.flows
+    and @history.suits(link)
+    and @patterns.suits(link)
+    and @trackers.size == link.fields.size
+    and @watched.size == packing.word_count(link.header_size)
+    and @patch_count <= @patched.size
+    and @patched.size == link.fields.size
+    and @earlier_patterns.size == link.references()
+    and every each in @earlier_patterns { each.size == link.fields.size }
+}
+
+spec fn Flow.is_blank(self) -> Bool {
+  (every tracker in @trackers { tracker == Tracker { learner: Learner() } })
+    and (every pattern in @patterns.of_field { pattern.is_constant() })
+    and (every each in @earlier_patterns { each == @patterns.of_field })
+    and every word in @watched { word == 0 }
+}
+
+// The first `done` fields have been brought up to the newest header, and the rest are one behind.
+spec fn Flow.is_tracked(self, link: Link, done: Int) -> Bool {
+  @suits(link)
+    and @patch_count <= done <= link.fields.size
+    and lists_patched(@patched[..@patch_count], @trackers, done)
+    and is_watching(@watched, link, @trackers, @patterns.of_field)
+    and every index in 0..link.fields.size {
+      if index < done {
+        @view(link, index).is_current(link)
+      } else {
+        @view(link, index).is_due(link)
+      }
+    }
+}
+
+spec fn lists_patched(indexes: [Size], trackers: [Tracker], count: Int) -> Bool {
+  opaque
+
+  count <= trackers.size
+    and patterns.is_ascending(indexes, count)
+    and every index in 0..count { indexes.has(index) == trackers[index].is_patched }
+}
+
+spec fn is_watching(watched: [u64], link: Link, trackers: [Tracker], of_field: [Pattern]) -> Bool {
+  opaque
+
+  every bit in 0..64 * watched.size {
+    packing.word_bit(watched, bit)
+      == (link.field_of_bit.get(bit) is some(index) and needs_watching(trackers, of_field, index))
+  }
+}
+
+spec fn needs_watching(trackers: [Tracker], of_field: [Pattern], index: Int) -> Bool {
+  0 <= index < min(trackers.size, of_field.size)
+    and not (trackers[index].is_settled and of_field[index].is_constant())
+}
+
+spec fn Flow.is_pending(self, bit: Int) -> Bool {
+  packing.word_bit(@watched, bit)
+    or bitstring.is_set(@history.headers[0], bit) != bitstring.is_set(@history.headers[1], bit)
+}
+
+// All that a flow knows of one field.
+spec data View {
+  index: Int,
+  field: Field,
+  tracker: Tracker,
+  pattern: Pattern,
+  headers: List<List<u8>>,
+  earlier_patterns: List<List<Pattern>>,
+}
+
+spec fn Flow.view(self, link: Link, index: Int) -> View {
+  require @suits(link), 0 <= index < link.fields.size
+
+  View {
+    index,
+    field: link.fields[index],
+    tracker: @trackers[index],
+    pattern: @patterns.of_field[index],
+    headers: @history.headers,
+    earlier_patterns: @earlier_patterns,
+  }
+}
+
+spec fn View.is_current(self, link: Link) -> Bool {
+  opaque
+
+  @is_consistent(link)
+    and history.is_fewest(@tracker.needed, @headers, @field, @pattern)
+    and @owes(@tracker.announcements_owed)
+}
+
+spec fn View.is_due(self, link: Link) -> Bool {
+  opaque
+
+  @is_consistent(link)
+    and (if @tracker.needed == 0 and @keeps_stride() {
+      history.is_fewest(0, @headers, @field, @pattern)
+    } else {
+      true
+    })
+    and @earlier_patterns.first()?.get(@index) == @pattern
+    and @owes(max(@tracker.announcements_owed - 1, 0))
+}
+
+spec fn View.is_consistent(self, link: Link) -> Bool {
+  takes_patch = wire.takes_patch(link, @field, @pattern.usual_bits, @tracker.needed)
+  @pattern.fits(@field)
+    and @tracker.needed <= @field.width
+    and @tracker.learner.suits(link, @field)
+    and @tracker.is_patched == (@tracker.announcements_owed > 0 or takes_patch)
+    and (not @tracker.is_settled or (not @tracker.is_patched and @pattern.usual_bits == 0))
+}
+
+spec fn View.keeps_stride(self) -> Bool {
+  @headers.size >= 2 and history.step_of(@headers, @field) == @pattern.stride
+}
+
+// The newest reference that has another pattern leaves the window in that many packets.
+spec fn View.owes(self, owed: Int) -> Bool {
+  agreeing = @earlier_patterns.size - owed
+  0 <= agreeing <= @earlier_patterns.size
+    and (every back in 0..agreeing { @earlier_patterns[back].get(@index) == @pattern })
+    and (owed == 0 or @earlier_patterns[agreeing].get(@index) != @pattern)
+}
+
+// A new header leaves every field one behind.
+proof fn falls_due(before: Flow, after: Flow, link: Link) {
+  spec headers = after.history.headers
+
+  require before.is_sound(link), after.suits(link), after.patch_count == 0
+  require after.trackers == before.trackers, after.watched == before.watched
+  require after.patterns.of_field == before.patterns.of_field
+  require after.earlier_patterns
+    == [before.patterns.of_field] + before.earlier_patterns[..link.window]
+  require if before.is_started {
+    headers[1..] == before.history.headers[..link.references()]
+  } else {
+    every header in headers { header == headers[0] }
+  }
+
+  claim after.is_tracked(link, 0)
+
+  unfold lists_patched(after.patched[..0], after.trackers, 0)
+  if not before.is_started {
+    unfold is_watching(after.watched, link, after.trackers, after.patterns.of_field)
+    prove every bit in 0..64 * after.watched.size { not packing.word_bit(after.watched, bit) } by {
+      unfold packing.word_bit(after.watched, bit)
+    }
+  }
+
+  prove every index in 0..link.fields.size { after.view(link, index).is_due(link) } by {
+    view = after.view(link, index)
+    unfold view.is_due(link)
+    if before.is_started {
+      unfold before.view(link, index).is_current(link)
+      history.stride_carries_on(before.history.headers, headers, view.field, view.pattern)
+    } else {
+      history.constant_needs_nothing(headers, view.field)
+    }
+  }
+}
+
+proof fn tracks_one(before: Flow, after: Flow, link: Link, index: Int) {
+  require 0 <= index < link.fields.size, before.is_tracked(link, index), after.suits(link)
+  require after.history.headers == before.history.headers
+  require after.earlier_patterns == before.earlier_patterns
+  require every other in 0..link.fields.size {
+    other == index
+      or (after.trackers[other] == before.trackers[other]
+        and after.patterns.of_field[other] == before.patterns.of_field[other])
+  }
+
+  require after.view(link, index).is_current(link)
+  require after.patched[..after.patch_count]
+    == before.patched[..before.patch_count]
+      + if after.trackers[index].is_patched { [index] } else { [] }
+  require every bit in 0..64 * after.watched.size {
+    packing.word_bit(after.watched, bit)
+      == if link.fields[index].at <= bit < link.fields[index].end() {
+        needs_watching(after.trackers, after.patterns.of_field, index)
+      } else {
+        packing.word_bit(before.watched, bit)
+      }
+  }
+
+  claim after.is_tracked(link, index + 1)
+
+  unfold lists_patched(before.patched[..before.patch_count], before.trackers, index)
+  unfold lists_patched(after.patched[..after.patch_count], after.trackers, index + 1)
+  unfold is_watching(before.watched, link, before.trackers, before.patterns.of_field)
+  unfold is_watching(after.watched, link, after.trackers, after.patterns.of_field)
+  link.has_bits(index)
+  prove lists_patched(after.patched[..after.patch_count], after.trackers, index + 1)
+  prove is_watching(after.watched, link, after.trackers, after.patterns.of_field)
+  prove every other in 0..link.fields.size {
+    other == index or after.view(link, other) == before.view(link, other)
+  }
+}
+
+proof fn pending_word(flow: Flow, link: Link, word: Int) {
+  require flow.suits(link), 0 <= word < flow.watched.size
+
+  spec headers = flow.history.headers
+  spec changes = packing.word_of(headers[0], word) ^ packing.word_of(headers[1], word)
+  claim every bit in 64 * word..64 * (word + 1) {
+    flow.is_pending(bit) == has_bit(flow.watched[word] | changes, 64 * word + 63 - bit)
+  } by {
+    k = 64 * word + 63 - bit
+    unfold packing.word_bit(flow.watched, bit)
+    packing.or_bit(flow.watched[word], changes, k)
+    packing.xor_bit(packing.word_of(headers[0], word), packing.word_of(headers[1], word), k)
+    bitstring.number_has_bits(headers[0], 64 * word, 64)
+    bitstring.number_has_bits(headers[1], 64 * word, 64)
+  }
+}
+
+// The search finds the first pending bit from `next_bit` on, or the end of the word.
+proof fn first_pending(pending: u64, word: Int, next_bit: Int) {
+  require next_bit < 64 * (word + 1)
+
+  spec from = max(next_bit - 64 * word, 0)
+  spec left = pending & (u64.max_value() >> from)
+  spec zeros = left.leading_zeros()
+  claim if left == 0 { zeros == 64 } else { from <= zeros < 64 and has_bit(pending, 63 - zeros) }
+  claim every bit in next_bit..64 * word + zeros { not has_bit(pending, 64 * word + 63 - bit) } by {
+    if bit >= 64 * word { leading_bit(pending, from, bit - 64 * word) }
+  }
+
+  leading_bit(pending, from, 0)
+}
+
+proof fn leading_bit(pending: u64, from: Int, k: Int) {
+  require 0 <= from < 64, 0 <= k < 64
+
+  spec left = pending & (u64.max_value() >> from)
+  spec zeros = left.leading_zeros()
+  claim if left == 0 {
+    zeros == 64
+  } else {
+    from <= zeros < 64 and has_bit(pending, 63 - zeros)
+  } by bits
+
+  claim if from <= k < zeros { not has_bit(pending, 63 - k) } by bits
+}
+
+// A settled field that keeps to its stride is already up to date.
+proof fn skips_quiet(flow: Flow, link: Link, done: Int, next: Int) {
+  require flow.is_tracked(link, done), done <= next <= link.fields.size
+  require every index in done..next {
+    flow.trackers[index].is_settled and flow.view(link, index).keeps_stride()
+  }
+
+  claim flow.is_tracked(link, next)
+
+  prove every index in done..next {
+    flow.view(link, index).is_current(link) and not flow.trackers[index].is_patched
+  } by {
+    unfold flow.view(link, index).is_due(link)
+    unfold flow.view(link, index).is_current(link)
+  }
+
+  unfold lists_patched(flow.patched[..flow.patch_count], flow.trackers, done)
+  unfold lists_patched(flow.patched[..flow.patch_count], flow.trackers, next)
+}
+
+// A field with no pending bit is a settled constant that hasn't changed.
+proof fn is_quiet(flow: Flow, link: Link, index: Int) {
+  require flow.suits(link), 0 <= index < link.fields.size
+  require is_watching(flow.watched, link, flow.trackers, flow.patterns.of_field)
+  require every bit in link.fields[index].at..link.fields[index].end() { not flow.is_pending(bit) }
+
+  claim flow.trackers[index].is_settled and flow.view(link, index).keeps_stride()
+
+  field = link.fields[index]
+  link.has_bits(index)
+  unfold is_watching(flow.watched, link, flow.trackers, flow.patterns.of_field)
+  prove not flow.is_pending(field.at)
+  bitstring.same_numbers(flow.history.headers[0], flow.history.headers[1], field.at, field.width)
+}
+
+// The fields before the first pending bit can be skipped.
+proof fn skips_to(flow: Flow, link: Link, done: Int, found: Int) {
+  require flow.is_tracked(link, done),
+    bits_before(link.fields, done) <= found < 64 * flow.watched.size
+  require flow.is_pending(found)
+  require every bit in bits_before(link.fields, done)..found { not flow.is_pending(bit) }
+
+  claim found < 8 * link.header_size
+
+  spec next = link.field_of_bit[found]
+  claim done <= next < link.fields.size and found < link.fields[next].end()
+  claim flow.is_tracked(link, next)
+
+  unfold is_watching(flow.watched, link, flow.trackers, flow.patterns.of_field)
+  unfold bitstring.is_set(flow.history.headers[0], found)
+  unfold bitstring.is_set(flow.history.headers[1], found)
+  prove found < 8 * link.header_size
+  link.has_field_at(found)
+  link.is_split_at(done)
+  link.is_split_at(next)
+  link.adjoins(next)
+  prove every index in done..next {
+    flow.trackers[index].is_settled and flow.view(link, index).keeps_stride()
+  } by {
+    is_quiet(flow, link, index)
+  }
+
+  skips_quiet(flow, link, done, next)
+}
+
+proof fn skips_the_rest(flow: Flow, link: Link, done: Int) {
+  require flow.is_tracked(link, done)
+  require every bit in bits_before(link.fields, done)..8 * link.header_size {
+    not flow.is_pending(bit)
+  }
+
+  claim flow.is_tracked(link, link.fields.size)
+
+  link.is_split_at(done)
+  prove every index in done..link.fields.size {
+    flow.trackers[index].is_settled and flow.view(link, index).keeps_stride()
+  } by {
+    is_quiet(flow, link, index)
+  }
+
+  skips_quiet(flow, link, done, link.fields.size)
+}
