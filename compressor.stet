@@ -1,8 +1,9 @@
 // The sending end of a link.
 
-part proofs/tracking
+part proofs/sending, proofs/tracking
 
 import ./bitstring
+import ./format { Message, Patch, Snapshot, passed }
 import ./history { History }
 import ./learner { Learner }
 import ./link { Field, Link, bits_before }
@@ -268,30 +269,78 @@ fn Flow.track(edit self, link: Link, index: Size, step: u64) -> Bool {
 }
 
 fn Flow.write_refresh(self, edit writer: Writer, link: Link, check: u32) {
-  proved require @suits(link)
+  spec message = @message(true)
+  proved require @is_sound(link), @is_started, check == message.next.check(link)
 
+  claim writer.capacity() == old writer.capacity()
+  claim message.suits(link) and writer.written() == message.bits(link)
+
+  proof lists_its_parts(self, link, true)
   writer.clear()
   writer.put_flag(true)
   writer.put(u64(@number), link.flow_bits())
   writer.put(@sequence, 16)
-  for field in link.fields { writer.put(@history.value(field), field.width) }
-  for index in @patterns.moving() {
+  spec opened = writer
+  for index, field in link.fields {
+    invariant writer.appended(opened, message.parts(link, :values, index))
+
+    proof {
+      message.adds_part(link, :values, index)
+      unfold message.part(link, :values, index)
+    }
+
+    writer.put(@history.value(field), field.width)
+  }
+
+  spec before_list = writer
+  for i, index in @patterns.moving() {
+    invariant passed(@patterns.moving(), i) <= link.fields.size
+    invariant writer.appended(
+      before_list,
+      message.parts(link, :patterns, passed(@patterns.moving(), i)),
+    )
+
+    proof {
+      message.skips_unlisted(link, :patterns, @patterns.moving(), i)
+      message.adds_part(link, :patterns, index)
+      unfold message.part(link, :patterns, index)
+    }
+
     wire.put_item(edit writer, link, index)
     wire.put_pattern(edit writer, link.fields[index], @patterns.of_field[index])
   }
 
+  proof message.skips_unlisted(link, :patterns, @patterns.moving(), @patterns.moving().size)
   wire.put_list_end(edit writer)
+  prove writer.written() == message.body(link)
+  proof unfold message.bits(link)
   wire.put_ending(edit writer, link, @sequence, check)
 }
 
 fn Flow.write_delta(self, edit writer: Writer, link: Link, check: u32) {
-  proved require @suits(link)
+  spec message = @message(false)
+  spec patched = @patched[..@patch_count]
+  proved require @is_sound(link), @is_started, check == message.next.check(link)
 
+  claim writer.capacity() == old writer.capacity()
+  claim message.suits(link) and writer.written() == message.bits(link)
+
+  proof lists_its_parts(self, link, false)
   writer.clear()
   writer.put_flag(false)
   writer.put(u64(@number), link.flow_bits())
   writer.put(@sequence, link.sequence_bits())
-  for index in @patched[..@patch_count] {
+  spec opened = writer
+  for i, index in @patched[..@patch_count] {
+    invariant passed(patched, i) <= link.fields.size
+    invariant writer.appended(opened, message.parts(link, :patches, passed(patched, i)))
+
+    proof {
+      message.skips_unlisted(link, :patches, patched, i)
+      message.adds_part(link, :patches, index)
+      unfold message.part(link, :patches, index)
+    }
+
     field = link.fields[index]
     tracker = @trackers[index]
     has_pattern = tracker.announcements_owed > 0
@@ -305,11 +354,28 @@ fn Flow.write_delta(self, edit writer: Writer, link: Link, check: u32) {
     writer.put(@history.value(field), tracker.needed)
   }
 
+  proof message.skips_unlisted(link, :patches, patched, patched.size)
   wire.put_list_end(edit writer)
-  for index in @patterns.moving() {
+  spec after_list = writer
+  for i, index in @patterns.moving() {
+    invariant passed(@patterns.moving(), i) <= link.fields.size
+    invariant writer.appended(
+      after_list,
+      message.parts(link, :usual_bits, passed(@patterns.moving(), i)),
+    )
+
+    proof {
+      message.skips_unlisted(link, :usual_bits, @patterns.moving(), i)
+      message.adds_part(link, :usual_bits, index)
+      unfold message.part(link, :usual_bits, index)
+    }
+
     if @trackers[index].is_patched { continue }
     writer.put(@history.value(link.fields[index]), @patterns.of_field[index].usual_bits)
   }
 
+  proof message.skips_unlisted(link, :usual_bits, @patterns.moving(), @patterns.moving().size)
+  prove writer.written() == message.body(link)
+  proof unfold message.bits(link)
   wire.put_ending(edit writer, link, @sequence, check)
 }

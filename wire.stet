@@ -31,6 +31,7 @@
 // patterns, the sequence and the header.
 
 import cursor/bits
+import ./format { Message }
 import ./link { Field, Link }
 import ./lsb { BitCount }
 import ./packing { Writer }
@@ -53,6 +54,14 @@ Refused is Shown {
 
 // Returns the most bytes that a compressed header can take.
 pub fn max_size(link: Link) -> Size {
+  claim never panics
+  claim every message: Message {
+    if message.suits(link) { message.bits(link).size <= 8 * result }
+  } by {
+    message.is_bounded(link)
+    unfold message.bits(link)
+  }
+
   items = link.fields.sum(field => 2 + link.index_bits() + 3 * count_bits(field) + 2 * field.width)
   (1 + link.flow_bits() + 16 + items + 1).ceil_div(8) + link.check.size
 }
@@ -77,6 +86,11 @@ pub fn field_size(link: Link, field: Field, usual_bits: BitCount, needed: BitCou
 }
 
 pub fn put_item(edit writer: Writer, link: Link, index: Size) {
+  proved require index < link.fields.size
+
+  claim writer.appended(old writer, format.item_bits(link, index))
+
+  proof format.item_is_one_number(link, index)
   writer.put((u64(1) << link.index_bits()) | u64(index), 1 + link.index_bits())
 }
 
@@ -110,6 +124,9 @@ pub fn read_count(edit reader: bits.Reader, field: Field) -> BitCount {
 fn count_bits(field: Field) -> BitCount { field.width.bit_width() }
 
 pub fn put_pattern(edit writer: Writer, field: Field, pattern: Pattern) {
+  claim writer.appended(old writer, format.pattern_bits(field, pattern))
+
+  proof unfold format.pattern_bits(field, pattern)
   stride_bits = lsb.bits_needed(pattern.stride, 0, field.width)
   put_count(edit writer, field, stride_bits)
   writer.put(pattern.stride, stride_bits)
@@ -123,10 +140,16 @@ pub fn read_pattern(edit reader: bits.Reader, field: Field) -> Pattern {
 }
 
 pub fn check_of(link: Link, patterns: Patterns, sequence: u16, header: [u8]) -> u32 {
+  claim result
+    == link.check.crc(link.check.crc(patterns.digest, big_endian_bytes(sequence, 2)), header)
+
+  prove sequence.be_bytes() == big_endian_bytes(sequence, 2)
   link.check.update(link.check.update(patterns.digest, sequence.be_bytes()), header)
 }
 
 pub fn put_ending(edit writer: Writer, link: Link, sequence: u16, check: u32) {
+  claim writer.appended(old writer, format.ending_bits(link, old writer.position, sequence, check))
+
   writer.put(u64(sequence) >> link.sequence_bits(), padding_after(writer.position))
   writer.put(check, 8 * link.check.size)
 }
