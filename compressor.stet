@@ -34,6 +34,7 @@ pub type Compressor {
 }
   claim @flows.size == @link.flows
   claim every number, flow in @flows { flow.number == number and flow.is_sound(@link) }
+  claim wire.is_enough(@link, @packet.capacity()) and @alternative.capacity() == @packet.capacity()
 
 type Flow {
   number: Int,
@@ -52,7 +53,8 @@ type Flow {
   patch_count: Size = 0,
   // While this is above 0, the receiver may have no context.
   refreshes_owed: Size,
-  deltas_in_a_row: Int = 0,
+  // This is only compared with the interval, so it can stop at the largest one.
+  deltas_in_a_row: Int where it >= 0 = 0,
 }
 
 type Tracker {
@@ -69,6 +71,8 @@ type Tracker {
 // At least one in every `refresh_every` packets of a flow is a refresh, so that it recovers from a
 // long outage by itself. Pass none if the receiver can ask for refreshes.
 pub fn Compressor.new(take link: Link, refresh_every: RefreshInterval? = 128) -> Compressor {
+  claim never panics
+
   Compressor {
     refresh_every,
     flows: List.filled_by(link.flows, number => Flow(link, number)),
@@ -86,6 +90,8 @@ pub fn Compressor.compress(edit self, flow: Int, header: [u8]) -> edit [u8] fail
 
 fn Compressor.write_packet(edit self, flow: Int, header: [u8]) fails BadInput {
   claim never allocates
+  claim never panics
+  claim terminates
   claim fails == (header.size != @link.header_size or not (0 <= flow < @flows.size))
   claim every other in 0..@flows.size {
     (succeeds and other == flow) or identical(@flows[other], (old @flows)[other])
@@ -116,6 +122,8 @@ fn Compressor.write_packet(edit self, flow: Int, header: [u8]) fails BadInput {
 // Makes a flow's next packets refreshes, and enough of them that one outlasts a window of losses.
 // Call it when the receiver is known to have lost its context.
 pub fn Compressor.refresh(edit self, flow: Int) fails BadInput {
+  claim never panics
+
   edit context = @flows.get(flow) else fail :unknown_flow(flow)
   context.refreshes_owed = @link.references()
 }
@@ -145,7 +153,7 @@ fn Flow.is_refresh_due(self, refresh_every: RefreshInterval?) -> Bool {
 
 fn Flow.note_sent(edit self, is_refresh: Bool) {
   if @refreshes_owed > 0 { @refreshes_owed -= 1 }
-  @deltas_in_a_row = if is_refresh { 0 } else { @deltas_in_a_row + 1 }
+  @deltas_in_a_row = if is_refresh { 0 } else { @deltas_in_a_row.saturating_add(1) }
 }
 
 // Takes in the next header, and works out what each field needs.
@@ -271,11 +279,18 @@ fn Flow.track(edit self, link: Link, index: Size, step: u64) -> Bool {
 fn Flow.write_refresh(self, edit writer: Writer, link: Link, check: u32) {
   spec message = @message(true)
   proved require @is_sound(link), @is_started, check == message.next.check(link)
+  proved require wire.is_enough(link, writer.capacity())
 
+  claim never panics
   claim writer.capacity() == old writer.capacity()
   claim message.suits(link) and writer.written() == message.bits(link)
 
-  proof lists_its_parts(self, link, true)
+  proof {
+    lists_its_parts(self, link, true)
+    wire.has_room_for(link, writer.capacity(), message)
+    unfold message.bits(link)
+  }
+
   writer.clear()
   writer.put_flag(true)
   writer.put(u64(@number), link.flow_bits())
@@ -313,7 +328,6 @@ fn Flow.write_refresh(self, edit writer: Writer, link: Link, check: u32) {
   proof message.skips_unlisted(link, :patterns, @patterns.moving(), @patterns.moving().size)
   wire.put_list_end(edit writer)
   prove writer.written() == message.body(link)
-  proof unfold message.bits(link)
   wire.put_ending(edit writer, link, @sequence, check)
 }
 
@@ -321,11 +335,18 @@ fn Flow.write_delta(self, edit writer: Writer, link: Link, check: u32) {
   spec message = @message(false)
   spec patched = @patched[..@patch_count]
   proved require @is_sound(link), @is_started, check == message.next.check(link)
+  proved require wire.is_enough(link, writer.capacity())
 
+  claim never panics
   claim writer.capacity() == old writer.capacity()
   claim message.suits(link) and writer.written() == message.bits(link)
 
-  proof lists_its_parts(self, link, false)
+  proof {
+    lists_its_parts(self, link, false)
+    wire.has_room_for(link, writer.capacity(), message)
+    unfold message.bits(link)
+  }
+
   writer.clear()
   writer.put_flag(false)
   writer.put(u64(@number), link.flow_bits())
@@ -376,6 +397,5 @@ fn Flow.write_delta(self, edit writer: Writer, link: Link, check: u32) {
 
   proof message.skips_unlisted(link, :usual_bits, @patterns.moving(), @patterns.moving().size)
   prove writer.written() == message.body(link)
-  proof unfold message.bits(link)
   wire.put_ending(edit writer, link, @sequence, check)
 }

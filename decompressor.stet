@@ -41,6 +41,8 @@ spec fn Draft.suits(self, link: Link) -> Bool {
 }
 
 pub fn Decompressor.new(take link: Link) -> Decompressor {
+  claim never panics
+
   words = List.filled(packing.word_count(link.header_size), u64(0))
   Decompressor {
     contexts: List.filled_by(link.flows, flow => Context { words, patterns: Patterns(link, flow) }),

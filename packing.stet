@@ -130,6 +130,8 @@ spec fn Writer.bit(self, at: Int) -> Bool {
   if at / 8 < @position / 8 { is_set(@buffer, at) } else { has_bit(@recent, @position - 1 - at) }
 }
 
+pub spec fn Writer.has_room(self, count: Int) -> Bool { @position + count <= @capacity() }
+
 // Whether this is the writer `before`, once it has written those bits.
 pub spec fn Writer.appended(self, before: Writer, added: [Bool]) -> Bool {
   @capacity() == before.capacity()
@@ -148,6 +150,9 @@ pub fn Writer.clear(edit self) { @position = 0 }
 
 // Writes the lowest `count` bits of the value.
 pub fn Writer.put(edit self, value: u64, count: BitCount) {
+  proved require @has_room(count)
+
+  claim never panics
   claim @appended(old self, bits_of(value, count))
 
   if count > 32 {
@@ -161,6 +166,9 @@ pub fn Writer.put(edit self, value: u64, count: BitCount) {
 pub spec fn flag_bits(flag: Bool) -> List<Bool> { bits_of(u64(Int(flag)), 1) }
 
 pub fn Writer.put_flag(edit self, flag: Bool) {
+  proved require @has_room(1)
+
+  claim never panics
   claim @appended(old self, flag_bits(flag))
 
   @put_short(u64(Int(flag)), 1)
@@ -168,7 +176,9 @@ pub fn Writer.put_flag(edit self, flag: Bool) {
 
 fn Writer.put_short(edit self, value: u64, count: BitCount) {
   require count <= 32
+  proved require @has_room(count)
 
+  claim never panics
   claim @appended(old self, bits_of(value, count)) by { stored(old self, self, value, count) }
 
   @recent = (@recent <<% count) | (value & mask(count))

@@ -55,15 +55,36 @@ Refused is Shown {
 // Returns the most bytes that a compressed header can take.
 pub fn max_size(link: Link) -> Size {
   claim never panics
-  claim every message: Message {
-    if message.suits(link) { message.bits(link).size <= 8 * result }
-  } by {
-    message.is_bounded(link)
-    unfold message.bits(link)
+  claim is_enough(link, 8 * result) by {
+    prove every message: Message {
+      not message.suits(link) or message.bits(link).size <= 8 * result
+    } by {
+      if message.suits(link) {
+        message.is_bounded(link)
+        unfold message.bits(link)
+      }
+    }
+
+    unfold is_enough(link, 8 * result)
   }
 
   items = link.fields.sum(field => 2 + link.index_bits() + 3 * count_bits(field) + 2 * field.width)
   (1 + link.flow_bits() + 16 + items + 1).ceil_div(8) + link.check.size
+}
+
+// Whether every packet of the link fits in that many bits.
+pub spec fn is_enough(link: Link, size: Int) -> Bool {
+  opaque
+
+  every message: Message { not message.suits(link) or message.bits(link).size <= size }
+}
+
+pub proof fn has_room_for(link: Link, size: Int, message: Message) {
+  require is_enough(link, size), message.suits(link)
+
+  claim message.bits(link).size <= size
+
+  unfold is_enough(link, size)
 }
 
 // Returns how many bits a patch takes, if it has no pattern.
@@ -86,15 +107,20 @@ pub fn field_size(link: Link, field: Field, usual_bits: BitCount, needed: BitCou
 }
 
 pub fn put_item(edit writer: Writer, link: Link, index: Size) {
-  proved require index < link.fields.size
+  proved require index < link.fields.size, writer.has_room(1 + link.index_bits())
 
+  claim never panics
   claim writer.appended(old writer, format.item_bits(link, index))
 
   proof format.item_is_one_number(link, index)
   writer.put((u64(1) << link.index_bits()) | u64(index), 1 + link.index_bits())
 }
 
-pub fn put_list_end(edit writer: Writer) { writer.put_flag(false) }
+pub fn put_list_end(edit writer: Writer) {
+  proved require writer.has_room(1)
+
+  writer.put_flag(false)
+}
 
 // Calls `visit` with the index of each item's field, to read the rest of the item.
 pub inline fn read_list<E>(
@@ -112,6 +138,8 @@ pub inline fn read_list<E>(
 }
 
 pub fn put_count(edit writer: Writer, field: Field, count: BitCount) {
+  proved require writer.has_room(count_bits(field))
+
   writer.put(u64(count), count_bits(field))
 }
 
@@ -124,6 +152,9 @@ pub fn read_count(edit reader: bits.Reader, field: Field) -> BitCount {
 fn count_bits(field: Field) -> BitCount { field.width.bit_width() }
 
 pub fn put_pattern(edit writer: Writer, field: Field, pattern: Pattern) {
+  proved require writer.has_room(format.pattern_bits(field, pattern).size)
+
+  claim never panics
   claim writer.appended(old writer, format.pattern_bits(field, pattern))
 
   proof unfold format.pattern_bits(field, pattern)
@@ -148,7 +179,11 @@ pub fn check_of(link: Link, patterns: Patterns, sequence: u16, header: [u8]) -> 
 }
 
 pub fn put_ending(edit writer: Writer, link: Link, sequence: u16, check: u32) {
-  claim writer.appended(old writer, format.ending_bits(link, old writer.position, sequence, check))
+  spec ending = format.ending_bits(link, old writer.position, sequence, check)
+  proved require writer.has_room(ending.size)
+
+  claim never panics
+  claim writer.appended(old writer, ending)
 
   writer.put(u64(sequence) >> link.sequence_bits(), padding_after(writer.position))
   writer.put(check, 8 * link.check.size)
