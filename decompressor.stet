@@ -128,9 +128,13 @@ fn Draft.read_refresh(edit self, edit reader: bits.Reader, link: Link) {
 
   @has_patterns = true
   @patterns.of_field.fill(Pattern {})
-  wire.read_list(edit reader, link, (edit item, index) => {
-    @patterns.of_field[index] = wire.read_pattern(edit item, link.fields[index])
-  })
+  var next = 0
+  while wire.read_item(edit reader, link, next) is some(index) {
+    decreases link.fields.size - next
+
+    @patterns.of_field[index] = wire.read_pattern(edit reader, link.fields[index])
+    next = index + 1
+  }
 }
 
 fn Draft.read_delta(edit self, edit reader: bits.Reader, link: Link, context: Context, flow: Int) {
@@ -143,18 +147,22 @@ fn Draft.read_delta(edit self, edit reader: bits.Reader, link: Link, context: Co
   @words.copy_from(context.words)
   @has_patterns = false
   @is_patched.fill(false)
-  wire.read_list(edit reader, link, (edit item, index) => {
+  var next = 0
+  while wire.read_item(edit reader, link, next) is some(index) {
+    decreases link.fields.size - next
+
     field = link.fields[index]
     var pattern = context.patterns.of_field[index]
-    if packing.read_flag(edit item) {
-      pattern = wire.read_pattern(edit item, field)
+    if packing.read_flag(edit reader) {
+      pattern = wire.read_pattern(edit reader, field)
       @set_pattern(context, index, pattern)
     }
 
-    count = wire.read_count(edit item, field)
-    @restore(field, pattern, distance, packing.read(edit item, count), count)
+    count = wire.read_count(edit reader, field)
+    @restore(field, pattern, distance, packing.read(edit reader, count), count)
     @is_patched[index] = true
-  })
+    next = index + 1
+  }
 
   for index in context.patterns.moving() {
     if @is_patched[index] { continue }

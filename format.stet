@@ -1,9 +1,9 @@
 // The format that wire.stet describes, in the words that claims use. None of this is built. The
 // sender is proved to write these bits, and the receiver to read them.
 
-part proofs/format
+part proofs/format, proofs/positions
 
-import ./bitstring { bits_of }
+import ./bitstring { bits_of, has_bits, number }
 import ./history { value_of }
 import ./link { Field, Link }
 import ./lsb { BitCount }
@@ -43,6 +43,11 @@ pub spec fn Message.bits(self, link: Link) -> List<Bool> {
   require @suits(link)
 
   @body(link) + ending_bits(link, @body(link).size, @next.sequence, @next.check(link))
+}
+
+// Whether a packet starts with this message.
+pub spec fn Message.is_in(self, link: Link, packet: [u8]) -> Bool {
+  @suits(link) and has_bits(packet, 0, @bits(link))
 }
 
 pub spec fn Message.body(self, link: Link) -> List<Bool> {

@@ -72,3 +72,10 @@ pub proof fn steps_together(value: u64, last: u64, guess: u64, width: Width) {
     (value -% (guess +% step)) & mask(width) == 0
   } by bits
 }
+
+// The bits that hold a number also hold any smaller one.
+pub proof fn keeps_smaller(value: u64, limit: u64) {
+  require value <= limit
+
+  claim value & mask(limit.bit_width()) == value by bits
+}

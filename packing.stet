@@ -214,4 +214,4 @@ pub fn read(edit reader: bits.Reader, count: BitCount) -> u64 {
   (high << 32) | u64(reader.unsigned(min(count, 32)))
 }
 
-pub fn read_flag(edit reader: bits.Reader) -> Bool { reader.unsigned(1) == 1 }
+pub fn read_flag(edit reader: bits.Reader) -> Bool { read(edit reader, 1) == 1 }

@@ -31,10 +31,11 @@
 // patterns, the sequence and the header.
 
 import cursor/bits
-import ./format { Message }
+import ./bitstring { has_bits, number }
+import ./format { Message, has_number }
 import ./link { Field, Link }
 import ./lsb { BitCount }
-import ./packing { Writer }
+import ./packing { Writer, has_read, source }
 import ./patterns { Pattern, Patterns }
 
 // The number is the flow that the packet names, which damage may have changed.
@@ -122,19 +123,32 @@ pub fn put_list_end(edit writer: Writer) {
   writer.put_flag(false)
 }
 
-// Calls `visit` with the index of each item's field, to read the rest of the item.
-pub inline fn read_list<E>(
-  edit reader: bits.Reader,
-  link: Link,
-  visit: fn(edit bits.Reader, Size) fails E,
-) {
-  var first_allowed = 0
-  while packing.read_flag(edit reader) {
-    index = reader.unsigned(link.index_bits())
-    if index < first_allowed or index >= link.fields.size { fail Refused.malformed }
-    visit(edit reader, index)
-    first_allowed = index + 1
+// Reads the start of a list's next item, and returns its field's index, or none at the list's end.
+pub inline fn read_item(edit reader: bits.Reader, link: Link, first_allowed: Size) -> Size? {
+  spec packet = source(old reader)
+  spec at = old reader.position
+  proved require first_allowed <= link.fields.size
+
+  claim if succeeds and result is some(index) { first_allowed <= index < link.fields.size }
+  claim if succeeds {
+    has_read(reader, old reader, if result is none { 1 } else { 1 + link.index_bits() })
   }
+
+  claim every message: Message {
+    if message.is_in(link, packet) and at == message.position(link, message.list(), first_allowed) {
+      next = message.next_item(link, first_allowed)
+      succeeds
+        and (result else link.fields.size) == next
+        and at == message.position(link, message.list(), next)
+    }
+  } by {
+    message.finds_item(link, packet, first_allowed)
+  }
+
+  if not packing.read_flag(edit reader) { return none }
+  index = Int(packing.read(edit reader, link.index_bits()))
+  if index < first_allowed or index >= link.fields.size { fail Refused.malformed }
+  index
 }
 
 pub fn put_count(edit writer: Writer, field: Field, count: BitCount) {
@@ -144,9 +158,17 @@ pub fn put_count(edit writer: Writer, field: Field, count: BitCount) {
 }
 
 pub fn read_count(edit reader: bits.Reader, field: Field) -> BitCount {
-  count = reader.unsigned(count_bits(field))
-  if count > field.width { fail Refused.malformed }
-  count
+  spec packet = source(old reader)
+  spec at = old reader.position
+  spec found = number(packet, at, count_bits(field))
+  claim succeeds == (at + count_bits(field) <= 8 * packet.size and found <= field.width)
+  claim if succeeds {
+    result == found and has_read(reader, old reader, count_bits(field))
+  }
+
+  count = packing.read(edit reader, count_bits(field))
+  if count > u64(field.width) { fail Refused.malformed }
+  Int(count)
 }
 
 fn count_bits(field: Field) -> BitCount { field.width.bit_width() }
@@ -165,6 +187,25 @@ pub fn put_pattern(edit writer: Writer, field: Field, pattern: Pattern) {
 }
 
 pub fn read_pattern(edit reader: bits.Reader, field: Field) -> Pattern {
+  spec packet = source(old reader)
+  claim if succeeds { source(reader) == packet }
+  claim every pattern: Pattern {
+    if pattern.fits(field)
+        and has_bits(packet, old reader.position, format.pattern_bits(field, pattern)) {
+      succeeds
+        and result == pattern
+        and has_read(reader, old reader, format.pattern_bits(field, pattern).size)
+    }
+  } by {
+    format.finds_pattern(packet, old reader.position, field, pattern)
+    lsb.needs_exactly(
+      pattern.stride,
+      0,
+      field.width,
+      lsb.bits_needed(pattern.stride, 0, field.width),
+    )
+  }
+
   stride_bits = read_count(edit reader, field)
   stride = lsb.restore(packing.read(edit reader, stride_bits), stride_bits, 0, field.width)
   Pattern { stride, usual_bits: read_count(edit reader, field) }
@@ -191,7 +232,17 @@ pub fn put_ending(edit writer: Writer, link: Link, sequence: u16, check: u32) {
 
 // Moves past the padding and the check. Returns whether the padding agrees with the sequence.
 pub fn read_ending(edit reader: bits.Reader, link: Link, sequence: u16) -> Bool {
+  spec packet = source(old reader)
   claim if succeeds { reader.position >= 8 * link.check.size }
+  claim every message: Message {
+    if message.is_in(link, packet)
+        and old reader.position == message.body(link).size
+        and sequence == message.next.sequence {
+      succeeds and result and reader.position == message.bits(link).size
+    }
+  } by {
+    message.finds_ending(link, packet)
+  }
 
   padding = padding_after(reader.position)
   sent_sequence = packing.read(edit reader, padding)
@@ -202,6 +253,14 @@ pub fn read_ending(edit reader: bits.Reader, link: Link, sequence: u16) -> Bool 
 // Returns the check at the end of a compressed header.
 pub fn sent_check(link: Link, compressed: [u8]) -> u32 {
   require compressed.size >= link.check.size
+
+  spec at = compressed.size - link.check.size
+  claim result == number(compressed, 8 * at, 8 * link.check.size)
+
+  proof {
+    bitstring.number_has_bytes(compressed, at, link.check.size)
+    bitstring.number_fits(compressed, 8 * at, 8 * link.check.size)
+  }
 
   match link.check {
     :crc8 => compressed[compressed.size - 1]

@@ -132,3 +132,37 @@ pub proof fn same_numbers(a: [u8], b: [u8], at: Int, count: BitCount) {
   number_has_bits(b, at, count)
   same_bits(number(a, at, count), number(b, at, count))
 }
+
+// A number that's in whole bytes has those bytes.
+pub proof fn number_has_bytes(bytes: [u8], at: Int, count: Int) {
+  require 0 <= at, 0 <= count <= 8, at + count <= bytes.size
+
+  spec whole = number(bytes, 8 * at, 8 * count)
+  claim every i in 0..count { bytes[at + i] == u8.wrap(whole >> (8 * (count - 1 - i))) } by {
+    byte = u8.wrap(whole >> (8 * (count - 1 - i)))
+    prove every k in 0..64 { has_bit(bytes[at + i], k) == has_bit(byte, k) } by {
+      bit_of_byte(whole, count - 1 - i, k)
+      byte_has_eight_bits(bytes[at + i], k)
+      unfold is_set(bytes, 8 * (at + i) + 7 - k)
+    }
+
+    same_bits(bytes[at + i], byte)
+  }
+
+  number_has_bits(bytes, 8 * at, 8 * count)
+}
+
+proof fn bit_of_byte(word: u64, place: Int, k: Int) {
+  require 0 <= place < 8, 0 <= k < 64
+
+  claim has_bit(u8.wrap(word >> (8 * place)), k) == (k < 8 and has_bit(word, 8 * place + k)) by bits
+}
+
+pub proof fn prefix_has_bits(bytes: [u8], size: Int) {
+  require 0 <= size <= bytes.size
+
+  claim every at in 0..8 * size { is_set(bytes[..size], at) == is_set(bytes, at) } by {
+    unfold is_set(bytes[..size], at)
+    unfold is_set(bytes, at)
+  }
+}
