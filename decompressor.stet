@@ -1,10 +1,15 @@
 // The receiving end of a link.
 
+part proofs/receiving
+
 import cursor
 import cursor/bits
+import ./bitstring
+import ./format { Message, Snapshot, passed }
+import ./history { value_of }
 import ./link { Field, Link }
 import ./lsb { BitCount }
-import ./packing
+import ./packing { source }
 import ./patterns { Pattern, Patterns }
 import ./wire { Refused }
 
@@ -83,12 +88,36 @@ pub fn Decompressor.decompress(edit self, packet: [u8], edit header: [u8]) -> Re
         == wire.sent_check(@link, packet[..packet.size - result.payload.size])
   }
 
+  // A packet that's safe for its flow's context is always restored, whatever payload follows it.
+  claim every message: Message {
+    if message.is_in(@link, packet) and (old self).can_restore(message) {
+      succeeds
+        and header == message.next.header
+        and result.flow == message.next.flow
+        and 8 * (packet.size - result.payload.size) == message.bits(@link).size
+        and @holds(message.next)
+    }
+  }
+
+  claim if succeeds {
+    result.payload == packet[packet.size - result.payload.size..]
+  }
+
   var reader = bits.reader(packet)
   flow = @draft.read(edit reader, @link, @contexts) catch cursor.Error(_) { fail :truncated }
   size = reader.position / 8
   restored = @draft.bytes[..header.size]
   patterns = if @draft.has_patterns { @draft.patterns } else { @contexts[flow].patterns }
   check = wire.check_of(@link, patterns, @draft.sequence, restored)
+  prove every message: Message {
+    if message.is_in(@link, packet) and (old self).can_restore(message) {
+      restored == message.next.header and check == wire.sent_check(@link, packet[..size])
+    }
+  } by {
+    restores_header(@link, @draft.words, @draft.bytes, message.next)
+    sends_its_check(@link, packet, message)
+  }
+
   if check != wire.sent_check(@link, packet[..size]) { fail :failed_check(flow) }
 
   header.copy_from(restored)
@@ -104,8 +133,32 @@ fn Context.adopt(edit self, edit draft: Draft) {
 
 // Reads a whole compressed header, and returns its flow.
 fn Draft.read(edit self, edit reader: bits.Reader, link: Link, contexts: [Context]) -> Int {
+  spec packet = source(old reader)
+  proved require reader.position == 0, @suits(link), contexts.size == link.flows
+  proved require every context in contexts { context.suits(link) }
+
+  claim never panics
+  claim @suits(link)
+  claim if succeeds {
+    0 <= result < link.flows and reader.position >= 8 * link.check.size
+  }
+
+  claim if succeeds {
+    packing.spells(@bytes, @words) and (not @has_patterns or @patterns.is_summarized(link, result))
+  }
+
+  claim every message: Message {
+    if message.is_in(link, packet) and contexts[message.next.flow].can_restore(link, message) {
+      succeeds
+        and result == message.next.flow
+        and reader.position == message.bits(link).size
+        and @holds(link, contexts[result], message.next)
+    }
+  }
+
+  proof finds_any_opening(link, packet)
   is_refresh = packing.read_flag(edit reader)
-  flow = reader.unsigned(link.flow_bits())
+  flow = Int(packing.read(edit reader, link.flow_bits()))
   context = contexts.get(flow) else fail Refused.malformed
   if is_refresh {
     @read_refresh(edit reader, link)
@@ -120,25 +173,122 @@ fn Draft.read(edit self, edit reader: bits.Reader, link: Link, contexts: [Contex
 }
 
 fn Draft.read_refresh(edit self, edit reader: bits.Reader, link: Link) {
-  @sequence = u16(reader.unsigned(16))
-  @words.fill(0)
-  for field in link.fields {
-    packing.flip(edit @words, field.at, field.width, packing.read(edit reader, field.width))
+  spec packet = source(old reader)
+  proved require @suits(link), reader.position == 1 + link.flow_bits()
+
+  claim never panics
+  claim @suits(link)
+  claim if succeeds { source(reader) == packet and @has_patterns }
+  claim every message: Message {
+    if message.is_refresh_in(link, packet) {
+      succeeds
+        and reader.position == message.body(link).size
+        and @sequence == message.next.sequence
+        and values_in(link, @words) == message.next.values(link)
+        and @patterns.of_field == message.next.patterns
+    }
   }
 
+  proof finds_any_opening(link, packet)
+  @sequence = u16(packing.read(edit reader, 16))
   @has_patterns = true
-  @patterns.of_field.fill(Pattern {})
+  read_values(edit reader, link, edit @words)
+  read_patterns(edit reader, link, edit @patterns.of_field)
+}
+
+fn read_values(edit reader: bits.Reader, link: Link, edit words: [u64]) {
+  spec packet = source(old reader)
+  proved require words.size == packing.word_count(link.header_size)
+  proved require reader.position == 17 + link.flow_bits()
+
+  claim never panics
+  claim if succeeds { source(reader) == packet }
+  claim every message: Message {
+    if message.is_refresh_in(link, packet) {
+      succeeds
+        and reader.position == message.position(link, :values, link.fields.size)
+        and values_in(link, words) == message.next.values(link)
+    }
+  }
+
+  words.fill(0)
+  proof {
+    has_no_values(link, words)
+    finds_any_opening(link, packet)
+  }
+
+  for index, field in link.fields {
+    invariant source(reader) == packet
+    invariant every later in index..link.fields.size { values_in(link, words)[later] == 0 }
+    invariant every message: Message {
+      if message.is_refresh_in(link, packet) {
+        reader.position == message.position(link, :values, index) and every done in 0..index {
+          values_in(link, words)[done] == message.next.values(link)[done]
+        }
+      }
+    }
+
+    proof finds_any_value(link, packet, index)
+    spec before = words
+    proof bitstring.number_fits(packet, reader.position, field.width)
+    value = packing.read(edit reader, field.width)
+    packing.flip(edit words, field.at, field.width, value)
+    proof replaces_value(link, words, before, index, value)
+  }
+}
+
+fn read_patterns(edit reader: bits.Reader, link: Link, edit of_field: [Pattern]) {
+  spec packet = source(old reader)
+  proved require of_field.size == link.fields.size
+
+  claim never panics
+  claim if succeeds { source(reader) == packet }
+  claim every message: Message {
+    if message.is_refresh_in(link, packet)
+        and old reader.position == message.position(link, :patterns, 0) {
+      succeeds and reader.position == message.body(link).size and of_field == message.next.patterns
+    }
+  }
+
+  of_field.fill(Pattern {})
   var next = 0
   while wire.read_item(edit reader, link, next) is some(index) {
     decreases link.fields.size - next
+    invariant source(reader) == packet and 0 <= next <= link.fields.size
+    invariant every later in next..link.fields.size { of_field[later].is_constant() }
+    invariant every message: Message {
+      if message.is_refresh_in(link, packet)
+          and old reader.position == message.position(link, :patterns, 0) {
+        reader.position == message.position(link, :patterns, next)
+          and every done in 0..next { of_field[done] == message.next.patterns[done] }
+      }
+    }
 
-    @patterns.of_field[index] = wire.read_pattern(edit reader, link.fields[index])
+    proof finds_any_contents(link, packet, index)
+    of_field[index] = wire.read_pattern(edit reader, link.fields[index])
     next = index + 1
   }
 }
 
 fn Draft.read_delta(edit self, edit reader: bits.Reader, link: Link, context: Context, flow: Int) {
+  spec packet = source(old reader)
+  proved require @suits(link), context.suits(link), reader.position == 1 + link.flow_bits()
+
+  claim never panics
+  claim @suits(link)
+  claim if succeeds { source(reader) == packet }
+  claim every message: Message {
+    if message.is_in(link, packet)
+        and not message.is_refresh
+        and context.can_restore(link, message) {
+      succeeds
+        and reader.position == message.body(link).size
+        and @holds(link, context, message.next)
+    }
+  }
+
   last_sequence = context.sequence else fail Refused.no_context(flow)
+  proof finds_any_distance(link, packet, context, last_sequence)
   low_sequence = packing.read(edit reader, link.sequence_bits())
   distance = (low_sequence -% u64(last_sequence)) & lsb.mask(link.sequence_bits())
   if distance == 0 or distance > u64(link.references()) { fail Refused.out_of_window(flow) }
@@ -147,28 +297,148 @@ fn Draft.read_delta(edit self, edit reader: bits.Reader, link: Link, context: Co
   @words.copy_from(context.words)
   @has_patterns = false
   @is_patched.fill(false)
+  @read_patches(edit reader, link, context, distance)
+  @read_usual_bits(edit reader, link, context, distance)
+}
+
+fn Draft.read_patches(
+  edit self,
+  edit reader: bits.Reader,
+  link: Link,
+  context: Context,
+  distance: u64,
+) {
+  spec delta = Delta { link, context, distance, packet: source(old reader) }
+  proved require @suits(link), context.suits(link), @is_copy_of(context)
+  proved require reader.position == 1 + link.flow_bits() + link.sequence_bits()
+
+  claim never panics
+  claim @suits(link)
+  claim if succeeds { source(reader) == delta.packet }
+  claim every message: Message {
+    if delta.says(message) {
+      succeeds
+        and reader.position == message.position(link, :usual_bits, 0)
+        and @has_restored(delta, message, link.fields.size, 0)
+    }
+  }
+
+  proof finds_any_opening(link, delta.packet)
   var next = 0
   while wire.read_item(edit reader, link, next) is some(index) {
     decreases link.fields.size - next
-
-    field = link.fields[index]
-    var pattern = context.patterns.of_field[index]
-    if packing.read_flag(edit reader) {
-      pattern = wire.read_pattern(edit reader, field)
-      @set_pattern(context, index, pattern)
+    invariant @suits(link) and source(reader) == delta.packet and 0 <= next <= link.fields.size
+    invariant every message: Message {
+      if delta.says(message) {
+        reader.position == message.position(link, :patches, next)
+          and @has_restored(delta, message, next, 0)
+      }
     }
 
-    count = wire.read_count(edit reader, field)
-    @restore(field, pattern, distance, packing.read(edit reader, count), count)
-    @is_patched[index] = true
+    prove every message: Message {
+      if delta.says(message) { @has_restored(delta, message, index, 0) }
+    } by {
+      skips_unpatched(self, delta, message, next, index)
+    }
+
+    @read_patch(edit reader, link, context, distance, index)
     next = index + 1
   }
 
-  for index in context.patterns.moving() {
+  prove every message: Message {
+    if delta.says(message) { @has_restored(delta, message, link.fields.size, 0) }
+  } by {
+    skips_unpatched(self, delta, message, next, link.fields.size)
+  }
+}
+
+fn Draft.read_patch(
+  edit self,
+  edit reader: bits.Reader,
+  link: Link,
+  context: Context,
+  distance: u64,
+  index: Size,
+) {
+  spec delta = Delta { link, context, distance, packet: source(old reader) }
+  proved require @suits(link), context.suits(link), index < link.fields.size
+
+  claim never panics
+  claim @suits(link)
+  claim if succeeds { source(reader) == delta.packet }
+  claim every message: Message {
+    if delta.says(message)
+        and message.has_item(index)
+        and old reader.position == message.position(link, :patches, index) + 1 + link.index_bits()
+        and (old self).has_restored(delta, message, index, 0) {
+      succeeds
+        and reader.position == message.position(link, :patches, index + 1)
+        and @has_restored(delta, message, index + 1, 0)
+    }
+  } by {
+    finds_patch(delta, message, index)
+  }
+
+  field = link.fields[index]
+  var pattern = context.patterns.of_field[index]
+  if packing.read_flag(edit reader) {
+    pattern = wire.read_pattern(edit reader, field)
+    @set_pattern(context, index, pattern)
+  }
+
+  count = wire.read_count(edit reader, field)
+  @restore(link, index, pattern, distance, packing.read(edit reader, count), count)
+  @is_patched[index] = true
+}
+
+fn Draft.read_usual_bits(
+  edit self,
+  edit reader: bits.Reader,
+  link: Link,
+  context: Context,
+  distance: u64,
+) {
+  spec delta = Delta { link, context, distance, packet: source(old reader) }
+  spec moving = context.patterns.moving()
+  proved require @suits(link), context.suits(link)
+
+  claim never panics
+  claim @suits(link)
+  claim if succeeds { source(reader) == delta.packet }
+  claim every message: Message {
+    if delta.says(message) and (old self).has_reached(delta, message, old reader.position, 0) {
+      succeeds and @has_reached(delta, message, reader.position, link.fields.size)
+    }
+  } by {
+    if succeeds {
+      skips_constants(self, delta, message, reader.position, moving.size)
+    }
+  }
+
+  for i, index in context.patterns.moving() {
+    invariant @suits(link)
+      and source(reader) == delta.packet
+      and passed(moving, i) <= link.fields.size
+    invariant every message: Message {
+      if delta.says(message) and (old self).has_reached(delta, message, old reader.position, 0) {
+        @has_reached(delta, message, reader.position, passed(moving, i))
+      }
+    }
+
+    prove every message: Message {
+      if delta.says(message) and (old self).has_reached(delta, message, old reader.position, 0) {
+        @has_reached(delta, message, reader.position, index)
+          and delta.has_usual_bits(message, index)
+      }
+    } by {
+      skips_constants(self, delta, message, reader.position, i)
+      finds_usual_bits(delta, message, index)
+    }
+
     if @is_patched[index] { continue }
     pattern = context.patterns.of_field[index]
     low_bits = packing.read(edit reader, pattern.usual_bits)
-    @restore(link.fields[index], pattern, distance, low_bits, pattern.usual_bits)
+    @restore(link, index, pattern, distance, low_bits, pattern.usual_bits)
   }
 }
 
@@ -184,15 +454,28 @@ fn Draft.set_pattern(edit self, context: Context, index: Size, pattern: Pattern)
 // Replaces a field's value in the reference with its new one.
 fn Draft.restore(
   edit self,
-  field: Field,
+  link: Link,
+  index: Size,
   pattern: Pattern,
   distance: u64,
   low_bits: u64,
   count: BitCount,
 ) {
-  require field.at / 64 + 1 < @words.size
+  spec before = values_in(link, old @words)
+  proved require index < link.fields.size, @words.size == packing.word_count(link.header_size)
 
+  claim never panics
+  claim values_in(link, @words) == before.with_item_at(
+    index,
+    lsb.restore(low_bits, count, pattern.guess(before[index], distance), link.fields[index].width),
+  )
+
+  field = link.fields[index]
   reference = packing.get(@words, field.at, field.width)
   value = lsb.restore(low_bits, count, pattern.guess(reference, distance), field.width)
   packing.flip(edit @words, field.at, field.width, value ^ reference)
+  proof {
+    unfold values_in(link, old @words)
+    replaces_value(link, @words, old @words, index, value)
+  }
 }

@@ -37,6 +37,50 @@ pub spec fn Message.count(self, index: Int) -> BitCount {
   if @patches[index] is some(patch) { patch.count } else { @next.patterns[index].usual_bits }
 }
 
+// Whether a receiver that holds the reference would end up with the right header and patterns.
+pub spec fn Message.is_safe_for(self, link: Link, reference: Snapshot) -> Bool {
+  require @suits(link), reference.suits(link)
+
+  @is_refresh or @is_safe_from(link, reference.sequence, reference.values(link), reference.patterns)
+}
+
+pub spec fn Message.is_safe_from(
+  self,
+  link: Link,
+  sequence: u16,
+  values: [u64],
+  held: [Pattern],
+) -> Bool {
+  opaque
+
+  require @suits(link), values.size == link.fields.size, held.size == link.fields.size
+
+  distance = @next.sequence -% sequence
+  1 <= distance <= link.window + 1 and every index in 0..link.fields.size {
+    @is_safe_at(link, index, values[index], held[index], distance)
+  }
+}
+
+pub spec fn Message.is_safe_at(
+  self,
+  link: Link,
+  index: Int,
+  value: u64,
+  held: Pattern,
+  distance: u64,
+) -> Bool {
+  require @suits(link), 0 <= index < link.fields.size
+
+  (field, pattern) = (link.fields[index], @next.patterns[index])
+  guess = pattern.guess(value, distance)
+  (held == pattern or (@patches[index] is some(patch) and patch.has_pattern))
+    and lsb.bits_needed(value_of(@next.header, field), guess, field.width) <= @count(index)
+}
+
+pub spec fn Snapshot.values(self, link: Link) -> List<u64> {
+  link.fields.map(field => value_of(@header, field))
+}
+
 pub spec fn Message.bits(self, link: Link) -> List<Bool> {
   opaque
 
@@ -48,6 +92,10 @@ pub spec fn Message.bits(self, link: Link) -> List<Bool> {
 // Whether a packet starts with this message.
 pub spec fn Message.is_in(self, link: Link, packet: [u8]) -> Bool {
   @suits(link) and has_bits(packet, 0, @bits(link))
+}
+
+pub spec fn Message.is_refresh_in(self, link: Link, packet: [u8]) -> Bool {
+  @is_refresh and @is_in(link, packet)
 }
 
 pub spec fn Message.body(self, link: Link) -> List<Bool> {

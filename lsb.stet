@@ -79,3 +79,9 @@ pub proof fn keeps_smaller(value: u64, limit: u64) {
 
   claim value & mask(limit.bit_width()) == value by bits
 }
+
+pub proof fn keeps_fitting(value: u64, count: BitCount) {
+  require value <= mask(count)
+
+  claim value & mask(count) == value by bits
+}

@@ -32,23 +32,19 @@ pub fn extract(high: u64, low: u64, at: Size, width: Width) -> u64 {
   ((high <<% shift) | (low >> 1 >> (63 - shift))) >> (64 - width)
 }
 
+pub spec fn is_flipped(words: [u64], before: [u64], at: Size, width: Width, change: u64) -> Bool {
+  words.size == before.size and every bit in 0..64 * words.size {
+    word_bit(words, bit)
+      == (word_bit(before, bit) != (bit >= at and has_bit(change, at + width - 1 - bit)))
+  }
+}
+
 // Inverts those bits of a field that are set in `change`.
 pub fn flip(edit words: [u64], at: Size, width: Width, change: u64) {
   require at / 64 + 1 < words.size
 
-  claim every bit in 0..64 * words.size {
-    word_bit(words, bit)
-      == (word_bit(old words, bit) != (bit >= at and has_bit(change, at + width - 1 - bit)))
-  } by {
-    unfold word_bit(words, bit)
-    unfold word_bit(old words, bit)
-    placed_bits(at % 64, width, change, bit % 64)
-    xor_bit((old words)[at / 64], change <<% (64 - width) >> (at % 64), 63 - bit % 64)
-    xor_bit(
-      (old words)[at / 64 + 1],
-      change <<% (64 - width) <<% 1 <<% (63 - at % 64),
-      63 - bit % 64,
-    )
+  claim is_flipped(words, old words, at, width, change) by {
+    flips(words, old words, at, width, change)
   }
 
   shift = at % 64
@@ -91,12 +87,19 @@ pub inline fn load_word(header: [u8], index: Size) -> u64 {
   }
 }
 
+pub spec fn spells(bytes: [u8], words: [u64]) -> Bool {
+  bytes.size == 8 * words.size
+    and every bit in 0..64 * words.size { is_set(bytes, bit) == word_bit(words, bit) }
+}
+
 pub fn to_bytes(words: [u64], edit bytes: [u8]) {
   require bytes.size == 8 * words.size
 
-  claim every bit in 0..64 * words.size { is_set(bytes, bit) == word_bit(words, bit) } by {
-    loaded_bit(bytes, 8 * (bit / 64), bit % 64)
-    unfold word_bit(words, bit)
+  claim spells(bytes, words) by {
+    prove every bit in 0..64 * words.size { is_set(bytes, bit) == word_bit(words, bit) } by {
+      loaded_bit(bytes, 8 * (bit / 64), bit % 64)
+      unfold word_bit(words, bit)
+    }
   }
 
   for i, word in words {

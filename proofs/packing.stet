@@ -63,6 +63,30 @@ pub proof fn extracts_number(header: [u8], at: Size, width: Width) {
   bitstring.same_bits(field, number(header, at, width))
 }
 
+proof fn flips(words: [u64], before: [u64], at: Size, width: Width, change: u64) {
+  spec first = at / 64
+  spec high = change <<% (64 - width) >> (at % 64)
+  spec low = change <<% (64 - width) <<% 1 <<% (63 - at % 64)
+
+  require first + 1 < before.size
+  require words == before
+    .with_item_at(first, before[first] ^ high)
+    .with_item_at(first + 1, before[first + 1] ^ low)
+
+  claim is_flipped(words, before, at, width, change)
+
+  prove every bit in 0..64 * words.size {
+    word_bit(words, bit)
+      == (word_bit(before, bit) != (bit >= at and has_bit(change, at + width - 1 - bit)))
+  } by {
+    unfold word_bit(words, bit)
+    unfold word_bit(before, bit)
+    placed_bits(at % 64, width, change, bit % 64)
+    xor_bit(before[first], high, 63 - bit % 64)
+    xor_bit(before[first + 1], low, 63 - bit % 64)
+  }
+}
+
 // Where the bits of a change land in the two words that `flip` edits.
 proof fn placed_bits(shift: Int, width: Width, change: u64, bit: Int) {
   require 0 <= shift < 64, 0 <= bit < 64

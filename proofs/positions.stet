@@ -218,6 +218,23 @@ pub proof fn finds_pattern(packet: [u8], at: Int, field: Field, pattern: Pattern
   finds_count(packet, at + digits + count, field, pattern.usual_bits)
 }
 
+pub spec fn has_patch(
+  packet: [u8],
+  at: Int,
+  field: Field,
+  pattern: Pattern,
+  patch: Patch,
+  value: u64,
+) -> Bool {
+  digits = field.width.bit_width()
+  announced = if patch.has_pattern { pattern_bits(field, pattern) } else { [] }
+  count_at = at + 1 + announced.size
+  has_number(packet, at, 1, u64(Int(patch.has_pattern)))
+    and has_bits(packet, at + 1, announced)
+    and has_number(packet, count_at, digits, u64(patch.count))
+    and has_number(packet, count_at + digits, patch.count, value & lsb.mask(patch.count))
+}
+
 pub proof fn finds_patch(
   packet: [u8],
   at: Int,
@@ -228,14 +245,10 @@ pub proof fn finds_patch(
 ) {
   require patch.count <= field.width, has_bits(packet, at, patch_bits(field, pattern, patch, value))
 
-  spec digits = field.width.bit_width()
-  spec announced = if patch.has_pattern { pattern_bits(field, pattern) } else { [] }
-  spec count_at = at + 1 + announced.size
-  claim has_number(packet, at, 1, u64(Int(patch.has_pattern)))
-    and has_bits(packet, at + 1, announced)
-  claim has_number(packet, count_at, digits, u64(patch.count))
-  claim has_number(packet, count_at + digits, patch.count, value & lsb.mask(patch.count))
+  claim has_patch(packet, at, field, pattern, patch, value)
 
+  announced = if patch.has_pattern { pattern_bits(field, pattern) } else { [] }
+  count_at = at + 1 + announced.size
   flag = flag_bits(patch.has_pattern)
   bitstring.has_both(
     packet,
@@ -247,7 +260,7 @@ pub proof fn finds_patch(
   bitstring.has_both(packet, at, flag, announced)
   bitstring.has_number(packet, at, u64(Int(patch.has_pattern)), 1)
   finds_count(packet, count_at, field, patch.count)
-  bitstring.has_number(packet, count_at + digits, value, patch.count)
+  bitstring.has_number(packet, count_at + field.width.bit_width(), value, patch.count)
 }
 
 pub proof fn Message.finds_ending(self, link: Link, packet: [u8]) {
