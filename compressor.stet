@@ -72,6 +72,10 @@ type Tracker {
 // long outage by itself. Pass none if the receiver can ask for refreshes.
 pub fn Compressor.new(take link: Link, refresh_every: RefreshInterval? = 128) -> Compressor {
   claim never panics
+  claim identical(result.link, link) and result.refresh_every == refresh_every
+  claim every flow in result.flows {
+    flow.refreshes_owed == link.window + 1 and flow.deltas_in_a_row == 0
+  }
 
   Compressor {
     refresh_every,
@@ -97,6 +101,20 @@ fn Compressor.write_packet(edit self, flow: Int, header: [u8]) fails BadInput {
     (succeeds and other == flow) or identical(@flows[other], (old @flows)[other])
   }
 
+  // The packet says the header, in a form that's safe for each of the last `window + 1`.
+  claim if succeeds {
+    message = @last_message(flow)
+    message.suits(@link)
+      and message.next.header == header
+      and @packet.written() == message.bits(@link)
+      and @packet.position % 8 == 0
+      and @is_safe(flow, message)
+  }
+
+  claim if succeeds {
+    @flows[flow].follows((old @flows)[flow], @link, @refresh_every)
+  }
+
   if header.size != @link.header_size { fail :wrong_size(header.size) }
   edit context = @flows.get(flow) else fail :unknown_flow(flow)
 
@@ -117,12 +135,21 @@ fn Compressor.write_packet(edit self, flow: Int, header: [u8]) fails BadInput {
   }
 
   context.note_sent(is_refresh)
+  proof {
+    is_safe_for_all(context, @link, is_refresh)
+    context.message(is_refresh).is_whole_bytes(@link)
+  }
 }
 
 // Makes a flow's next packets refreshes, and enough of them that one outlasts a window of losses.
 // Call it when the receiver is known to have lost its context.
 pub fn Compressor.refresh(edit self, flow: Int) fails BadInput {
   claim never panics
+  claim fails == not (0 <= flow < @flows.size)
+  claim every number, context in old @flows {
+    owed = if number == flow { @link.window + 1 } else { context.refreshes_owed }
+    identical(@flows[number], Flow { ..context, refreshes_owed: owed })
+  }
 
   edit context = @flows.get(flow) else fail :unknown_flow(flow)
   context.refreshes_owed = @link.references()
@@ -132,6 +159,7 @@ fn Flow.new(link: Link, number: Int) -> Flow {
   proved require 0 <= number < link.flows
 
   claim result.number == number and result.refreshes_owed == link.window + 1
+  claim result.deltas_in_a_row == 0
   claim result.is_sound(link)
 
   patterns = Patterns(link, number)

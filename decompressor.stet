@@ -47,6 +47,7 @@ spec fn Draft.suits(self, link: Link) -> Bool {
 
 pub fn Decompressor.new(take link: Link) -> Decompressor {
   claim never panics
+  claim identical(result.link, link)
 
   words = List.filled(packing.word_count(link.header_size), u64(0))
   Decompressor {
@@ -100,7 +101,8 @@ pub fn Decompressor.decompress(edit self, packet: [u8], edit header: [u8]) -> Re
   }
 
   claim if succeeds {
-    result.payload == packet[packet.size - result.payload.size..]
+    result.flow == bitstring.number(packet, 1, @link.flow_bits())
+      and result.payload == packet[packet.size - result.payload.size..]
   }
 
   var reader = bits.reader(packet)
@@ -139,6 +141,7 @@ fn Draft.read(edit self, edit reader: bits.Reader, link: Link, contexts: [Contex
 
   claim never panics
   claim @suits(link)
+  claim if succeeds { result == bitstring.number(packet, 1, link.flow_bits()) }
   claim if succeeds {
     0 <= result < link.flows and reader.position >= 8 * link.check.size
   }

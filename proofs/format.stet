@@ -138,3 +138,11 @@ proof fn marked_bit(value: u64, count: Int, k: Int) {
 
   claim has_bit((u64(1) << count) | value, k) == (k == count or has_bit(value, k)) by bits
 }
+
+pub proof fn Message.is_whole_bytes(self, link: Link) {
+  require @suits(link)
+
+  claim @bits(link).size == 8 * ((@body(link).size + 7) / 8 + link.check.size)
+
+  unfold @bits(link)
+}

@@ -2,17 +2,77 @@
 
 part of compressor
 
+internal spec fn Compressor.last_message(self, flow: Int) -> Message {
+  require 0 <= flow < @link.flows
+
+  @flows[flow].message(@deltas_in_a_row(flow) == 0)
+}
+
+// Whether the message is safe for each reference that a receiver might have had for the last one.
+internal spec fn Compressor.is_safe(self, flow: Int, message: Message) -> Bool {
+  require 0 <= flow < @link.flows, message.suits(@link)
+
+  @flows[flow].is_safe(@link, message)
+}
+
+internal spec fn Compressor.sent(self, flow: Int, age: Int) -> Snapshot {
+  require 0 <= flow < @link.flows, 0 <= age <= @link.references()
+
+  @flows[flow].snapshot(age)
+}
+
+internal spec fn Compressor.has_sent(self, flow: Int) -> Bool {
+  0 <= flow < @link.flows and @flows[flow].is_started
+}
+
+internal spec fn Compressor.refreshes_owed(self, flow: Int) -> Int {
+  require 0 <= flow < @link.flows
+
+  @flows[flow].refreshes_owed
+}
+
+internal spec fn Compressor.deltas_in_a_row(self, flow: Int) -> Int {
+  require 0 <= flow < @link.flows
+
+  @flows[flow].deltas_in_a_row
+}
+
+internal spec fn Compressor.interval(self) -> RefreshInterval? { @refresh_every }
+
+spec fn Flow.is_safe(self, link: Link, message: Message) -> Bool {
+  require @suits(link), message.suits(link)
+
+  every age in 1..link.window + 2 { message.is_safe_for(link, @snapshot(age)) }
+}
+
+// Whether this is the flow `before`, once it has sent another packet.
+spec fn Flow.follows(self, before: Flow, link: Link, interval: RefreshInterval?) -> Bool {
+  require @suits(link), before.suits(link)
+
+  is_due =
+    before.refreshes_owed > 0 or (interval is some(most) and before.deltas_in_a_row + 1 >= most)
+  @is_started
+    and @refreshes_owed == max(before.refreshes_owed - 1, 0)
+    and (@deltas_in_a_row == 0
+      or (not is_due and @deltas_in_a_row == min(before.deltas_in_a_row + 1, Int.max_value())))
+    and (not before.is_started
+      or every age in 0..link.references() { @snapshot(age + 1) == before.snapshot(age) })
+}
+
 // Returns what the packet for the newest header says, in either form.
 spec fn Flow.message(self, is_refresh: Bool) -> Message {
-  Message {
-    next: Snapshot {
-      flow: @number,
-      sequence: @sequence,
-      header: @history.headers[0],
-      patterns: @patterns.of_field,
-    },
-    is_refresh,
-    patches: @trackers.map(tracker => tracker.patch()),
+  Message { next: @snapshot(0), is_refresh, patches: @trackers.map(tracker => tracker.patch()) }
+}
+
+// Returns what the packet that was sent `age` packets ago left a receiver with.
+spec fn Flow.snapshot(self, age: Int) -> Snapshot {
+  require 0 <= age < @history.headers.size, age <= @earlier_patterns.size
+
+  Snapshot {
+    flow: @number,
+    sequence: @sequence -% u16.wrap(age),
+    header: @history.headers[age],
+    patterns: if age == 0 { @patterns.of_field } else { @earlier_patterns[age - 1] },
   }
 }
 
@@ -60,4 +120,46 @@ proof fn lists_its_parts(flow: Flow, link: Link, is_refresh: Bool) {
   unfold message.is_listed(link, :patterns, moving)
   unfold message.is_listed(link, :usual_bits, moving)
   unfold message.is_listed(link, :patches, patched)
+}
+
+proof fn is_safe_for_all(flow: Flow, link: Link, is_refresh: Bool) {
+  require flow.is_sound(link), flow.is_started
+
+  spec message = flow.message(is_refresh)
+  claim message.suits(link) and flow.is_safe(link, message)
+
+  lists_its_parts(flow, link, is_refresh)
+  prove every age in 1..link.window + 2 { message.is_safe_for(link, flow.snapshot(age)) } by {
+    reference = flow.snapshot(age)
+    values = reference.values(link)
+    unfold message.is_safe_from(link, reference.sequence, values, reference.patterns)
+    prove message.next.sequence -% reference.sequence == age
+    prove every index in 0..link.fields.size {
+      message.is_safe_at(link, index, values[index], reference.patterns[index], u64(age))
+    } by {
+      view = flow.view(link, index)
+      unfold view.is_current(link)
+      unfold history.needed_from(view.headers, age, view.field, view.pattern)
+    }
+  }
+}
+
+// What a receiver finds in the bytes that `compress` has just returned, and a payload after them.
+internal proof fn Compressor.has_written(self, flow: Int, payload: [u8]) {
+  require 0 <= flow < @link.flows
+
+  spec message = @last_message(flow)
+
+  require message.suits(@link), @packet.written() == message.bits(@link)
+
+  spec packet = @packet.bytes() + payload
+  claim message.is_in(@link, packet) and 8 * @packet.bytes().size == message.bits(@link).size
+  claim bitstring.number(packet, 1, @link.flow_bits()) == flow
+  claim (packet[0] >= 0x80) == message.is_refresh
+
+  message.is_whole_bytes(@link)
+  packing.bytes_are_written(@packet, payload)
+  message.finds_opening(@link, packet)
+  unfold bitstring.number(packet, 0, 1) 2
+  unfold bitstring.is_set(packet, 0)
 }

@@ -1,0 +1,94 @@
+// The promises that take both ends, proved for every link and every run of events. Nothing here is
+// for callers. It makes the calls that they would, and returns whether each promise was kept.
+
+import ./compressor { Compressor, RefreshInterval }
+import ./decompressor { Decompressor }
+import ./link { Link }
+
+pub data Send { flow: Int, header: List<u8>, payload: List<u8>, is_lost: Bool }
+
+pub type Event =
+  | send(Send)
+  | ask_for_refresh(Int)
+  | stray(List<u8>)  // Any bytes at all arrive, such as a damaged, repeated or late packet.
+  | restart_sender
+  | restart_receiver
+
+// A packet of the watched flow that arrives is restored, with its flow and payload, if no more were
+// lost in a row than the window allows, or if it's a refresh. Other flows may lose any number.
+pub fn restores_every_header(
+  link: Link,
+  refresh_every: RefreshInterval?,
+  watched: Int,
+  events: [Event],
+) -> Bool {
+  require 0 <= watched < link.flows
+
+  claim result
+
+  var sender = Compressor(link, refresh_every), receiver = Decompressor(link)
+  var header = List.filled(link.header_size, u8(0))
+
+  // The watched flow's losses in a row, up to `too_many`, at which only a refresh is promised.
+  var lost = 0
+  too_many = link.window + 1
+  for event in events {
+    invariant identical(sender.link, link) and identical(receiver.link, link)
+    invariant 0 <= lost <= too_many and header.size == link.header_size
+    invariant lost == too_many or is_in_step(sender, receiver, watched, lost)
+
+    match event {
+      :send(send) => {
+        if not (0 <= send.flow < link.flows) or send.header.size != link.header_size { continue }
+        var packet = copy (sender.compress(send.flow, send.header) catch _ { return false })
+        packet.extend(send.payload)
+        proof sender.has_written(send.flow, send.payload)
+        if send.is_lost {
+          if send.flow == watched { lost = min(lost + 1, too_many) }
+          continue
+        }
+
+        is_promised = send.flow == watched and (lost < too_many or is_refresh(packet))
+        prove if is_promised { receiver.can_restore(sender.last_message(watched)) }
+        is_right = {
+          restored = receiver.decompress(packet, edit header)
+          header == send.header and restored.flow == send.flow and restored.payload == send.payload
+        } catch _ {
+          false
+        }
+
+        if is_promised and not is_right { return false }
+        if is_promised { lost = 0 }
+      }
+      :ask_for_refresh(flow) => {
+        sender.refresh(flow) catch _ { continue }
+        if flow == watched { lost = 0 }
+      }
+      :stray(bytes) => {
+        // Only one that's delivered as the watched flow's can put that out of step.
+        restored = receiver.decompress(bytes, edit header) catch _ { continue }
+        if restored.flow == watched { lost = too_many }
+      }
+      :restart_sender => {
+        sender = Compressor(link, refresh_every)
+        lost = 0
+      }
+      :restart_receiver => {
+        receiver = Decompressor(link)
+        lost = too_many
+      }
+    }
+  }
+
+  true
+}
+
+fn is_refresh(packet: [u8]) -> Bool { packet[0] >= 0x80 }
+
+// The receiver holds what the last packet that arrived left, or a refresh is sure to reach it.
+spec fn is_in_step(sender: Compressor, receiver: Decompressor, flow: Int, lost: Int) -> Bool {
+  require 0 <= flow < sender.link.flows, 0 <= lost <= sender.link.window
+
+  sender.refreshes_owed(flow) + lost > sender.link.window
+    or (sender.has_sent(flow) and receiver.holds(sender.sent(flow, lost)))
+}

@@ -1,0 +1,18 @@
+// The proofs cover every input. These runs check that the functions they're about do what they say.
+
+fn send(value: u8, is_lost: Bool) -> Event {
+  :send(Send { flow: 1, header: [7, 7, 7, 7, 7, 7, 7, value], payload: [1, 2], is_lost })
+}
+
+test "the promise is kept through losses, an outage, strays and restarts" {
+  var events = List<Event>()
+  for i in 0..200 {
+    events.push(send(u8(i), is_lost: i % 3 != 0 or 50 <= i < 70))
+    if i % 7 == 0 { events.push(:stray([u8(i), 1, 2, 3])) }
+    if i == 80 or i == 160 { events.push(:ask_for_refresh(1)) }
+    if i == 120 { events.push(:restart_sender) }
+    if i == 150 { events.push(:restart_receiver) }
+  }
+
+  expect restores_every_header(Link([32, 32], window: 2, flows: 2), 40, 1, events)
+}
