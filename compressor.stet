@@ -1,6 +1,6 @@
 // The sending end of a link.
 
-part proofs/sending, proofs/tracking
+part proofs/sending, proofs/shortest, proofs/tracking
 
 import ./bitstring
 import ./format { Message, Patch, Snapshot, passed }
@@ -115,6 +115,11 @@ fn Compressor.write_packet(edit self, flow: Int, header: [u8]) fails BadInput {
     @flows[flow].follows((old @flows)[flow], @link, @refresh_every)
   }
 
+  // Unless a refresh is due, no other safe packet that has the same patterns is shorter.
+  claim if succeeds and not (old @flows)[flow].is_due(@refresh_every) {
+    @flows[flow].is_shortest(@link, @last_message(flow))
+  }
+
   if header.size != @link.header_size { fail :wrong_size(header.size) }
   edit context = @flows.get(flow) else fail :unknown_flow(flow)
 
@@ -126,12 +131,20 @@ fn Compressor.write_packet(edit self, flow: Int, header: [u8]) fails BadInput {
   } else {
     context.write_delta(edit @packet, @link, check)
 
+    proof {
+      lists_its_parts(context, @link, true)
+      context.message(true).has_whole_header(@link)
+      context.message(false).is_whole_bytes(@link)
+    }
+
     // When most of a header changes, a refresh can be as short. It wins a tie, as it also repairs.
     if @packet.bytes().size > header.size {
       context.write_refresh(edit @alternative, @link, check)
       is_refresh = @alternative.position <= @packet.position
       if is_refresh { swap(edit @packet, edit @alternative) }
     }
+
+    proof shorter_form_is_shortest(context, @link, is_refresh)
   }
 
   context.note_sent(is_refresh)

@@ -5,7 +5,7 @@ part proofs/format, proofs/positions
 
 import ./bitstring { bits_of, has_bits, number }
 import ./history { value_of }
-import ./link { Field, Link }
+import ./link { Field, Link, bits_before }
 import ./lsb { BitCount }
 import ./packing { flag_bits }
 import ./patterns { Pattern }

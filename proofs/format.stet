@@ -146,3 +146,27 @@ pub proof fn Message.is_whole_bytes(self, link: Link) {
 
   unfold @bits(link)
 }
+
+pub proof fn Message.has_whole_header(self, link: Link) {
+  require @suits(link), @is_refresh
+
+  claim @bits(link).size > 8 * link.header_size
+
+  unfold @bits(link)
+  @has_values(link, link.fields.size)
+  link.adjoins(0)
+}
+
+proof fn Message.has_values(self, link: Link, count: Int) {
+  require @suits(link), 0 <= count <= link.fields.size
+  decreases count
+
+  claim @parts(link, :values, count).size == bits_before(link.fields, count)
+
+  unfold @parts(link, :values, count)
+  if count > 0 {
+    @has_values(link, count - 1)
+    unfold @part(link, :values, count - 1)
+    link.adjoins(count - 1)
+  }
+}

@@ -45,16 +45,20 @@ spec fn Flow.is_safe(self, link: Link, message: Message) -> Bool {
   every age in 1..link.window + 2 { message.is_safe_for(link, @snapshot(age)) }
 }
 
+// Whether the next packet has to be a refresh.
+spec fn Flow.is_due(self, interval: RefreshInterval?) -> Bool {
+  @refreshes_owed > 0 or (interval is some(most) and @deltas_in_a_row + 1 >= most)
+}
+
 // Whether this is the flow `before`, once it has sent another packet.
 spec fn Flow.follows(self, before: Flow, link: Link, interval: RefreshInterval?) -> Bool {
   require @suits(link), before.suits(link)
 
-  is_due =
-    before.refreshes_owed > 0 or (interval is some(most) and before.deltas_in_a_row + 1 >= most)
   @is_started
     and @refreshes_owed == max(before.refreshes_owed - 1, 0)
     and (@deltas_in_a_row == 0
-      or (not is_due and @deltas_in_a_row == min(before.deltas_in_a_row + 1, Int.max_value())))
+      or (not before.is_due(interval)
+        and @deltas_in_a_row == min(before.deltas_in_a_row + 1, Int.max_value())))
     and (not before.is_started
       or every age in 0..link.references() { @snapshot(age + 1) == before.snapshot(age) })
 }
