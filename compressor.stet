@@ -157,6 +157,7 @@ fn Compressor.write_packet(edit self, flow: Int, header: [u8]) fails BadInput {
 // Makes a flow's next packets refreshes, and enough of them that one outlasts a window of losses.
 // Call it when the receiver is known to have lost its context.
 pub fn Compressor.refresh(edit self, flow: Int) fails BadInput {
+  claim never allocates
   claim never panics
   claim fails == not (0 <= flow < @flows.size)
   claim every number, context in old @flows {

@@ -19,6 +19,7 @@ pub data Restored { flow: Int, payload: [u8] }
 pub type Decompressor { pub readonly link: Link, contexts: List<Context>, draft: Draft }
   claim @contexts.size == @link.flows and @draft.suits(@link)
   claim every context in @contexts { context.suits(@link) }
+  claim every flow, context in @contexts { context.patterns.is_summarized(@link, flow) }
 
 // What the last good packet of a flow left behind. `sequence` is none until there has been one.
 type Context { sequence: u16? = none, words: List<u64>, patterns: Patterns }
@@ -81,12 +82,17 @@ pub fn Decompressor.decompress(edit self, packet: [u8], edit header: [u8]) -> Re
     }
   }
 
-  // What's delivered is followed in the packet by its own check.
+  // What's delivered is followed in the packet by its own check, worked out from scratch.
   claim if succeeds {
     context = @contexts[result.flow]
+    check_at = 8 * (packet.size - result.payload.size - @link.check.size)
     context.sequence is some(sequence)
-      and wire.check_of(@link, context.patterns, sequence, header)
-        == wire.sent_check(@link, packet[..packet.size - result.payload.size])
+      and Snapshot {
+        flow: result.flow,
+        sequence,
+        header,
+        patterns: context.patterns.of_field,
+      }.check(@link) == bitstring.number(packet, check_at, 8 * @link.check.size)
   }
 
   // A packet that's safe for its flow's context is always restored, whatever payload follows it.
@@ -121,6 +127,16 @@ pub fn Decompressor.decompress(edit self, packet: [u8], edit header: [u8]) -> Re
   }
 
   if check != wire.sent_check(@link, packet[..size]) { fail :failed_check(flow) }
+
+  proof {
+    bitstring.prefix_has_bits(packet, size)
+    bitstring.same_numbers(
+      packet[..size],
+      packet,
+      8 * (size - @link.check.size),
+      8 * @link.check.size,
+    )
+  }
 
   header.copy_from(restored)
   @contexts[flow].adopt(edit @draft)

@@ -83,6 +83,53 @@ pub fn restores_every_header(
   true
 }
 
+// At least one in every `interval` packets of the watched flow is a refresh, so an outage ends.
+pub fn refreshes_in_time(
+  link: Link,
+  interval: RefreshInterval,
+  watched: Int,
+  events: [Event],
+) -> Bool {
+  require 0 <= watched < link.flows
+
+  claim result
+
+  var sender = Compressor(link, interval), deltas = 0
+  for event in events {
+    invariant identical(sender.link, link) and sender.interval() == interval
+    invariant deltas == sender.deltas_in_a_row(watched) and deltas < interval
+
+    match event {
+      :send(send) => {
+        packet = copy (sender.compress(send.flow, send.header) catch _ { continue })
+        proof sender.has_written(send.flow, [])
+        if send.flow == watched {
+          deltas = if is_refresh(packet) { 0 } else { deltas + 1 }
+        }
+
+        if deltas >= interval { return false }
+      }
+      :ask_for_refresh(flow) => sender.refresh(flow) catch _ {}
+      :restart_sender => {
+        sender = Compressor(link, interval)
+        deltas = 0
+      }
+      :stray(_) | :restart_receiver => {}
+    }
+  }
+
+  true
+}
+
+// `compress` lends its result, so it can't have these claims itself.
+pub fn compressed_size(edit sender: Compressor, flow: Int, header: [u8]) -> Size {
+  claim never allocates
+  claim never panics
+  claim terminates
+
+  sender.compress(flow, header).size
+}
+
 fn is_refresh(packet: [u8]) -> Bool { packet[0] >= 0x80 }
 
 // The receiver holds what the last packet that arrived left, or a refresh is sure to reach it.

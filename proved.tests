@@ -4,7 +4,7 @@ fn send(value: u8, is_lost: Bool) -> Event {
   :send(Send { flow: 1, header: [7, 7, 7, 7, 7, 7, 7, value], payload: [1, 2], is_lost })
 }
 
-test "the promise is kept through losses, an outage, strays and restarts" {
+test "the promises are kept through losses, an outage, strays and restarts" {
   var events = List<Event>()
   for i in 0..200 {
     events.push(send(u8(i), is_lost: i % 3 != 0 or 50 <= i < 70))
@@ -14,5 +14,7 @@ test "the promise is kept through losses, an outage, strays and restarts" {
     if i == 150 { events.push(:restart_receiver) }
   }
 
-  expect restores_every_header(Link([32, 32], window: 2, flows: 2), 40, 1, events)
+  link = Link([32, 32], window: 2, flows: 2)
+  expect restores_every_header(link, 40, 1, events)
+  expect refreshes_in_time(link, 40, 1, events)
 }
