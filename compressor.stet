@@ -131,11 +131,8 @@ fn Compressor.write_packet(edit self, flow: Int, header: [u8]) fails BadInput {
   } else {
     context.write_delta(edit @packet, @link, check)
 
-    proof {
-      lists_its_parts(context, @link, true)
-      context.message(true).has_whole_header(@link)
-      context.message(false).is_whole_bytes(@link)
-    }
+    // A refresh is longer than the header, so it can't beat a delta that isn't.
+    proof context.message(true).has_whole_header(@link)
 
     // When most of a header changes, a refresh can be as short. It wins a tie, as it also repairs.
     if @packet.bytes().size > header.size {
@@ -233,7 +230,6 @@ fn Flow.track_fields(edit self, link: Link) -> Bool {
   spec var done = 0
   for word in 0..@watched.size - 1 {
     invariant @is_tracked(link, done) and next_bit == bits_before(link.fields, done)
-    invariant has_new_pattern or @patterns.of_field == old @patterns.of_field
     invariant every bit in next_bit..64 * word { not @is_pending(bit) }
 
     pending = @watched[word] | @history.changes(word)
@@ -241,7 +237,6 @@ fn Flow.track_fields(edit self, link: Link) -> Bool {
     while next_bit < 64 * (word + 1) {
       decreases max(64 * (word + 1) - next_bit, 0)
       invariant @is_tracked(link, done) and next_bit == bits_before(link.fields, done)
-      invariant has_new_pattern or @patterns.of_field == old @patterns.of_field
       invariant every bit in next_bit..64 * (word + 1) {
         @is_pending(bit) == has_bit(pending, 64 * word + 63 - bit)
       }

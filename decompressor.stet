@@ -231,10 +231,6 @@ fn read_values(edit reader: bits.Reader, link: Link, edit words: [u64]) {
   }
 
   words.fill(0)
-  proof {
-    has_no_values(link, words)
-    finds_any_opening(link, packet)
-  }
 
   for index, field in link.fields {
     invariant source(reader) == packet
@@ -363,12 +359,6 @@ fn Draft.read_patches(
     @read_patch(edit reader, link, context, distance, index)
     next = index + 1
   }
-
-  prove every message: Message {
-    if delta.says(message) { @has_restored(delta, message, link.fields.size, 0) }
-  } by {
-    skips_unpatched(self, delta, message, next, link.fields.size)
-  }
 }
 
 fn Draft.read_patch(
@@ -493,8 +483,5 @@ fn Draft.restore(
   reference = packing.get(@words, field.at, field.width)
   value = lsb.restore(low_bits, count, pattern.guess(reference, distance), field.width)
   packing.flip(edit @words, field.at, field.width, value ^ reference)
-  proof {
-    unfold values_in(link, old @words)
-    replaces_value(link, @words, old @words, index, value)
-  }
+  proof { replaces_value(link, @words, old @words, index, value) }
 }

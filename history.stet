@@ -79,10 +79,10 @@ pub fn History.push(edit self, header: [u8]) {
   @previous = @newest
   @newest = (if @newest == 0 { @slots } else { @newest }) - 1
   for row in 0..header.size.ceil_div(8) {
+    // Only the newest slot changes, in the rows so far.
     invariant is_overwritten(@rows, old @rows, @slots, row, @newest, @newest + 1, header)
 
     spec before = @rows
-    proof cell_is_inside(row, @newest, row_count(header.size), @slots)
     @rows[row * @slots + @newest] = packing.load_word(header, row)
     proof overwrites_row(@rows, before, old @rows, @slots, row, @newest, @newest + 1, header)
   }
@@ -100,10 +100,10 @@ pub fn History.fill(edit self, header: [u8]) {
   claim @headers.size == old @headers.size and every each in @headers { each == header }
 
   for row in 0..header.size.ceil_div(8) {
+    // Every slot has the header, in the rows so far.
     invariant is_overwritten(@rows, old @rows, @slots, row, 0, @slots, header)
 
     spec before = @rows
-    proof cell_is_inside(row, @slots - 1, row_count(header.size), @slots)
     @rows[row * @slots..(row + 1) * @slots].fill(packing.load_word(header, row))
     proof overwrites_row(@rows, before, old @rows, @slots, row, 0, @slots, header)
   }
@@ -129,10 +129,7 @@ pub fn History.changes(self, row: Size) -> u64 {
   claim never panics
   claim result == word_of(@headers[0], row) ^ word_of(@headers[1], row)
 
-  proof {
-    stores_word(self, 0, row)
-    stores_word(self, 1, row)
-  }
+  proof { stores_word(self, 0, row) }
 
   @rows[row * @slots + @newest] ^ @rows[row * @slots + @previous]
 }
@@ -168,7 +165,6 @@ pub fn History.bits_needed(self, field: Field, pattern: Pattern) -> BitCount {
       == needed_in(high[slot], low[slot], age, field, pattern, value)
   } by {
     stores_field(self, age, field)
-    unfold needed_from(@headers, age, field, pattern)
   }
 
   max(recent, older)

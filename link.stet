@@ -173,9 +173,7 @@ fn fingerprint_of(fields: [Field], window: Int, flows: Int, check: Check) -> u32
 
   claim never panics
   claim check.fits(result)
-  claim result == settings_crc(fields, window, flows, check) by {
-    unfold settings_crc(fields, window, flows, check)
-  }
+  claim result == settings_crc(fields, window, flows, check)
 
   var settings = fields.map(field => u8(field.width))
   settings.put_be16(u16(window))
@@ -191,12 +189,7 @@ fn field_of_each_bit(fields: [Field]) -> List<u32> {
   claim result.size == bits and is_index(result, fields)
 
   var indexes = List<u32>()
-  for index, field in fields {
-    invariant indexes.size == bits_before(fields, index) and is_index(indexes, fields)
-    invariant indexes.size <= 64 * index
-
-    indexes.grow_by(field.width, u32(index))
-  }
+  for index, field in fields { indexes.grow_by(field.width, u32(index)) }
 
   indexes
 }
@@ -215,14 +208,10 @@ fn split_into_fields(widths: [Int]) -> List<Field> {
   var fields = List<Field>(), at = 0
   for i, whole_width in widths {
     invariant at == widths[..i].sum() and i <= fields.size <= at and is_layout(fields, at)
-    invariant every field in fields { field.end() <= at }
 
-    prove widths[..i + 1].sum() <= widths.sum()
     end = at + whole_width
     while at < end {
       invariant at <= end and fields.size <= at and is_layout(fields, at)
-      invariant fields.size >= i + Int(at > end - whole_width)
-      invariant every field in fields { field.end() <= at }
 
       width = (end - at - 1) % 64 + 1
       fields.push(Field { at, width })

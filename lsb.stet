@@ -68,9 +68,6 @@ pub proof fn steps_together(value: u64, last: u64, guess: u64, width: Width) {
   claim if (last -% guess) & mask(width) == 0 { bits_needed(value, guess +% step, width) == 0 }
 
   needs_nothing(value, guess +% step, width)
-  prove if (last -% guess) & mask(width) == 0 {
-    (value -% (guess +% step)) & mask(width) == 0
-  } by bits
 }
 
 // The bits that hold a number also hold any smaller one.

@@ -65,7 +65,6 @@ pub fn set(edit words: [u64], at: Size, width: Width, value: u64) {
       }
   } by {
     get_has_bits(old words, at, width)
-    xor_bit(value, get(old words, at, width), at + width - 1 - bit)
   }
 
   flip(edit words, at, width, value ^ get(words, at, width))
@@ -98,7 +97,6 @@ pub fn to_bytes(words: [u64], edit bytes: [u8]) {
   claim spells(bytes, words) by {
     prove every bit in 0..64 * words.size { is_set(bytes, bit) == word_bit(words, bit) } by {
       loaded_bit(bytes, 8 * (bit / 64), bit % 64)
-      unfold word_bit(words, bit)
     }
   }
 

@@ -98,7 +98,6 @@ pub fn Patterns.summarize(edit self, link: Link, flow: Int) {
   claim @is_summarized(link, flow)
 
   prove if 0 <= flow < 1 << 32 { u32(flow).be_bytes() == big_endian_bytes(flow, 4) }
-  proof unfold digest_of(link, flow, @of_field, 0)
   @digest = link.check.update(link.fingerprint, u32(flow).be_bytes())
   @moving_count = 0
   for index, pattern in @of_field {
@@ -117,7 +116,6 @@ pub fn Patterns.summarize(edit self, link: Link, flow: Int) {
     bytes.store_be64(0, (u64(index) << 8) | u64(pattern.usual_bits))
     bytes.store_be64(8, pattern.stride)
     prove (u64(index) << 8) | u64(pattern.usual_bits) == 256 * index + pattern.usual_bits
-    prove bytes == digested_bytes(index, pattern)
     @digest = link.check.update(@digest, bytes)
   }
 }

@@ -60,13 +60,8 @@ pub fn max_size(link: Link) -> Size {
     prove every message: Message {
       not message.suits(link) or message.bits(link).size <= 8 * result
     } by {
-      if message.suits(link) {
-        message.is_bounded(link)
-        unfold message.bits(link)
-      }
+      if message.suits(link) { message.is_bounded(link) }
     }
-
-    unfold is_enough(link, 8 * result)
   }
 
   items = link.fields.sum(field => 2 + link.index_bits() + 3 * count_bits(field) + 2 * field.width)
@@ -84,8 +79,6 @@ pub proof fn has_room_for(link: Link, size: Int, message: Message) {
   require is_enough(link, size), message.suits(link)
 
   claim message.bits(link).size <= size
-
-  unfold is_enough(link, size)
 }
 
 // Returns how many bits a patch takes, if it has no pattern.
@@ -179,7 +172,6 @@ pub fn put_pattern(edit writer: Writer, field: Field, pattern: Pattern) {
   claim never panics
   claim writer.appended(old writer, format.pattern_bits(field, pattern))
 
-  proof unfold format.pattern_bits(field, pattern)
   stride_bits = lsb.bits_needed(pattern.stride, 0, field.width)
   put_count(edit writer, field, stride_bits)
   writer.put(pattern.stride, stride_bits)
@@ -215,7 +207,6 @@ pub fn check_of(link: Link, patterns: Patterns, sequence: u16, header: [u8]) -> 
   claim result
     == link.check.crc(link.check.crc(patterns.digest, big_endian_bytes(sequence, 2)), header)
 
-  prove sequence.be_bytes() == big_endian_bytes(sequence, 2)
   link.check.update(link.check.update(patterns.digest, sequence.be_bytes()), header)
 }
 
@@ -257,10 +248,7 @@ pub fn sent_check(link: Link, compressed: [u8]) -> u32 {
   spec at = compressed.size - link.check.size
   claim result == number(compressed, 8 * at, 8 * link.check.size)
 
-  proof {
-    bitstring.number_has_bytes(compressed, at, link.check.size)
-    bitstring.number_fits(compressed, 8 * at, 8 * link.check.size)
-  }
+  proof { bitstring.number_has_bytes(compressed, at, link.check.size) }
 
   match link.check {
     :crc8 => compressed[compressed.size - 1]

@@ -21,17 +21,7 @@ proof fn Message.parts_are_bounded(self, link: Link, count: Int) {
   claim @parts(link, :values, count).size + @parts(link, :patterns, count).size <= most
   claim @parts(link, :patches, count).size + @parts(link, :usual_bits, count).size <= most
 
-  unfold @parts(link, :values, count)
-  unfold @parts(link, :patterns, count)
-  unfold @parts(link, :patches, count)
-  unfold @parts(link, :usual_bits, count)
-  if count > 0 {
-    @parts_are_bounded(link, count - 1)
-    unfold @part(link, :values, count - 1)
-    unfold @part(link, :patterns, count - 1)
-    unfold @part(link, :patches, count - 1)
-    unfold @part(link, :usual_bits, count - 1)
-  }
+  if count > 0 { @parts_are_bounded(link, count - 1) }
 }
 
 // A field's part comes straight after those before it, and lies inside the section.
@@ -42,7 +32,6 @@ pub proof fn Message.adds_part(self, link: Link, section: Section, index: Int) {
     == @parts(link, section, index) + @part(link, section, index)
   claim @parts(link, section, index + 1).size <= @whole(link, section).size
 
-  unfold @parts(link, section, index + 1)
   @parts_grow(link, section, index + 1, link.fields.size)
 }
 
@@ -52,10 +41,7 @@ proof fn Message.parts_grow(self, link: Link, section: Section, from: Int, to: I
 
   claim @parts(link, section, from).size <= @parts(link, section, to).size
 
-  if from < to {
-    unfold @parts(link, section, to)
-    @parts_grow(link, section, from, to - 1)
-  }
+  if from < to { @parts_grow(link, section, from, to - 1) }
 }
 
 pub proof fn Message.skips_parts(self, link: Link, section: Section, from: Int, to: Int) {
@@ -65,10 +51,7 @@ pub proof fn Message.skips_parts(self, link: Link, section: Section, from: Int, 
 
   claim @parts(link, section, from) == @parts(link, section, to)
 
-  if from < to {
-    unfold @parts(link, section, to)
-    @skips_parts(link, section, from, to - 1)
-  }
+  if from < to { @skips_parts(link, section, from, to - 1) }
 }
 
 // Whether a loop over those indexes would reach every part that isn't empty.
@@ -113,8 +96,6 @@ pub proof fn Message.skips_unlisted(
   claim passes == indexes.size or next < link.fields.size
   claim @parts(link, section, passed(indexes, passes)) == @parts(link, section, next)
 
-  unfold @is_listed(link, section, indexes)
-  skipped_are_unlisted(indexes, passes, link.fields.size)
   @skips_parts(link, section, passed(indexes, passes), next)
 }
 
@@ -124,27 +105,12 @@ pub proof fn item_is_one_number(link: Link, index: Size) {
   spec count = link.index_bits()
   spec joined = (u64(1) << count) | u64(index)
   claim bits_of(joined, 1 + count) == item_bits(link, index)
-
-  prove every i in 0..1 + count { bits_of(joined, 1 + count)[i] == item_bits(link, index)[i] } by {
-    bitstring.bit_of(joined, 1 + count, i)
-    bitstring.bit_of(1, 1, 0)
-    if i > 0 { bitstring.bit_of(u64(index), count, i - 1) }
-    marked_bit(u64(index), count, count - i)
-  }
-}
-
-proof fn marked_bit(value: u64, count: Int, k: Int) {
-  require 0 <= k <= count <= 32
-
-  claim has_bit((u64(1) << count) | value, k) == (k == count or has_bit(value, k)) by bits
 }
 
 pub proof fn Message.is_whole_bytes(self, link: Link) {
   require @suits(link)
 
   claim @bits(link).size == 8 * ((@body(link).size + 7) / 8 + link.check.size)
-
-  unfold @bits(link)
 }
 
 pub proof fn Message.has_whole_header(self, link: Link) {
@@ -152,9 +118,7 @@ pub proof fn Message.has_whole_header(self, link: Link) {
 
   claim @bits(link).size > 8 * link.header_size
 
-  unfold @bits(link)
   @has_values(link, link.fields.size)
-  link.adjoins(0)
 }
 
 proof fn Message.has_values(self, link: Link, count: Int) {
@@ -163,10 +127,5 @@ proof fn Message.has_values(self, link: Link, count: Int) {
 
   claim @parts(link, :values, count).size == bits_before(link.fields, count)
 
-  unfold @parts(link, :values, count)
-  if count > 0 {
-    @has_values(link, count - 1)
-    unfold @part(link, :values, count - 1)
-    link.adjoins(count - 1)
-  }
+  if count > 0 { @has_values(link, count - 1) }
 }

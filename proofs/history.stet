@@ -68,23 +68,6 @@ proof fn overwrites_row(
   }
 
   claim is_overwritten(rows, first, slots, done + 1, from, to, header)
-
-  prove every row in 0..row_count(header.size) {
-    every slot in 0..slots {
-      cell(rows, slots, row, slot)
-        == if row == done and from <= slot < to {
-          word_of(header, row)
-        } else {
-          cell(before, slots, row, slot)
-        }
-    }
-  } by {
-    cell_is_inside(row, slot, row_count(header.size), slots)
-    if row < done { cell_is_inside(row, slot, done, slots) }
-    if done < row { cell_is_inside(done, slots - 1, row, slots) }
-    unfold cell(rows, slots, row, slot)
-    unfold cell(before, slots, row, slot)
-  }
 }
 
 proof fn blank_word(header: [u8], row: Int) {
@@ -108,14 +91,12 @@ proof fn stores_zeros(rows: [u64], headers: [List<u8>]) {
 
   claim stores(rows, 0, headers)
 
-  unfold stores(rows, 0, headers)
   prove every age, header in headers {
     every row in 0..row_count(header.size) {
       cell(rows, headers.size, row, age) == word_of(header, row)
     }
   } by {
     blank_word(header, row)
-    unfold cell(rows, headers.size, row, age)
   }
 }
 
@@ -137,19 +118,7 @@ proof fn stores_pushed(
   spec pushed = [header] + headers[..slots - 1]
   claim stores(rows, newest, pushed)
 
-  unfold stores(before, previous, headers)
-  unfold stores(rows, newest, pushed)
-  blank_word(header, spare)
   blank_word(headers[slots - 1], spare)
-  prove every age in 0..slots {
-    every row in 0..=spare {
-      cell(rows, slots, row, slot_of(age, newest, slots)) == word_of(pushed[age], row)
-    }
-  } by {
-    old_age = if age == 0 { slots - 1 } else { age - 1 }
-    prove cell(before, slots, row, slot_of(old_age, previous, slots))
-      == word_of(headers[old_age], row)
-  }
 }
 
 proof fn stores_filled(rows: [u64], before: [u64], newest: Int, headers: [List<u8>], header: [u8]) {
@@ -162,17 +131,7 @@ proof fn stores_filled(rows: [u64], before: [u64], newest: Int, headers: [List<u
 
   claim stores(rows, newest, headers.map(_ => header))
 
-  unfold stores(before, newest, headers)
-  unfold stores(rows, newest, headers.map(_ => header))
   blank_word(header, spare)
-  prove every age in 0..slots {
-    every row in 0..=spare {
-      cell(rows, slots, row, slot_of(age, newest, slots)) == word_of(header, row)
-    }
-  } by {
-    blank_word(headers[age], spare)
-    prove cell(before, slots, row, slot_of(age, newest, slots)) == word_of(headers[age], row)
-  }
 }
 
 proof fn stores_word(history: History, age: Int, row: Int) {
@@ -183,7 +142,6 @@ proof fn stores_word(history: History, age: Int, row: Int) {
   claim 0 <= at < history.rows.size and history.rows[at] == word_of(history.headers[age], row)
 
   cell_is_inside(row, slot, row_count(history.header_size()), history.slots)
-  unfold stores(history.rows, history.newest, history.headers)
   unfold cell(history.rows, history.slots, row, slot)
 }
 
@@ -196,7 +154,6 @@ proof fn stores_field(history: History, age: Int, field: Field) {
     == value_of(history.headers[age], field)
 
   stores_word(history, age, field.at / 64)
-  stores_word(history, age, field.at / 64 + 1)
   packing.extracts_number(history.headers[age], field.at, field.width)
 }
 
@@ -204,13 +161,6 @@ pub proof fn constant_needs_nothing(headers: [List<u8>], field: Field) {
   require headers.size >= 2, every header in headers { header == headers[0] }
 
   claim is_fewest(0, headers, field, Pattern {})
-
-  prove every age in 1..headers.size { needed_from(headers, age, field, Pattern {}) == 0 } by {
-    unfold needed_from(headers, age, field, Pattern {})
-    lsb.needs_nothing(value_of(headers[0], field), value_of(headers[0], field), field.width)
-  }
-
-  prove needed_from(headers, 1, field, Pattern {}) == 0
 }
 
 // If every reference led to the last value, one more stride leads from them all to the next.
@@ -234,14 +184,11 @@ pub proof fn stride_carries_on(
       (value, last) = (value_of(after[0], field), value_of(before[0], field))
       reference = value_of(after[age], field)
       old_guess = pattern.guess(reference, u64.wrap(age - 1))
-      unfold needed_from(after, age, field, pattern)
       if age > 1 { unfold needed_from(before, age - 1, field, pattern) }
       lsb.needs_nothing(last, old_guess, field.width)
       one_more_stride(pattern, reference, age)
       lsb.steps_together(value, last, old_guess, field.width)
     }
-
-    prove needed_from(after, 1, field, pattern) == 0
   }
 }
 

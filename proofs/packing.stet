@@ -42,9 +42,6 @@ pub proof fn get_has_bits(words: [u64], at: Size, width: Width) {
 
   claim every k in 0..64 {
     has_bit(get(words, at, width), k) == (k < width and word_bit(words, at + width - 1 - k))
-  } by {
-    extracted_bit(words[at / 64], words[at / 64 + 1], at, width, k)
-    unfold word_bit(words, at + width - 1 - k)
   }
 }
 
@@ -79,8 +76,6 @@ proof fn flips(words: [u64], before: [u64], at: Size, width: Width, change: u64)
     word_bit(words, bit)
       == (word_bit(before, bit) != (bit >= at and has_bit(change, at + width - 1 - bit)))
   } by {
-    unfold word_bit(words, bit)
-    unfold word_bit(before, bit)
     placed_bits(at % 64, width, change, bit % 64)
     xor_bit(before[first], high, 63 - bit % 64)
     xor_bit(before[first + 1], low, 63 - bit % 64)
@@ -110,9 +105,6 @@ proof fn loaded_bit(bytes: [u8], at: Int, bit: Int) {
 
   word = bytes.load_be64(at)
   prove u8.wrap(word >> (56 - 8 * (bit / 8))) == bytes[at + bit / 8] by { cases bit / 8 }
-  prove has_bit(word, 63 - bit)
-    == has_bit(u8.wrap(word >> (56 - 8 * (bit / 8))), 7 - bit % 8) by bits
-  unfold is_set(bytes, 8 * at + bit)
 }
 
 proof fn loaded_word(header: [u8], index: Int) {
@@ -125,8 +117,6 @@ proof fn loaded_word(header: [u8], index: Int) {
   prove every k in 0..64 { has_bit(word, k) == has_bit(word_of(header, index), k) } by {
     loaded_bit(header, 8 * index, 63 - k)
   }
-
-  bitstring.same_bits(word, word_of(header, index))
 }
 
 proof fn swapped_word(header: [u8], index: Int, word: u64) {
@@ -156,13 +146,7 @@ proof fn in_halves(value: u64, count: BitCount) {
   claim bits_of(value, count) == halves
 
   prove every i in 0..count { bits_of(value, count)[i] == halves[i] } by {
-    bitstring.bit_of(value, count, i)
     right_bit(value, 32, count - 33 - i)
-    if i < count - 32 {
-      bitstring.bit_of(value >> 32, count - 32, i)
-    } else {
-      bitstring.bit_of(value, 32, i + 32 - count)
-    }
   }
 }
 
@@ -179,20 +163,14 @@ proof fn stored(before: Writer, after: Writer, value: u64, count: BitCount) {
   claim after.written() == expected
 
   unfold before.written()
-  unfold after.written()
   bitstring.masked_bits(value, count)
   prove every at in 0..after.position { after.bit(at) == expected[at] } by {
     if at < 8 * byte {
       prove after.buffer[..byte][at / 8] == before.buffer[..byte][at / 8]
-      unfold is_set(after.buffer, at)
-      unfold is_set(before.buffer, at)
     } else {
       k = after.position - 1 - at
       loaded_bit(after.buffer, byte, at - 8 * byte)
-      left_bit(after.recent <<% 1, 63 - before.position % 8 - count, 63 - at + 8 * byte)
-      left_bit(after.recent, 1, k + 1)
       prove after.bit(at) == has_bit(after.recent, k)
-      or_bit(before.recent <<% count, value & mask(count), k)
       left_bit(before.recent, count, k)
       if at >= before.position { bitstring.bit_of(value, count, at - before.position) }
     }
@@ -204,15 +182,6 @@ pub proof fn bytes_are_written(writer: Writer, rest: [u8]) {
   require writer.position % 8 == 0
 
   claim bitstring.has_bits(writer.bytes() + rest, 0, writer.written())
-
-  unfold bitstring.has_bits(writer.bytes() + rest, 0, writer.written())
-  unfold writer.written()
-  prove every at in 0..writer.position {
-    is_set(writer.bytes() + rest, at) == is_set(writer.buffer, at)
-  } by {
-    unfold is_set(writer.bytes() + rest, at)
-    unfold is_set(writer.buffer, at)
-  }
 }
 
 proof fn from_halves(bytes: [u8], at: Int, count: BitCount) {
@@ -224,17 +193,10 @@ proof fn from_halves(bytes: [u8], at: Int, count: BitCount) {
   claim number(bytes, at, count) == (high <<% 32) | low
 
   bitstring.number_is_the_librarys(bytes, at, extra)
-  bitstring.number_is_the_librarys(bytes, at + extra, count - extra)
   bitstring.number_fits(bytes, at, extra)
   bitstring.number_has_bits(bytes, at, extra)
   bitstring.number_has_bits(bytes, at + extra, count - extra)
   bitstring.number_has_bits(bytes, at, count)
-  prove every k in 0..64 {
-    has_bit(number(bytes, at, count), k) == has_bit((high <<% 32) | low, k)
-  } by {
-    or_bit(high <<% 32, low, k)
-    left_bit(high, 32, k)
-  }
 
   bitstring.same_bits(number(bytes, at, count), (high <<% 32) | low)
 }

@@ -57,9 +57,7 @@ pub proof fn Message.finds_opening(self, link: Link, packet: [u8]) {
     sequence_bits,
     u64(@next.sequence) & lsb.mask(sequence_bits),
   )
-  claim every section: Section { @parts(link, section, 0).is_empty() } by {
-    unfold @parts(link, section, 0)
-  }
+  claim every section: Section { @parts(link, section, 0).is_empty() }
 
   @finds_sections(link, packet)
   flow = bits_of(u64(@next.flow), link.flow_bits())
@@ -71,8 +69,6 @@ pub proof fn Message.finds_opening(self, link: Link, packet: [u8]) {
   )
   bitstring.has_both(packet, 0, flag_bits(@is_refresh), flow)
   bitstring.has_number(packet, 0, u64(Int(@is_refresh)), 1)
-  bitstring.has_number(packet, 1, u64(@next.flow), link.flow_bits())
-  bitstring.has_number(packet, 1 + link.flow_bits(), @next.sequence, sequence_bits)
   lsb.keeps_smaller(u64(@next.flow), u64(link.flows - 1))
 }
 
@@ -85,18 +81,7 @@ proof fn Message.finds_sections(self, link: Link, packet: [u8]) {
   claim every section: Section {
     not @has_section(section)
       or has_bits(packet, @position(link, section, 0), @whole(link, section))
-  } by {
-    unfold @parts(link, section, 0)
   }
-
-  unfold @bits(link)
-  bitstring.has_both(packet, 0, @body(link), ending)
-  first = @whole(link, if @is_refresh { :values } else { :patches })
-  second = if @is_refresh { @whole(link, :patterns) } else { flag_bits(false) }
-  third = if @is_refresh { flag_bits(false) } else { @whole(link, :usual_bits) }
-  bitstring.has_both(packet, 0, @opening(link) + first + second, third)
-  bitstring.has_both(packet, 0, @opening(link) + first, second)
-  bitstring.has_both(packet, 0, @opening(link), first)
 }
 
 proof fn Message.finds_parts(self, link: Link, packet: [u8], section: Section, count: Int) {
@@ -105,18 +90,7 @@ proof fn Message.finds_parts(self, link: Link, packet: [u8], section: Section, c
 
   claim has_bits(packet, @position(link, section, 0), @parts(link, section, count))
 
-  if count == link.fields.size {
-    @finds_sections(link, packet)
-  } else {
-    @finds_parts(link, packet, section, count + 1)
-    @adds_part(link, section, count)
-    bitstring.has_both(
-      packet,
-      @position(link, section, 0),
-      @parts(link, section, count),
-      @part(link, section, count),
-    )
-  }
+  if count == link.fields.size {} else { @finds_parts(link, packet, section, count + 1) }
 }
 
 pub proof fn Message.finds_part(self, link: Link, packet: [u8], section: Section, index: Int) {
@@ -127,9 +101,6 @@ pub proof fn Message.finds_part(self, link: Link, packet: [u8], section: Section
   claim @position(link, section, index + 1) == @position(link, section, index) + part.size
 
   @finds_parts(link, packet, section, index + 1)
-  @adds_part(link, section, index)
-  unfold @parts(link, section, 0)
-  bitstring.has_both(packet, @position(link, section, 0), @parts(link, section, index), part)
 }
 
 // After one item comes the next, or else the end of the list.
@@ -142,13 +113,9 @@ pub proof fn Message.finds_item(self, link: Link, packet: [u8], from: Int) {
   claim has_number(packet, at, 1, u64(Int(next < link.fields.size)))
   claim next == link.fields.size or has_number(packet, at + 1, link.index_bits(), u64(next))
 
-  prove every index in from..next { @part(link, @list(), index).is_empty() } by {
-    unfold @part(link, @list(), index)
-  }
+  prove every index in from..next { @part(link, @list(), index).is_empty() }
 
-  @skips_parts(link, @list(), from, next)
   if next == link.fields.size {
-    @finds_sections(link, packet)
     bitstring.has_number(packet, at, 0, 1)
   } else {
     @finds_contents(link, packet, next)
@@ -181,8 +148,6 @@ pub proof fn Message.finds_contents(self, link: Link, packet: [u8], index: Int) 
   claim @position(link, @list(), index + 1) == at + 1 + link.index_bits() + contents.size
 
   @finds_part(link, packet, @list(), index)
-  unfold @part(link, @list(), index)
-  bitstring.has_both(packet, at, item_bits(link, index), contents)
 }
 
 pub proof fn finds_count(packet: [u8], at: Int, field: Field, count: BitCount) {
@@ -191,7 +156,6 @@ pub proof fn finds_count(packet: [u8], at: Int, field: Field, count: BitCount) {
   claim has_number(packet, at, field.width.bit_width(), u64(count))
 
   bitstring.has_number(packet, at, u64(count), field.width.bit_width())
-  lsb.keeps_smaller(u64(count), u64(field.width))
 }
 
 pub proof fn finds_pattern(packet: [u8], at: Int, field: Field, pattern: Pattern) {
@@ -204,7 +168,6 @@ pub proof fn finds_pattern(packet: [u8], at: Int, field: Field, pattern: Pattern
   claim has_number(packet, at + digits + count, digits, u64(pattern.usual_bits))
   claim pattern_bits(field, pattern).size == 2 * digits + count
 
-  unfold pattern_bits(field, pattern)
   stride = bits_of(pattern.stride, count)
   bitstring.has_both(
     packet,
@@ -212,10 +175,8 @@ pub proof fn finds_pattern(packet: [u8], at: Int, field: Field, pattern: Pattern
     count_bits(field, count) + stride,
     count_bits(field, pattern.usual_bits),
   )
-  bitstring.has_both(packet, at, count_bits(field, count), stride)
   finds_count(packet, at, field, count)
   bitstring.has_number(packet, at + digits, pattern.stride, count)
-  finds_count(packet, at + digits + count, field, pattern.usual_bits)
 }
 
 pub spec fn has_patch(
@@ -256,11 +217,8 @@ pub proof fn finds_patch(
     flag + announced + count_bits(field, patch.count),
     bits_of(value, patch.count),
   )
-  bitstring.has_both(packet, at, flag + announced, count_bits(field, patch.count))
-  bitstring.has_both(packet, at, flag, announced)
   bitstring.has_number(packet, at, u64(Int(patch.has_pattern)), 1)
   finds_count(packet, count_at, field, patch.count)
-  bitstring.has_number(packet, count_at + field.width.bit_width(), value, patch.count)
 }
 
 pub proof fn Message.finds_ending(self, link: Link, packet: [u8]) {
@@ -274,11 +232,8 @@ pub proof fn Message.finds_ending(self, link: Link, packet: [u8]) {
   claim @bits(link).size == at + padding + 8 * link.check.size
 
   @finds_sections(link, packet)
-  unfold @bits(link)
   check = @next.check(link)
   bitstring.has_both(packet, at, bits_of(high_bits, padding), bits_of(check, 8 * link.check.size))
   bitstring.has_number(packet, at, high_bits, padding)
-  bitstring.has_number(packet, at + padding, check, 8 * link.check.size)
-  prove link.check.fits(check)
-  prove u64(check) & lsb.mask(8 * link.check.size) == check by { cases link.check }
+  prove u64(check) & lsb.mask(8 * link.check.size) == check
 }

@@ -122,7 +122,6 @@ proof fn gives_value(delta: Delta, message: Message, index: Int) {
   (link, context) = (delta.link, delta.context)
   field = link.fields[index]
   values = values_in(link, context.words)
-  unfold message.is_safe_from(link, context.sequence else 0, values, context.patterns.of_field)
   bitstring.number_fits(message.next.header, field.at, field.width)
   guess = message.next.patterns[index].guess(values[index], delta.distance)
   lsb.needs_exactly(value_of(message.next.header, field), guess, field.width, message.count(index))
@@ -160,7 +159,6 @@ proof fn finds_any_value(link: Link, packet: [u8], index: Int) {
   } by {
     value = value_of(message.next.header, field)
     message.finds_part(link, packet, :values, index)
-    unfold message.part(link, :values, index)
     bitstring.has_number(packet, message.position(link, :values, index), value, field.width)
     bitstring.number_fits(message.next.header, field.at, field.width)
     lsb.keeps_fitting(value, field.width)
@@ -199,12 +197,6 @@ proof fn finds_any_distance(link: Link, packet: [u8], context: Context, last: u1
     }
   } by {
     message.finds_opening(link, packet)
-    unfold message.is_safe_from(
-      link,
-      last,
-      values_in(link, context.words),
-      context.patterns.of_field,
-    )
     tells_distance(message.next.sequence, last, u64(link.references()))
   }
 }
@@ -252,8 +244,6 @@ proof fn finds_usual_bits(delta: Delta, message: Message, index: Int) {
   value = message.next.values(link)[index]
   gives_value(delta, message, index)
   message.finds_part(link, delta.packet, :usual_bits, index)
-  unfold message.part(link, :usual_bits, index)
-  prove message.part(link, :usual_bits, index) == bitstring.bits_of(value, count)
   bitstring.has_number(delta.packet, at, value, count)
 }
 
@@ -263,12 +253,6 @@ proof fn skips_unpatched(draft: Draft, delta: Delta, message: Message, from: Int
   require 0 <= from <= delta.link.fields.size, to == message.next_item(delta.link, from)
 
   claim draft.has_restored(delta, message, to, 0)
-
-  prove every index in from..to {
-    delta.context.patterns.of_field[index] == message.next.patterns[index]
-  } by {
-    gives_value(delta, message, index)
-  }
 }
 
 // A constant that has no patch has no bits, and keeps its value.
@@ -289,7 +273,6 @@ proof fn skips_constants(draft: Draft, delta: Delta, message: Message, position:
         or message.next.values(link)[index] == values_in(link, delta.context.words)[index])
   } by {
     gives_value(delta, message, index)
-    unfold message.part(link, :usual_bits, index)
     value_fits(link, delta.context.words, index)
     lsb.keeps_fitting(values_in(link, delta.context.words)[index], link.fields[index].width)
   }
@@ -305,9 +288,6 @@ proof fn value_has_bits(link: Link, words: [u64], index: Int) {
     has_bit(values_in(link, words)[index], k)
       == (k < field.width and packing.word_bit(words, field.end() - 1 - k))
   }
-
-  unfold values_in(link, words)
-  packing.get_has_bits(words, field.at, field.width)
 }
 
 proof fn value_fits(link: Link, words: [u64], index: Int) {
@@ -317,16 +297,6 @@ proof fn value_fits(link: Link, words: [u64], index: Int) {
   claim value <= lsb.mask(link.fields[index].width)
 
   value_has_bits(link, words, index)
-  bitstring.masked_bits(value, link.fields[index].width)
-  bitstring.same_bits(value, value & lsb.mask(link.fields[index].width))
-}
-
-proof fn has_no_values(link: Link, words: [u64]) {
-  require words.size == packing.word_count(link.header_size), every word in words { word == 0 }
-
-  claim every index in 0..link.fields.size { values_in(link, words)[index] == 0 }
-
-  unfold values_in(link, words)
 }
 
 // Changing one field leaves the others alone.
@@ -344,19 +314,9 @@ proof fn replaces_value(link: Link, words: [u64], before: [u64], index: Int, val
 
   link.is_split_at(index)
   link.is_split_at(index + 1)
-  link.adjoins(index)
-  lsb.keeps_fitting(value, field.width)
-  bitstring.masked_bits(value, field.width)
   prove every other in 0..link.fields.size { values_in(link, words)[other] == expected[other] } by {
     value_has_bits(link, words, other)
     value_has_bits(link, before, other)
-    prove every k in 0..64 {
-      has_bit(values_in(link, words)[other], k) == has_bit(expected[other], k)
-    } by {
-      bit = link.fields[other].end() - 1 - k
-      packing.xor_bit(value, reference, field.end() - 1 - bit)
-      value_has_bits(link, before, index)
-    }
 
     bitstring.same_bits(values_in(link, words)[other], expected[other])
   }
@@ -395,5 +355,4 @@ proof fn sends_its_check(link: Link, packet: [u8], message: Message) {
 
   message.finds_ending(link, packet)
   bitstring.prefix_has_bits(packet, size)
-  bitstring.same_numbers(packet[..size], packet, at, 8 * link.check.size)
 }

@@ -96,9 +96,7 @@ proof fn lists_its_parts(flow: Flow, link: Link, is_refresh: Bool) {
   spec moving = flow.patterns.moving()
   spec patched = flow.patched[..flow.patch_count]
   claim message.suits(link)
-  claim every section: format.Section { message.parts(link, section, 0).is_empty() } by {
-    unfold message.parts(link, section, 0)
-  }
+  claim every section: format.Section { message.parts(link, section, 0).is_empty() }
 
   claim message.is_listed(link, :patterns, moving) and message.is_listed(link, :usual_bits, moving)
   claim message.is_listed(link, :patches, patched)
@@ -106,24 +104,15 @@ proof fn lists_its_parts(flow: Flow, link: Link, is_refresh: Bool) {
 
   prove every index, field in link.fields {
     message.next.patterns[index].fits(field) and message.count(index) <= field.width
-  } by {
-    unfold flow.view(link, index).is_current(link)
   }
 
-  unfold lists_patched(patched, flow.trackers, link.fields.size)
   prove every index in 0..link.fields.size {
     (moving.has(index) or message.part(link, :patterns, index).is_empty())
       and (moving.has(index) or message.part(link, :usual_bits, index).is_empty())
       and (patched.has(index) or message.part(link, :patches, index).is_empty())
   } by {
-    unfold message.part(link, :patterns, index)
     unfold message.part(link, :usual_bits, index)
-    unfold message.part(link, :patches, index)
   }
-
-  unfold message.is_listed(link, :patterns, moving)
-  unfold message.is_listed(link, :usual_bits, moving)
-  unfold message.is_listed(link, :patches, patched)
 }
 
 proof fn is_safe_for_all(flow: Flow, link: Link, is_refresh: Bool) {
@@ -136,7 +125,6 @@ proof fn is_safe_for_all(flow: Flow, link: Link, is_refresh: Bool) {
   prove every age in 1..link.window + 2 { message.is_safe_for(link, flow.snapshot(age)) } by {
     reference = flow.snapshot(age)
     values = reference.values(link)
-    unfold message.is_safe_from(link, reference.sequence, values, reference.patterns)
     prove message.next.sequence -% reference.sequence == age
     prove every index in 0..link.fields.size {
       message.is_safe_at(link, index, values[index], reference.patterns[index], u64(age))
@@ -161,9 +149,6 @@ internal proof fn Compressor.has_written(self, flow: Int, payload: [u8]) {
   claim bitstring.number(packet, 1, @link.flow_bits()) == flow
   claim (packet[0] >= 0x80) == message.is_refresh
 
-  message.is_whole_bytes(@link)
   packing.bytes_are_written(@packet, payload)
   message.finds_opening(@link, packet)
-  unfold bitstring.number(packet, 0, 1) 2
-  unfold bitstring.is_set(packet, 0)
 }

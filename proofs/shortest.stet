@@ -38,12 +38,9 @@ proof fn shorter_form_is_shortest(flow: Flow, link: Link, is_refresh: Bool) {
       }
     }
   } by {
-    other.is_whole_bytes(link)
     if other.is_refresh {
-      refresh.is_whole_bytes(link)
       refreshes_are_alike(link, refresh, other, link.fields.size)
     } else {
-      delta.is_whole_bytes(link)
       delta_is_shortest(flow, link, other, link.fields.size)
     }
   }
@@ -56,17 +53,7 @@ proof fn refreshes_are_alike(link: Link, one: Message, other: Message, count: In
   claim one.parts(link, :values, count) == other.parts(link, :values, count)
   claim one.parts(link, :patterns, count) == other.parts(link, :patterns, count)
 
-  unfold one.parts(link, :values, count)
-  unfold other.parts(link, :values, count)
-  unfold one.parts(link, :patterns, count)
-  unfold other.parts(link, :patterns, count)
-  if count > 0 {
-    refreshes_are_alike(link, one, other, count - 1)
-    unfold one.part(link, :values, count - 1)
-    unfold other.part(link, :values, count - 1)
-    unfold one.part(link, :patterns, count - 1)
-    unfold other.part(link, :patterns, count - 1)
-  }
+  if count > 0 { refreshes_are_alike(link, one, other, count - 1) }
 }
 
 // Returns how many bits the first `count` fields take in a delta.
@@ -99,10 +86,6 @@ proof fn delta_is_shortest(flow: Flow, link: Link, other: Message, count: Int) {
   spec delta = flow.message(false)
   claim delta_size(link, delta, count) <= delta_size(link, other, count)
 
-  unfold delta.parts(link, :patches, count)
-  unfold other.parts(link, :patches, count)
-  unfold delta.parts(link, :usual_bits, count)
-  unfold other.parts(link, :usual_bits, count)
   if count > 0 {
     delta_is_shortest(flow, link, other, count - 1)
     field_is_shortest(flow, link, other, count - 1)
@@ -128,11 +111,6 @@ proof fn field_is_shortest(flow: Flow, link: Link, other: Message, index: Int) {
   if owed > 0 {
     serves_reference(flow, link, other, index, link.references() - owed + 1)
   }
-
-  unfold delta.part(link, :patches, index)
-  unfold other.part(link, :patches, index)
-  unfold delta.part(link, :usual_bits, index)
-  unfold other.part(link, :usual_bits, index)
 }
 
 proof fn serves_reference(flow: Flow, link: Link, other: Message, index: Int, age: Int) {
@@ -148,5 +126,4 @@ proof fn serves_reference(flow: Flow, link: Link, other: Message, index: Int, ag
   reference = flow.snapshot(age)
   prove other.is_safe_for(link, reference) and other.next.sequence -% reference.sequence == age
   unfold other.is_safe_from(link, reference.sequence, reference.values(link), reference.patterns)
-  unfold history.needed_from(view.headers, age, view.field, view.pattern)
 }

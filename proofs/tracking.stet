@@ -152,19 +152,14 @@ proof fn falls_due(before: Flow, after: Flow, link: Link) {
 
   claim after.is_tracked(link, 0)
 
-  unfold lists_patched(after.patched[..0], after.trackers, 0)
   if not before.is_started {
-    unfold is_watching(after.watched, link, after.trackers, after.patterns.of_field)
-    prove every bit in 0..64 * after.watched.size { not packing.word_bit(after.watched, bit) } by {
-      unfold packing.word_bit(after.watched, bit)
-    }
+    prove every bit in 0..64 * after.watched.size { not packing.word_bit(after.watched, bit) }
   }
 
   prove every index in 0..link.fields.size { after.view(link, index).is_due(link) } by {
     view = after.view(link, index)
     unfold view.is_due(link)
     if before.is_started {
-      unfold before.view(link, index).is_current(link)
       history.stride_carries_on(before.history.headers, headers, view.field, view.pattern)
     } else {
       history.constant_needs_nothing(headers, view.field)
@@ -197,16 +192,9 @@ proof fn tracks_one(before: Flow, after: Flow, link: Link, index: Int) {
 
   claim after.is_tracked(link, index + 1)
 
-  unfold lists_patched(before.patched[..before.patch_count], before.trackers, index)
-  unfold lists_patched(after.patched[..after.patch_count], after.trackers, index + 1)
   unfold is_watching(before.watched, link, before.trackers, before.patterns.of_field)
-  unfold is_watching(after.watched, link, after.trackers, after.patterns.of_field)
   link.has_bits(index)
   prove lists_patched(after.patched[..after.patch_count], after.trackers, index + 1)
-  prove is_watching(after.watched, link, after.trackers, after.patterns.of_field)
-  prove every other in 0..link.fields.size {
-    other == index or after.view(link, other) == before.view(link, other)
-  }
 }
 
 proof fn pending_word(flow: Flow, link: Link, word: Int) {
@@ -217,10 +205,6 @@ proof fn pending_word(flow: Flow, link: Link, word: Int) {
   claim every bit in 64 * word..64 * (word + 1) {
     flow.is_pending(bit) == has_bit(flow.watched[word] | changes, 64 * word + 63 - bit)
   } by {
-    k = 64 * word + 63 - bit
-    unfold packing.word_bit(flow.watched, bit)
-    packing.or_bit(flow.watched[word], changes, k)
-    packing.xor_bit(packing.word_of(headers[0], word), packing.word_of(headers[1], word), k)
     bitstring.number_has_bits(headers[0], 64 * word, 64)
     bitstring.number_has_bits(headers[1], 64 * word, 64)
   }
@@ -263,16 +247,6 @@ proof fn skips_quiet(flow: Flow, link: Link, done: Int, next: Int) {
   }
 
   claim flow.is_tracked(link, next)
-
-  prove every index in done..next {
-    flow.view(link, index).is_current(link) and not flow.trackers[index].is_patched
-  } by {
-    unfold flow.view(link, index).is_due(link)
-    unfold flow.view(link, index).is_current(link)
-  }
-
-  unfold lists_patched(flow.patched[..flow.patch_count], flow.trackers, done)
-  unfold lists_patched(flow.patched[..flow.patch_count], flow.trackers, next)
 }
 
 // A field with no pending bit is a settled constant that hasn't changed.
@@ -303,14 +277,9 @@ proof fn skips_to(flow: Flow, link: Link, done: Int, found: Int) {
   claim done <= next < link.fields.size and found < link.fields[next].end()
   claim flow.is_tracked(link, next)
 
-  unfold is_watching(flow.watched, link, flow.trackers, flow.patterns.of_field)
-  unfold bitstring.is_set(flow.history.headers[0], found)
-  unfold bitstring.is_set(flow.history.headers[1], found)
-  prove found < 8 * link.header_size
   link.has_field_at(found)
   link.is_split_at(done)
   link.is_split_at(next)
-  link.adjoins(next)
   prove every index in done..next {
     flow.trackers[index].is_settled and flow.view(link, index).keeps_stride()
   } by {
@@ -334,6 +303,4 @@ proof fn skips_the_rest(flow: Flow, link: Link, done: Int) {
   } by {
     is_quiet(flow, link, index)
   }
-
-  skips_quiet(flow, link, done, link.fields.size)
 }
