@@ -20,7 +20,7 @@
 - When a refresh is no longer than the delta, the refresh is sent.
 - A delta that repeats the last packet is refused. So is one that comes after a later packet.
 - A refresh is accepted whatever its age, since it may be from a sender that restarted. So a repeated one is delivered again, and a late one can stall its flow until the next.
-- A delta that follows more losses than the window allows is refused, even if it might have been restored.
+- A delta that follows more losses than the window allows is refused, as surely as the check allows, even if it might have been restored.
 - A refused packet counts as a loss.
 - Which `Refused` a packet gets is only a hint. Damage or a stale context can cause any of them.
 - Ends whose links differ refuse each other's packets, as surely as the check allows.

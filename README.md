@@ -55,16 +55,25 @@ These are for the demo's 40-byte header, over a million packets on one core. The
 With that header and a window of 4, a flow's contexts take under 3 KB for both ends together. The sender keeps `window + 2` headers, and compares a field with all of them while it's off its stride, so a wider window costs it memory and time.
 
 ## What's proved
-- For any width, value and guess, the number of low bits that's worked out restores the value. So does any larger number, and no smaller one does.
-- The sender's search of its stored headers returns the fewest bits that are enough for all of them. That it stores the right headers, and when it may skip the search, are only tested.
-- A header is only delivered if the check that's computed from it equals the one in its packet. That this is the right CRC is only tested.
+These hold for every link, and for all headers, payloads and losses. Both ends have to have the same `Link`.
+
+- **Every header comes back.** A packet that arrives intact and in order is restored bit for bit, with its flow and payload, if no more of its flow's packets were lost in a row than the window allows. That includes a flow's first packets, and those after the sender restarts. It holds whatever other flows send or lose, and whatever packets are refused in between. It stops if a damaged, repeated or late packet is *delivered* as that flow's, or the receiver restarts, and holds again from the next refresh.
+- **A refresh repairs its flow,** however long the outage was. After `refresh(flow)`, one gets through any run of losses that the window allows. At least one in every `refresh_every` packets of a flow is a refresh.
+- **Each packet is the shortest that's safe.** Unless a refresh is due, no refresh or delta that leaves the same header and patterns is shorter, and still safe for each of the flow's last `window + 1` packets. That says nothing of whether the patterns are good ones.
+- **A header is only delivered if it matches the check in its packet.** That check is the chosen CRC, worked out a bit at a time, of the link's settings, the flow's number, the patterns, the sequence and the header. That doesn't make the header right, since a wrong one can match by chance.
 - A refused packet changes no context, and leaves the caller's `header` as it was.
 - Compressing or restoring a header changes no other flow's context.
-- No packet can make `decompress` panic or loop forever, if `header` is of the right size.
-- Neither compressing nor restoring allocates memory.
+- No call of `compress`, `refresh` or `decompress` panics or allocates memory, and neither `compress` nor `decompress` can loop forever. So the sender's buffer is large enough for every packet. Making a link or either end can't panic, though it can run out of memory.
+
+One thing is checked at run time: `decompress` panics if `header` isn't of the link's size.
+
+The first two are claims in proved.stet, on functions that make a caller's calls for any list of events. The rest are at the top of `Compressor.write_packet`, `Decompressor.decompress` and the other calls. format.stet defines a packet's bits and what makes one safe, and the lemmas are in proofs/. The proofs rely on the claims of Stet's own bit reader and CRC.
 
 ## What's only tested
-- That the whole round trip restores every header while losses stay within the window. On generated links and traffic, each packet is given to every receiver that the window allows.
-- That each packet is the shortest that's safe for the patterns that were learned. Packets are compared, byte for byte, with those of a plain encoder that tries every size.
-- That good packets are accepted and damaged ones refused, just as by a plain decoder.
-- That a refresh repairs a flow, and that the learning finds good patterns.
+- That format.stet is the format that wire.stet describes in words, and that the sequence, the flow's number and a field's index take no more bits than they need. Packets are compared, byte for byte, with those of a plain encoder that shares no code with the package, at windows of up to 20 and with up to 300 flows.
+- That the three CRCs give their published check values.
+- That `Link` puts the fields where the caller's widths say. They're proved to cover the header, so a slip there would cost bytes but no header.
+- Which packets are refused: damaged ones, just as by a plain decoder, repeats, those that follow too many losses, and those from an end whose link differs.
+- That the learning finds good patterns.
+
+test/largest.stet runs the widest window, 70,000 flows and a header of 70,000 fields.

@@ -1,4 +1,4 @@
-// The format of a compressed header. Bits go highest first.
+// The format of a compressed header, which format.stet restates for proofs. Bits go highest first.
 //
 //   is a refresh    1 bit
 //   flow number     as many bits as the link's last flow needs
