@@ -57,7 +57,7 @@ With that header and a window of 4, a flow's contexts take under 3 KB for both e
 ## What's proved
 These hold for every link, and for all headers, payloads and losses. Both ends have to have the same `Link`.
 
-- **Every header comes back.** A packet that arrives intact and in order is restored bit for bit, with its flow and payload, if no more of its flow's packets were lost in a row than the window allows. That includes a flow's first packets, and those after the sender restarts. It holds whatever other flows send or lose, and whatever packets are refused in between. It stops if a damaged, repeated or late packet is *delivered* as that flow's, or the receiver restarts, and holds again from the next refresh.
+- **Every header comes back.** A packet that arrives intact and in order is restored bit for bit, with its flow and payload, if no more of its flow's packets were lost in a row than the window allows. That includes a flow's first packets, and those after the sender restarts. It holds whatever other flows send or lose, and whatever packets are refused in between. It stops if a damaged, repeated or late packet is *delivered* as that flow's, or the receiver restarts, and holds again from the next refresh that arrives.
 - **A refresh repairs its flow,** however long the outage was. After `refresh(flow)`, one gets through any run of losses that the window allows. At least one in every `refresh_every` packets of a flow is a refresh.
 - **Each packet is the shortest that's safe.** Unless a refresh is due, no refresh or delta that leaves the same header and patterns is shorter, and still safe for each of the flow's last `window + 1` packets. That says nothing of whether the patterns are good ones.
 - **A header is only delivered if it matches the check in its packet.** That check is the chosen CRC, worked out a bit at a time, of the link's settings, the flow's number, the patterns, the sequence and the header. That doesn't make the header right, since a wrong one can match by chance.
