@@ -210,6 +210,14 @@ fn Draft.read_refresh(edit self, edit reader: bits.Reader, link: Link) {
 
   proof finds_any_opening(link, packet)
   @sequence = u16(packing.read(edit reader, 16))
+
+  // All of the sequence is sent. Saying so here saves a long search.
+  prove every message: Message {
+    if message.is_refresh_in(link, packet) { @sequence == message.next.sequence }
+  } by {
+    lsb.keeps_fitting(message.next.sequence, 16)
+  }
+
   @has_patterns = true
   read_values(edit reader, link, edit @words)
   read_patterns(edit reader, link, edit @patterns.of_field)
@@ -231,7 +239,6 @@ fn read_values(edit reader: bits.Reader, link: Link, edit words: [u64]) {
   }
 
   words.fill(0)
-
   for index, field in link.fields {
     invariant source(reader) == packet
     invariant every later in index..link.fields.size { values_in(link, words)[later] == 0 }
