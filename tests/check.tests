@@ -31,6 +31,23 @@ test "after an outage, a counter's wrong value doesn't pass its check" {
   expect wrong == 0
 }
 
+// A delta here fills its byte, with one bit of the sequence, so only the check notices two losses.
+test "wherever a counter is, about one outage in 256 fools the weakest check" {
+  at = each(0..=36)
+  link = Link(widths_around(at), window: 0, flows: 32, check: :crc8)
+  for shift in 0..8 {
+    var sender = Compressor(link, refresh_every: 4), receiver = Decompressor(link), wrong = 0
+    for i in 0..4 * 256 {
+      sent = header_with(i << shift, at)
+      packet = sender.compress(0, sent)
+      if i % 4 is 1 | 2 { continue }
+      if is_fooled(edit receiver, packet, sent) { wrong += 1 }
+    }
+
+    expect wrong <= 10
+  }
+}
+
 // Two flows take turns, and their headers differ by `gap`. Each of the first's packets is also
 // tried with the second's number.
 fn wrong_after_swaps(link: Link, at: Int, gap: Int, rounds: Int) -> Int {
