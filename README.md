@@ -60,7 +60,7 @@ These hold for every link, and for all headers, payloads and losses. Both ends h
 - **Every header comes back.** A packet that arrives intact and in order is restored bit for bit, with its flow and payload, if no more of its flow's packets were lost in a row than the window allows. That includes a flow's first packets, and those after the sender restarts. It holds whatever other flows send or lose, and whatever packets are refused in between. It stops if a damaged, repeated or late packet is *delivered* as that flow's, or the receiver restarts, and holds again from the next refresh that arrives.
 - **A refresh repairs its flow,** however long the outage was. After `refresh(flow)`, one gets through any run of losses that the window allows. At least one in every `refresh_every` packets of a flow is a refresh.
 - **Each packet is the shortest that's safe.** Unless a refresh is due, no refresh or delta that leaves the same header and patterns is shorter, and still safe for each of the flow's last `window + 1` packets. That says nothing of whether the patterns are good ones.
-- **A header is only delivered if it matches the check in its packet.** That check is the chosen CRC, worked out a bit at a time, of the link's settings, the flow's number, the patterns, the sequence and the header. That doesn't make the header right, since a wrong one can match by chance.
+- **A header is only delivered if it matches the check in its packet.** That check is the chosen CRC of the header, worked out a bit at a time. It starts from a seed, which is made from the sequence and from a CRC of the link's settings, the flow's number and the patterns. That doesn't make the header right, since a wrong one can match by chance.
 - A refused packet changes no context, and leaves the caller's `header` as it was.
 - Compressing or restoring a header changes no other flow's context.
 - No call of `compress`, `refresh` or `decompress` panics or allocates memory, and neither `compress` nor `decompress` can loop forever. So the sender's buffer is large enough for every packet. Making a link or either end can't panic, though it can run out of memory.
@@ -72,6 +72,7 @@ The first two are claims in proved.stet, on functions that make a caller's calls
 ## What's only tested
 - That format.stet is the format that wire.stet describes in words, and that the sequence, the flow's number and a field's index take no more bits than they need. Packets are compared, byte for byte, with those of a plain encoder that shares no code with the package, at windows of up to 20 and with up to 300 flows.
 - That the three CRCs give their published check values.
+- That the seed is well mixed, so that a wrong sequence, flow or pattern passes the check no more often than by chance, whatever the header's layout.
 - That `Link` puts the fields where the caller's widths say. They're proved to cover the header, so a slip there would cost bytes but no header.
 - Which packets are refused: damaged ones, just as by a plain decoder, repeats, those that follow too many losses, and those from an end whose link differs.
 - That the learning finds good patterns.

@@ -9,6 +9,7 @@ import ./link { Field, Link, bits_before }
 import ./lsb { BitCount }
 import ./packing { flag_bits }
 import ./patterns { Pattern }
+import ./wire
 
 // What a packet leaves in the receiver's context.
 pub spec data Snapshot { flow: Int, sequence: u16, header: List<u8>, patterns: List<Pattern> }
@@ -195,5 +196,5 @@ pub spec fn ending_bits(link: Link, size: Int, sequence: u16, check: u32) -> Lis
 
 pub spec fn Snapshot.check(self, link: Link) -> u32 {
   digest = patterns.digest_of(link, @flow, @patterns, @patterns.size)
-  link.check.crc(link.check.crc(digest, big_endian_bytes(@sequence, 2)), @header)
+  link.check.crc(wire.seed_of(link, digest, @sequence), @header)
 }

@@ -26,10 +26,12 @@
 // A pattern is a count, that many bits of its stride in two's complement, and then its usual bits
 // as another count.
 //
-// The check is a CRC of the context that the receiver is left with, and not of the packet, so it
-// catches a wrong reference as well as damage. It covers the link's settings, the flow number, the
-// patterns, the sequence and the header.
+// The check covers the context that the receiver is left with, and not the packet, so it catches a
+// wrong reference as well as damage. It's a CRC of the header, which starts from a seed. The seed
+// is the low bits of SplitMix64's mix of a digest followed by the sequence. The digest is a CRC of
+// the link's settings, the flow number and the patterns.
 
+import splitmix
 import cursor/bits
 import ./bitstring { has_bits, number }
 import ./format { Message, has_number }
@@ -204,10 +206,17 @@ pub fn read_pattern(edit reader: bits.Reader, field: Field) -> Pattern {
 }
 
 pub fn check_of(link: Link, patterns: Patterns, sequence: u16, header: [u8]) -> u32 {
-  claim result
-    == link.check.crc(link.check.crc(patterns.digest, big_endian_bytes(sequence, 2)), header)
+  claim result == link.check.crc(seed_of(link, patterns.digest, sequence), header)
 
-  link.check.update(link.check.update(patterns.digest, sequence.be_bytes()), header)
+  link.check.update(seed_of(link, patterns.digest, sequence), header)
+}
+
+// A wrong sequence, flow or stride makes the header wrong in a way that goes with it. A CRC is
+// linear, so if one covered them all, the two errors would keep canceling in some layouts.
+pub fn seed_of(link: Link, digest: u32, sequence: u16) -> u32 {
+  claim link.check.fits(result)
+
+  u32(splitmix.mix((u64(digest) << 16) | sequence) & lsb.mask(8 * link.check.size))
 }
 
 pub fn put_ending(edit writer: Writer, link: Link, sequence: u16, check: u32) {

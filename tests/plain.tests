@@ -2,6 +2,7 @@
 // safe forms by trying them, and calls none of the package's code. It doesn't learn: its encoder is
 // told the patterns. Its fields are at most 64 bits wide.
 
+import splitmix
 import ./traffic { Settings }
 
 pub data Field { value: i128, stride: i128 = 0, usual_bits: Int = 0 }
@@ -56,23 +57,28 @@ fn ending(settings: Settings, context: Context, size: Int) -> Bits {
     covered += bytes_of(bits_of(i, 56) + bits_of(field.usual_bits, 8) + bits_of(field.stride, 64))
   }
 
-  covered += bytes_of(bits_of(context.sequence, 16)) + header_of(settings, context)
   (check_bits, polynomial) = match settings.check {
     :crc8 => (8, 0xe0)
     :crc16 => (16, 0x8408)
     :crc32 => (32, 0x82f6_3b78)
   }
 
-  var crc = (1 << check_bits) - 1
-  for byte in covered {
+  digest = crc_of((1 << check_bits) - 1, polynomial, covered)
+  seed = Int(modulo(splitmix.mix(u64(65_536 * digest + context.sequence)), check_bits))
+  bits_of(context.sequence >> digits(settings.window + 1), 7 - (size + 7) % 8)
+    + bits_of(crc_of(seed, polynomial, header_of(settings, context)), check_bits)
+}
+
+fn crc_of(start: Int, polynomial: Int, bytes: [u8]) -> Int {
+  var crc = start
+  for byte in bytes {
     crc ^= Int(byte)
     for _ in 0..8 {
       crc = if crc % 2 == 1 { (crc / 2) ^ polynomial } else { crc / 2 }
     }
   }
 
-  bits_of(context.sequence >> digits(settings.window + 1), 7 - (size + 7) % 8)
-    + bits_of(crc, check_bits)
+  crc
 }
 
 fn pattern_bits(field: Field, width: Int) -> Bits {
