@@ -75,6 +75,6 @@ The first two are claims in proved.stet, on functions that make a caller's calls
 - That the seed is well mixed, so that a wrong sequence, flow or pattern passes the check no more often than by chance, whatever the header's layout.
 - That `Link` puts the fields where the caller's widths say. They're proved to cover the header, so a slip there would cost bytes but no header.
 - Which packets are refused: damaged ones, just as by a plain decoder, repeats, those that follow too many losses, and those from an end whose link differs.
-- That the learning finds good patterns.
+- That the learning finds good patterns, and finds a stride that a field seldom leaves, whatever its flow carried before.
 
 test/largest.stet runs the widest window, 70,000 flows and a header of 70,000 fields.

@@ -23,6 +23,9 @@ type Review {
   packets: Size = 0,  // This is 0 between reviews.
   lowest_step: Int = Int.max_value(),
   highest_step: Int = Int.min_value(),
+  // A majority vote among the steps. This one was taken at least `lead` times.
+  leading_step: Int = 0,
+  lead: Size = 0,
   most_needed: BitCount = 0,
   // The bits that the field took, and that it would have taken if it had only been sent in patches.
   cost: Int = 0,
@@ -31,6 +34,7 @@ type Review {
 
 pub spec fn Learner.suits(self, link: Link, field: Field) -> Bool {
   @review.packets < review_length(link)
+    and @review.lead <= @review.packets
     and @review.most_needed <= field.width
     // No field takes 256 bits.
     and 0 <= @review.cost <= 256 * @review.packets
@@ -89,6 +93,8 @@ fn Review.add(edit self, link: Link, field: Field, pattern: Pattern, step: Int, 
   @packets += 1
   @lowest_step = min(@lowest_step, step)
   @highest_step = max(@highest_step, step)
+  if @lead == 0 { @leading_step = step }
+  @lead += if step == @leading_step { 1 } else { -1 }
   @most_needed = max(@most_needed, needed)
   @cost += wire.field_size(link, field, pattern.usual_bits, needed)
   @cost_of_patches += wire.field_size(link, field, 0, needed)
@@ -97,6 +103,12 @@ fn Review.add(edit self, link: Link, field: Field, pattern: Pattern, step: Int, 
 fn Review.verdict(self, link: Link, field: Field, pattern: Pattern) -> Pattern {
   stride = @best_stride(field, pattern.stride)
   if @lowest_step == @highest_step { return Pattern { stride } }
+
+  // An irregular field that now mostly takes one new step starts afresh, as a regular one would.
+  leading = u64.wrap(@leading_step) & lsb.mask(field.width)
+  if pattern.usual_bits > 0 and 2 * @lead > @packets and leading != pattern.stride {
+    return Pattern { stride: leading }
+  }
 
   // A change has to earn back, within one review, roughly what it costs to announce.
   cost_of_change = link.references() * 2 * wire.patch_size(link, field, 0)
