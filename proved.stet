@@ -3,6 +3,7 @@
 
 import ./compressor { Compressor, RefreshInterval }
 import ./decompressor { Decompressor }
+import ./format { Message }
 import ./link { Link }
 
 pub data Send { flow: Int, header: List<u8>, payload: List<u8>, is_lost: Bool }
@@ -126,6 +127,24 @@ pub fn compressed_size(edit sender: Compressor, flow: Int, header: [u8]) -> Size
   claim never allocates
   claim never panics
   claim terminates
+  claim every other in 0..sender.link.flows {
+    (succeeds and other == flow) or sender.has_same_context(old sender, other)
+  }
+
+  // Compressing asks for no refresh, and unless one was due, no safe packet is shorter.
+  claim if succeeds {
+    sender.refreshes_owed(flow) == max((old sender).refreshes_owed(flow) - 1, 0)
+  }
+
+  claim if succeeds and not (old sender).is_due(flow) {
+    every other: Message {
+      if other.suits(sender.link)
+          and other.next == sender.sent(flow, 0)
+          and sender.is_safe(flow, other) {
+        8 * result <= other.bits(sender.link).size
+      }
+    }
+  }
 
   sender.compress(flow, header).size
 }

@@ -39,6 +39,16 @@ internal spec fn Compressor.deltas_in_a_row(self, flow: Int) -> Int {
 
 internal spec fn Compressor.interval(self) -> RefreshInterval? { @refresh_every }
 
+internal spec fn Compressor.is_due(self, flow: Int) -> Bool {
+  require 0 <= flow < @link.flows
+
+  @flows[flow].is_due(@refresh_every)
+}
+
+internal spec fn Compressor.has_same_context(self, before: Compressor, flow: Int) -> Bool {
+  identical(@flows.get(flow), before.flows.get(flow))
+}
+
 spec fn Flow.is_safe(self, link: Link, message: Message) -> Bool {
   require @suits(link), message.suits(link)
 
