@@ -61,6 +61,7 @@ These hold for every link, and for all headers, payloads and losses. Both ends h
 - **A refresh repairs its flow,** however long the outage was. After `refresh(flow)`, one gets through any run of losses that the window allows. At least one in every `refresh_every` packets of a flow is a refresh.
 - **Each packet is the shortest that's safe.** Unless a refresh is due, no refresh or delta that leaves the same header and patterns is shorter, and still safe for each of the flow's last `window + 1` packets. That says nothing of whether the patterns are good ones.
 - **A header is only delivered if it matches the check in its packet.** That check is the chosen CRC of the header, worked out a bit at a time. It starts from a seed, which is made from the sequence and from a CRC of the link's settings, the flow's number and the patterns. That doesn't make the header right, since a wrong one can match by chance.
+- `Link` puts the fields where the caller's widths say. One of over 64 bits is cut every 64, from its low end.
 - A refused packet changes no context, and leaves the caller's `header` as it was.
 - Compressing or restoring a header changes no other flow's context.
 - No call of `compress`, `refresh` or `decompress` panics or allocates memory, and neither `compress` nor `decompress` can loop forever. So the sender's buffer is large enough for every packet. Making a link or either end can't panic, though it can run out of memory.
@@ -73,7 +74,6 @@ The first two are claims in proved.stet, on functions that make a caller's calls
 - That format.stet is the format that wire.stet describes in words, and that the sequence, the flow's number and a field's index take no more bits than they need. Packets are compared, byte for byte, with those of a plain encoder that shares no code with the package, at windows of up to 20 and with up to 300 flows.
 - That the three CRCs give their published check values.
 - That the seed is well mixed, so that a wrong sequence, flow or pattern passes the check no more often than by chance, whatever the header's layout.
-- That `Link` puts the fields where the caller's widths say. They're proved to cover the header, so a slip there would cost bytes but no header.
 - Which packets are refused: damaged ones, just as by a plain decoder, repeats, those that follow too many losses, and those from an end whose link differs.
 - That the learning finds good patterns, and finds a stride that a field seldom leaves, whatever its flow carried before.
 

@@ -99,6 +99,17 @@ spec fn is_layout(fields: [Field], bits: Int) -> Bool {
     and every i in 0..fields.size { fields[i].at == bits_before(fields, i) }
 }
 
+// The field is inside one of the caller's, and is all that's left of it or 64 bits, counting from
+// its low end.
+spec fn is_piece(field: Field, widths: [Int]) -> Bool {
+  any i in 0..widths.size {
+    (start, end) = (widths[..i].sum(), widths[..i].sum() + widths[i])
+    field.end() <= end
+      and (end - field.end()) % 64 == 0
+      and field.at == max(start, field.end() - 64)
+  }
+}
+
 spec fn is_index(field_of_bit: [u32], fields: [Field]) -> Bool {
   every bit, index in field_of_bit {
     index < fields.size and fields[index].at <= bit < fields[index].end()
@@ -141,6 +152,7 @@ pub fn Link.new(widths: [Int], window: Int, flows: Int = 1, check: Check = :crc1
       and 1 <= flows <= max_flows)
   claim if succeeds {
     8 * result.header_size == widths.sum()
+      and (every field in result.fields { is_piece(field, widths) })
       and (result.window, result.flows, result.check) == (window, flows, check)
   }
 
@@ -204,14 +216,18 @@ fn split_into_fields(widths: [Int]) -> List<Field> {
   claim widths.size <= result.size <= widths.sum()
   claim every field in result { field.at + field.width <= widths.sum() }
   claim is_layout(result, widths.sum())
+  claim every field in result { is_piece(field, widths) }
 
   var fields = List<Field>(), at = 0
   for i, whole_width in widths {
     invariant at == widths[..i].sum() and i <= fields.size <= at and is_layout(fields, at)
+    invariant every field in fields { is_piece(field, widths) }
 
     end = at + whole_width
     while at < end {
       invariant at <= end and fields.size <= at and is_layout(fields, at)
+      invariant at == end - whole_width or (at > end - whole_width and (end - at) % 64 == 0)
+      invariant every field in fields { is_piece(field, widths) }
 
       width = (end - at - 1) % 64 + 1
       fields.push(Field { at, width })
