@@ -19,17 +19,18 @@ pub type Learner {
   review: Review = Review {},
 }
 
+// Every field of every flow has one of these, so its counts are kept in 32 bits.
 type Review {
-  packets: Size = 0,  // This is 0 between reviews.
+  packets: u32 = 0,  // This is 0 between reviews.
   lowest_step: Int = Int.max_value(),
   highest_step: Int = Int.min_value(),
   // A majority vote among the steps. This one was taken at least `lead` times.
   leading_step: Int = 0,
-  lead: Size = 0,
+  lead: u32 = 0,
   most_needed: BitCount = 0,
   // The bits that the field took, and that it would have taken if it had only been sent in patches.
-  cost: Int = 0,
-  cost_of_patches: Int = 0,
+  cost: u32 = 0,
+  cost_of_patches: u32 = 0,
 }
 
 pub spec fn Learner.suits(self, link: Link, field: Field) -> Bool {
@@ -37,8 +38,8 @@ pub spec fn Learner.suits(self, link: Link, field: Field) -> Bool {
     and @review.lead <= @review.packets
     and @review.most_needed <= field.width
     // No field takes 256 bits.
-    and 0 <= @review.cost <= 256 * @review.packets
-    and 0 <= @review.cost_of_patches <= 256 * @review.packets
+    and @review.cost <= 256 * @review.packets
+    and @review.cost_of_patches <= 256 * @review.packets
 }
 
 pub fn Learner.new() -> Learner { Learner {} }
@@ -94,10 +95,10 @@ fn Review.add(edit self, link: Link, field: Field, pattern: Pattern, step: Int, 
   @lowest_step = min(@lowest_step, step)
   @highest_step = max(@highest_step, step)
   if @lead == 0 { @leading_step = step }
-  @lead += if step == @leading_step { 1 } else { -1 }
+  if step == @leading_step { @lead += 1 } else { @lead -= 1 }
   @most_needed = max(@most_needed, needed)
-  @cost += wire.field_size(link, field, pattern.usual_bits, needed)
-  @cost_of_patches += wire.field_size(link, field, 0, needed)
+  @cost += u32(wire.field_size(link, field, pattern.usual_bits, needed))
+  @cost_of_patches += u32(wire.field_size(link, field, 0, needed))
 }
 
 fn Review.verdict(self, link: Link, field: Field, pattern: Pattern) -> Pattern {
