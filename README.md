@@ -39,7 +39,9 @@ It prints sizes of 17, 7, 3 and 3 bytes. `stet run demo/main.stet` draws two voi
 | `Decompressor(link)` | Makes the receiver. |
 | `decompress(packet, edit header)` | Fills in `header`, which has to be of `link.header_size` bytes, and returns the flow and the payload. Otherwise it fails with a `Refused`. |
 
-A packet is a *refresh*, which has the whole header, or a *delta*, which has low bits. wire.stet describes both. After more losses than the window allows, a flow's packets are refused until a refresh arrives.
+A packet is a *refresh*, which has the whole header, or a *delta*, which has low bits. wire.stet describes both. After more losses than the window allows, a flow's packets are refused until a refresh arrives. A periodic refresh is sent once, so losses that keep time with it can hold a flow up for good. Those from `refresh(flow)` outlast a window of losses.
+
+A packet can be longer than its header, since it may carry a pattern for each field, so leave room in your frames. Forty random bytes took up to 66 as 32-bit fields, 120 as 8-bit fields and 543 as single bits.
 
 The check is a CRC of the header, and doesn't cover the payload or stop a forger. A header that's wrong, through damage or a long outage, passes it about once in 2^8, 2^16 or 2^32 tries, for `:crc8`, `:crc16` or `:crc32`. If one does, later ones can be wrong too, until the next refresh.
 
@@ -68,10 +70,10 @@ These hold for every link, and for all headers, payloads and losses. Both ends h
 
 One thing is checked at run time: `decompress` panics if `header` isn't of the link's size.
 
-The first two are claims in proved.stet, on functions that make a caller's calls for any list of events. The rest are at the top of `Compressor.write_packet`, `Decompressor.decompress` and the other calls. format.stet defines a packet's bits and what makes one safe, and the lemmas are in proofs/. The proofs rely on the claims of Stet's own bit reader and CRC.
+The first two are claims in proved.stet, on functions that make a caller's calls for any list of events. Those about `compress` are there too, on `compressed_size`. The rest are at the top of `Decompressor.decompress` and the other calls. format.stet defines a packet's bits and what makes one safe, and the lemmas are in proofs/. The proofs rely on the claims of Stet's own bit reader and CRC.
 
 ## What's only tested
-- That format.stet is the format that wire.stet describes in words, and that the sequence, the flow's number and a field's index take no more bits than they need. Packets are compared, byte for byte, with those of a plain encoder that shares no code with the package, at windows of up to 20 and with up to 300 flows.
+- That format.stet and the check's seed are as wire.stet describes in words, and that the sequence, the flow's number and a field's index take no more bits than they need. Packets are compared, byte for byte, with those of a plain encoder that shares no code with the package, at windows of up to 20 and with up to 300 flows.
 - That the three CRCs give their published check values.
 - That the seed is well mixed, so that a wrong sequence, flow or pattern passes the check no more often than by chance, whatever the header's layout.
 - Which packets are refused: damaged ones, just as by a plain decoder, repeats, those that follow too many losses, and those from an end whose link differs.

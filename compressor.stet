@@ -68,8 +68,8 @@ type Tracker {
   is_settled: Bool = true,
 }
 
-// At least one in every `refresh_every` packets of a flow is a refresh, so that it recovers from a
-// long outage by itself. Pass none if the receiver can ask for refreshes.
+// At least one in every `refresh_every` packets of a flow is a refresh, so that it can recover from
+// a long outage by itself. Pass none if the receiver can ask for refreshes.
 pub fn Compressor.new(take link: Link, refresh_every: RefreshInterval? = 128) -> Compressor {
   claim never panics
   claim identical(result.link, link) and result.refresh_every == refresh_every

@@ -84,7 +84,7 @@ pub fn restores_every_header(
   true
 }
 
-// At least one in every `interval` packets of the watched flow is a refresh, so an outage ends.
+// At least one in every `interval` packets of the watched flow is a refresh. It may be lost.
 pub fn refreshes_in_time(
   link: Link,
   interval: RefreshInterval,
