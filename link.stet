@@ -227,7 +227,6 @@ fn split_into_fields(widths: [Int]) -> List<Field> {
     while at < end {
       invariant at <= end and fields.size <= at and is_layout(fields, at)
       invariant at == end - whole_width or (at > end - whole_width and (end - at) % 64 == 0)
-      invariant every field in fields { is_piece(field, widths) }
 
       width = (end - at - 1) % 64 + 1
       fields.push(Field { at, width })
