@@ -63,3 +63,8 @@ pub fn Source.next(edit self, edit rng: random.Rng) -> List<u8> {
 
   header
 }
+
+// The README's example: a 64-bit address and a 32-bit clock.
+pub const beacon_widths: List<Int> = [64, 32]
+
+pub fn beacon(i: Int) -> List<u8> { concat(["beacon-7", u32(160 * i).be_bytes()]) }
