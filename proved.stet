@@ -51,13 +51,7 @@ pub fn restores_every_header(
 
         is_promised = send.flow == watched and (lost < too_many or is_refresh(packet))
         prove if is_promised { receiver.can_restore(sender.last_message(watched)) }
-        is_right = {
-          restored = receiver.decompress(packet, edit header)
-          header == send.header and restored.flow == send.flow and restored.payload == send.payload
-        } catch _ {
-          false
-        }
-
+        is_right = restores(edit receiver, packet, edit header, send)
         if is_promised and not is_right { return false }
         if is_promised { lost = 0 }
       }
@@ -78,6 +72,57 @@ pub fn restores_every_header(
         receiver = Decompressor(link)
         lost = too_many
       }
+    }
+  }
+
+  true
+}
+
+// Takes two ends in any state at all. If the watched flow then loses no more in a row than the
+// window allows, one of its next `longest_wait` packets is restored, and so is each that arrives
+// after that one.
+pub fn ends_every_outage(
+  edit sender: Compressor,
+  edit receiver: Decompressor,
+  interval: RefreshInterval,
+  watched: Int,
+  events: [Event],
+) -> Bool {
+  require 0 <= watched < sender.link.flows
+  proved require identical(sender.link, receiver.link), sender.interval() == interval
+
+  claim result
+
+  link = sender.link
+  longest_wait = i128(link.window + 1) * interval + link.window
+  var header = List.filled(link.header_size, u8(0))
+  var waited = 0, lost = 0, is_repaired = false
+  for event in events {
+    match event {
+      :send(send) => {
+        var packet = copy (sender.compress(send.flow, send.header) catch _ { continue })
+        packet.extend(send.payload)
+        if send.flow == watched {
+          waited += 1
+          lost = if send.is_lost { lost + 1 } else { 0 }
+          if lost > link.window { return true }
+          if not send.is_lost and is_refresh(packet) { is_repaired = true }
+          if not is_repaired and waited >= longest_wait { return false }
+        }
+
+        if send.is_lost { continue }
+        is_right = restores(edit receiver, packet, edit header, send)
+        if send.flow == watched and is_repaired and not is_right { return false }
+      }
+      :ask_for_refresh(flow) => sender.refresh(flow) catch _ {}
+      :restart_sender => sender = Compressor(link, interval)
+
+      // These can begin another outage.
+      :stray(bytes) => {
+        restored = receiver.decompress(bytes, edit header) catch _ { continue }
+        if restored.flow == watched { return true }
+      }
+      :restart_receiver => return true
     }
   }
 
@@ -147,6 +192,11 @@ pub fn compressed_size(edit sender: Compressor, flow: Int, header: [u8]) -> Size
   }
 
   sender.compress(flow, header).size
+}
+
+fn restores(edit receiver: Decompressor, packet: [u8], edit header: [u8], send: Send) -> Bool {
+  restored = receiver.decompress(packet, edit header) catch _ { return false }
+  header == send.header and restored.flow == send.flow and restored.payload == send.payload
 }
 
 fn is_refresh(packet: [u8]) -> Bool { packet[0] >= 0x80 }

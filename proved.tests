@@ -18,3 +18,11 @@ test "the promises are kept through losses, an outage, strays and restarts" {
   expect restores_every_header(link, 40, 1, events)
   expect refreshes_in_time(link, 40, 1, events)
 }
+
+test "a receiver that has missed a flow's start catches up, though two in three are lost" {
+  link = Link([32, 32], window: 2, flows: 2)
+  var sender = Compressor(link, 6), receiver = Decompressor(link)
+  for _ in 0..each(0..20) { _ = sender.compress(1, "all lost") }
+  events = List.filled_by(60, i => send(u8(i), is_lost: i % 3 != 2))
+  expect ends_every_outage(edit sender, edit receiver, 6, 1, events)
+}
