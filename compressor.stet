@@ -34,6 +34,9 @@ pub type Compressor {
 }
   claim @flows.size == @link.flows
   claim every number, flow in @flows { flow.number == number and flow.is_sound(@link) }
+  claim every flow in @flows {
+    flow.phase == phase_of(flow.sent.count, @link, @refresh_every)
+  }
   claim wire.is_enough(@link, @packet.capacity()) and @alternative.capacity() == @packet.capacity()
 
 type Flow {
@@ -55,7 +58,13 @@ type Flow {
   refreshes_owed: Size,
   // This is only compared with the interval, so it can stop at the largest one.
   deltas_in_a_row: Int where it >= 0 = 0,
+  // The next packet's number, modulo `cycle_length`, which can be too long for an Int.
+  phase: i128 = 0,
+  sent: ProofOnly<Packets> = proof_only(Packets { count: 0 }),
 }
+
+// A spec type's Int has no limit.
+spec data Packets { count: Int }
 
 type Tracker {
   learner: Learner,
@@ -69,12 +78,14 @@ type Tracker {
 }
 
 // At least one in every `refresh_every` packets of a flow is a refresh, so that it can recover from
-// a long outage by itself. Pass none if the receiver can ask for refreshes.
+// a long outage by itself. Losses could keep time with those, so a run of `window + 1` also starts
+// at each multiple of `(window + 1) * refresh_every`. Pass none if the receiver can ask for
+// refreshes.
 pub fn Compressor.new(take link: Link, refresh_every: RefreshInterval? = 128) -> Compressor {
   claim never panics
   claim identical(result.link, link) and result.refresh_every == refresh_every
   claim every flow in result.flows {
-    flow.refreshes_owed == link.window + 1 and flow.deltas_in_a_row == 0
+    flow.refreshes_owed == link.window + 1 and flow.deltas_in_a_row == 0 and flow.sent.count == 0
   }
 
   Compressor {
@@ -116,7 +127,7 @@ fn Compressor.write_packet(edit self, flow: Int, header: [u8]) fails BadInput {
   }
 
   // Unless a refresh is due, no other safe packet that has the same patterns is shorter.
-  claim if succeeds and not (old @flows)[flow].is_due(@refresh_every) {
+  claim if succeeds and not (old @flows)[flow].is_due(@link, @refresh_every) {
     @flows[flow].is_shortest(@link, @last_message(flow))
   }
 
@@ -125,7 +136,7 @@ fn Compressor.write_packet(edit self, flow: Int, header: [u8]) fails BadInput {
 
   context.advance(@link, header)
   check = wire.check_of(@link, context.patterns, context.sequence, header)
-  var is_refresh = context.is_refresh_due(@refresh_every)
+  var is_refresh = context.is_refresh_due(@link, @refresh_every)
   if is_refresh {
     context.write_refresh(edit @packet, @link, check)
   } else {
@@ -144,7 +155,7 @@ fn Compressor.write_packet(edit self, flow: Int, header: [u8]) fails BadInput {
     proof shorter_form_is_shortest(context, @link, is_refresh)
   }
 
-  context.note_sent(is_refresh)
+  context.note_sent(@link, @refresh_every, is_refresh)
   proof {
     is_safe_for_all(context, @link, is_refresh)
     context.message(is_refresh).is_whole_bytes(@link)
@@ -170,7 +181,7 @@ fn Flow.new(link: Link, number: Int) -> Flow {
   proved require 0 <= number < link.flows
 
   claim result.number == number and result.refreshes_owed == link.window + 1
-  claim result.deltas_in_a_row == 0
+  claim result.deltas_in_a_row == 0 and result.phase == 0 and result.sent.count == 0
   claim result.is_sound(link)
 
   patterns = Patterns(link, number)
@@ -186,13 +197,26 @@ fn Flow.new(link: Link, number: Int) -> Flow {
   }
 }
 
-fn Flow.is_refresh_due(self, refresh_every: RefreshInterval?) -> Bool {
-  @refreshes_owed > 0 or (refresh_every is some(interval) and @deltas_in_a_row >= interval - 1)
+// Returns how many packets there are from the start of one run of refreshes to the next.
+fn cycle_length(link: Link, interval: RefreshInterval) -> i128 {
+  i128(link.references()) * interval
 }
 
-fn Flow.note_sent(edit self, is_refresh: Bool) {
+fn Flow.is_refresh_due(self, link: Link, refresh_every: RefreshInterval?) -> Bool {
+  if @refreshes_owed > 0 { return true }
+  interval = refresh_every else return false
+  @deltas_in_a_row >= interval - 1 or @phase <= link.window
+}
+
+fn Flow.note_sent(edit self, link: Link, refresh_every: RefreshInterval?, is_refresh: Bool) {
   if @refreshes_owed > 0 { @refreshes_owed -= 1 }
   @deltas_in_a_row = if is_refresh { 0 } else { @deltas_in_a_row.saturating_add(1) }
+  if refresh_every is some(interval) {
+    @phase = if @phase < cycle_length(link, interval) - 1 { @phase + 1 } else { 0 }
+  }
+
+  proof phase_advances(@sent.count, link, refresh_every)
+  @sent = proof_only(Packets { count: @sent.count + 1 })
 }
 
 // Takes in the next header, and works out what each field needs.

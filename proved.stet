@@ -98,10 +98,21 @@ pub fn ends_every_outage(
   var header = List.filled(link.header_size, u8(0))
   var waited = 0, lost = 0, is_repaired = false
   for event in events {
+    invariant identical(sender.link, link) and identical(receiver.link, link)
+    invariant sender.interval() == interval and header.size == link.header_size
+    invariant 0 <= lost <= link.window
+    invariant if is_repaired {
+      is_in_step(sender, receiver, watched, lost)
+    } else {
+      waited + wait_for_refresh(sender, interval, watched, lost) <= longest_wait
+    }
+
     match event {
       :send(send) => {
+        proof compressor.phase_advances(sender.packets_sent(watched), link, interval)
         var packet = copy (sender.compress(send.flow, send.header) catch _ { continue })
         packet.extend(send.payload)
+        proof sender.has_written(send.flow, send.payload)
         if send.flow == watched {
           waited += 1
           lost = if send.is_lost { lost + 1 } else { 0 }
@@ -207,4 +218,17 @@ spec fn is_in_step(sender: Compressor, receiver: Decompressor, flow: Int, lost: 
 
   sender.refreshes_owed(flow) + lost > sender.link.window
     or (sender.has_sent(flow) and receiver.holds(sender.sent(flow, lost)))
+}
+
+// Returns the most packets that a flow can send before a refresh has arrived. Either enough are
+// owed to outlast the losses, or enough of a run is left, or the flow waits for the next run.
+spec fn wait_for_refresh(sender: Compressor, interval: Int, flow: Int, lost: Int) -> Int {
+  require 0 <= flow < sender.link.flows
+
+  run = sender.link.window + 1
+  if sender.refreshes_owed(flow) + lost >= run or sender.phase(flow) <= lost {
+    run - lost
+  } else {
+    run * interval - sender.phase(flow) + run
+  }
 }

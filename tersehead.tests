@@ -116,7 +116,7 @@ test "refreshes come at the start, at the interval, and when they're asked for" 
     forms.add(if is_refresh(sender.compress(0, header_of(7))) { "R" } else { "." })
   }
 
-  expect forms == "RR....R..RR....R...."
+  expect forms == "RR....R..RRR....R..."
 }
 
 test "after an outage of any length, nothing wrong is delivered, and the next refresh repairs it" {

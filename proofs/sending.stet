@@ -37,12 +37,24 @@ internal spec fn Compressor.deltas_in_a_row(self, flow: Int) -> Int {
   @flows[flow].deltas_in_a_row
 }
 
+internal spec fn Compressor.packets_sent(self, flow: Int) -> Int {
+  require 0 <= flow < @link.flows
+
+  @flows[flow].sent.count
+}
+
+internal spec fn Compressor.phase(self, flow: Int) -> Int {
+  require 0 <= flow < @link.flows
+
+  phase_of(@packets_sent(flow), @link, @refresh_every)
+}
+
 internal spec fn Compressor.interval(self) -> RefreshInterval? { @refresh_every }
 
 internal spec fn Compressor.is_due(self, flow: Int) -> Bool {
   require 0 <= flow < @link.flows
 
-  @flows[flow].is_due(@refresh_every)
+  @flows[flow].is_due(@link, @refresh_every)
 }
 
 internal spec fn Compressor.has_same_context(self, before: Compressor, flow: Int) -> Bool {
@@ -56,8 +68,26 @@ spec fn Flow.is_safe(self, link: Link, message: Message) -> Bool {
 }
 
 // Whether the next packet has to be a refresh.
-spec fn Flow.is_due(self, interval: RefreshInterval?) -> Bool {
-  @refreshes_owed > 0 or (interval is some(most) and @deltas_in_a_row + 1 >= most)
+spec fn Flow.is_due(self, link: Link, interval: RefreshInterval?) -> Bool {
+  @refreshes_owed > 0
+    or (interval is some(most) and @deltas_in_a_row + 1 >= most)
+    or (interval is not none and phase_of(@sent.count, link, interval) <= link.window)
+}
+
+// Returns how far a packet's number is past the last one at which a run of refreshes starts.
+spec fn phase_of(number: Int, link: Link, interval: RefreshInterval?) -> Int {
+  opaque
+
+  claim result >= 0 and (number != 0 or result == 0)
+  claim if interval is some(most) { result < (link.window + 1) * most }
+
+  if interval is some(most) { number.floor_mod((link.window + 1) * most) } else { 0 }
+}
+
+internal proof fn phase_advances(number: Int, link: Link, interval: RefreshInterval?) {
+  spec next = phase_of(number, link, interval) + 1
+  claim phase_of(number + 1, link, interval)
+    == if interval is some(most) and next < (link.window + 1) * most { next } else { 0 }
 }
 
 // Whether this is the flow `before`, once it has sent another packet.
@@ -65,9 +95,10 @@ spec fn Flow.follows(self, before: Flow, link: Link, interval: RefreshInterval?)
   require @suits(link), before.suits(link)
 
   @is_started
+    and @sent.count == before.sent.count + 1
     and @refreshes_owed == max(before.refreshes_owed - 1, 0)
     and (@deltas_in_a_row == 0
-      or (not before.is_due(interval)
+      or (not before.is_due(link, interval)
         and @deltas_in_a_row == min(before.deltas_in_a_row + 1, Int.max_value())))
     and (not before.is_started
       or every age in 0..link.references() { @snapshot(age + 1) == before.snapshot(age) })

@@ -1,0 +1,61 @@
+// Which of a flow's packets are refreshes.
+
+import tersehead { Compressor, Link, RefreshInterval }
+import ./traffic { beacon, beacon_widths }
+
+// Sends the beacon's headers from `start` up to `end` as flow 0, and returns which were refreshes.
+fn refreshes_among(edit sender: Compressor, start: Int, end: Int) -> List<Int> {
+  var refreshes = List<Int>()
+  for i in start..end {
+    if sender.compress(0, beacon(i))[0] >= 0x80 { refreshes.push(i) }
+  }
+
+  refreshes
+}
+
+test "by default, a run of refreshes comes after every five intervals at a window of 4" {
+  var sender = Compressor(Link(beacon_widths, window: 4))
+  expect refreshes_among(edit sender, 0, 801)
+    == [0, 1, 2, 3, 4, 132, 260, 388, 516, 640, 641, 642, 643, 644, 772]
+}
+
+test "runs of refreshes keep time, and go on past the last sequence number" {
+  var sender = Compressor(Link(beacon_widths, window: 2), refresh_every: 10)
+  expect refreshes_among(edit sender, 0, 70) == [0, 1, 2, 12, 22, 30, 31, 32, 42, 52, 60, 61, 62]
+  _ = refreshes_among(edit sender, 70, 65_520)
+  expect refreshes_among(edit sender, 65_520, 65_561)
+    == [65_520, 65_521, 65_522, 65_532, 65_542, 65_550, 65_551, 65_552]
+}
+
+test "neither another flow nor a call that fails moves a refresh" {
+  var alone = Compressor(Link(beacon_widths, window: 2), refresh_every: 10)
+  var sender = Compressor(Link(beacon_widths, window: 2, flows: 2), refresh_every: 10)
+  var refreshes = List<Int>()
+  for i in 0..65_561 {
+    for _ in 0..i % 3 { _ = sender.compress(1, beacon(i * i % 1000)) }
+    if i % 7 == 0 { sender.refresh(1) }
+    expect sender.compress(0, "short") fails :wrong_size(5)
+    refreshes += refreshes_among(edit sender, i, i + 1)
+  }
+
+  expect refreshes == refreshes_among(edit alone, 0, 65_561)
+}
+
+fn refreshes_with_request(asked_at: Int) -> List<Int> {
+  var sender = Compressor(Link(beacon_widths, window: 2), refresh_every: 10)
+  before = refreshes_among(edit sender, 0, asked_at)
+  sender.refresh(0)
+  before + refreshes_among(edit sender, asked_at, 70)
+}
+
+test "a request doesn't move a run, and a packet counts toward both where they overlap" {
+  expect refreshes_with_request(15) == [0, 1, 2, 12, 15, 16, 17, 27, 30, 31, 32, 42, 52, 60, 61, 62]
+  expect refreshes_with_request(31) == [0, 1, 2, 12, 22, 30, 31, 32, 33, 43, 53, 60, 61, 62]
+}
+
+test "with no interval, or a vast one, only the first packets are refreshes" {
+  // Five times the last of these is 2^64 + 9.
+  intervals: List<RefreshInterval?> = [none, Int.max_value(), 3_689_348_814_741_910_325]
+  var sender = Compressor(Link(beacon_widths, window: 4), each(intervals))
+  expect refreshes_among(edit sender, 0, 2000) == [0, 1, 2, 3, 4]
+}
