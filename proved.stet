@@ -140,7 +140,8 @@ pub fn ends_every_outage(
   true
 }
 
-// At least one in every `interval` packets of the watched flow is a refresh. It may be lost.
+// At least one in every `interval` packets of the watched flow is a refresh, and so are the
+// `window + 1` from each multiple of `(window + 1) * interval`. They may be lost.
 pub fn refreshes_in_time(
   link: Link,
   interval: RefreshInterval,
@@ -151,17 +152,22 @@ pub fn refreshes_in_time(
 
   claim result
 
-  var sender = Compressor(link, interval), deltas = 0
+  cycle = i128(link.window + 1) * interval
+  var sender = Compressor(link, interval), deltas = 0, sent = 0
   for event in events {
     invariant identical(sender.link, link) and sender.interval() == interval
     invariant deltas == sender.deltas_in_a_row(watched) and deltas < interval
+    invariant sent == sender.packets_sent(watched) and sent >= 0
 
     match event {
       :send(send) => {
         packet = copy (sender.compress(send.flow, send.header) catch _ { continue })
         proof sender.has_written(send.flow, [])
         if send.flow == watched {
+          proof compressor.phase_is_remainder(sent, link, interval)
+          if sent % cycle <= link.window and not is_refresh(packet) { return false }
           deltas = if is_refresh(packet) { 0 } else { deltas + 1 }
+          sent += 1
         }
 
         if deltas >= interval { return false }
@@ -170,6 +176,7 @@ pub fn refreshes_in_time(
       :restart_sender => {
         sender = Compressor(link, interval)
         deltas = 0
+        sent = 0
       }
       :stray(_) | :restart_receiver => {}
     }

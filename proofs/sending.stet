@@ -84,6 +84,12 @@ spec fn phase_of(number: Int, link: Link, interval: RefreshInterval?) -> Int {
   if interval is some(most) { number.floor_mod((link.window + 1) * most) } else { 0 }
 }
 
+internal proof fn phase_is_remainder(number: Int, link: Link, interval: RefreshInterval) {
+  require number >= 0
+
+  claim phase_of(number, link, interval) == number % ((link.window + 1) * interval)
+}
+
 internal proof fn phase_advances(number: Int, link: Link, interval: RefreshInterval?) {
   spec next = phase_of(number, link, interval) + 1
   claim phase_of(number + 1, link, interval)

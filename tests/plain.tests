@@ -101,7 +101,16 @@ pub fn shortest(settings: Settings, past: [Context], next: Context) -> List<u8> 
   if delta.size < whole.size { delta } else { whole }
 }
 
-fn refresh(settings: Settings, next: Context) -> List<u8> {
+// Whether a flow's next packet has to be a refresh. `forms` says which of its packets so far were,
+// and `requests` has the number of the packet that followed each request for one.
+pub fn is_refresh_due(window: Int, interval: Int, forms: [Bool], requests: [Int]) -> Bool {
+  number = forms.size
+  number % ((window + 1) * interval) <= window
+    or requests.any(first => number <= first + window)
+    or not forms.last_items(interval - 1).has(true)
+}
+
+pub fn refresh(settings: Settings, next: Context) -> List<u8> {
   var bits = bits_of(1, 1) + bits_of(next.flow, digits(settings.flows - 1))
   bits += bits_of(next.sequence, 16)
   for i, field in next.fields { bits += bits_of(field.value, settings.widths[i]) }

@@ -22,3 +22,30 @@ test "each packet is the shortest that's safe, byte for byte" (seed: u32) {
     past[flow].push(next)
   }
 }
+
+test "a packet is a refresh when one is due, and otherwise the shortest" (seed: u32) {
+  set_time_limit(120s)
+  var rng = random.new(seed)
+  settings = Settings { ..Settings.random(edit rng), flows: 1 }
+  interval = rng.between(1, 12)
+  var sender = Compressor(settings.link(), interval), source = Source(settings.widths, edit rng)
+  var past = List<Context>(), forms = List<Bool>(), requests = List<Int>()
+  for number in 0..130 {
+    if rng.chance(0.03) {
+      sender.refresh(0)
+      requests.push(number)
+    }
+
+    packet = copy sender.compress(0, source.next(edit rng))
+    (next, _) =
+      plain.decode(settings, [past.last()], packet) else panic("the plain decoder refused a packet")
+    if plain.is_refresh_due(settings.window, interval, forms, requests) {
+      expect packet == plain.refresh(settings, next)
+    } else {
+      expect packet == plain.shortest(settings, past, next)
+    }
+
+    past.push(next)
+    forms.push(packet[0] >= 0x80)
+  }
+}
