@@ -15,6 +15,7 @@
 6. One flow's traffic and losses never disturb another flow.
 7. Contexts never grow. All memory is set aside when the two ends are made.
 8. Unless `refresh_every` is `none`, every outage ends. Whatever happened before, once a flow's packets arrive intact and in order, with no more lost in a row than the window allows, one of the next `(window + 1) × refresh_every + window` sent is restored, and so is each that arrives after it.
+9. `compress` never returns more than `link.max_compressed_size()` bytes.
 
 ## Other rules
 - A flow's first `window + 1` packets are refreshes, so a sender can restart at any time.

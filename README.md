@@ -33,6 +33,7 @@ It prints sizes of 17, 7, 3 and 3 bytes. `stet run demo/main.stet` draws two voi
 | Call | What it does |
 |-|-|
 | `Link(widths, window, flows = 1, check = :crc16)` | Describes the link, and has to be the same at both ends. Widths are in bits, and fields are big-endian. `window` is how many packets of one flow may be lost in a row. |
+| `link.max_compressed_size()` | Returns the most bytes that `compress` can return on that link, with the check and without the payload. Some traffic reaches it. |
 | `Compressor(link, refresh_every = 128)` | Makes the sender. At least one in every `refresh_every` packets of a flow is a refresh, and now and then `window + 1` in a row are. `none` turns both off. |
 | `compress(flow, header)` | Returns the bytes to send in the header's place, borrowed until the next call. Put the payload straight after them. |
 | `refresh(flow)` | Makes the flow's next `window + 1` packets refreshes. Use it if the receiver can tell you that it's refusing them. |
@@ -43,7 +44,7 @@ A packet is a *refresh*, which has the whole header, or a *delta*, which has low
 
 A single refresh follows `refresh_every - 1` deltas in a row. Losses can keep time with those, so at each multiple of `(window + 1) × refresh_every`, counting a flow's packets from 0, that packet and the flow's next `window` are refreshes too. Once its losses are back within the window, **the longest wait for a repair is `(window + 1) × refresh_every + window` of the flow's packets,** which is 644 at a window of 4 and the default interval. After `refresh(flow)`, it's `window + 1`.
 
-A packet can be longer than its header, since it may carry a pattern for each field, so leave room in your frames. Forty random bytes took up to 66 as 32-bit fields, 120 as 8-bit fields and 543 as single bits.
+**Size your frames by `link.max_compressed_size()`,** plus the payload. A packet can be longer than its header, since it may carry a pattern for each field. With one flow and the default check, forty bytes can take 106 as 32-bit fields, 160 as 8-bit fields and 565 as single bits.
 
 The check is a CRC of the header, and doesn't cover the payload or stop a forger. A header that's wrong, through damage or a long outage, passes it about once in 2^8, 2^16 or 2^32 tries, for `:crc8`, `:crc16` or `:crc32`. If one does, later ones can be wrong too, until the next refresh.
 
@@ -62,9 +63,10 @@ With that header and a window of 4, a flow's contexts take under 3 KB for both e
 These hold for every link, and for all headers, payloads and losses. Both ends have to have the same `Link`.
 
 - **Every header comes back.** A packet that arrives intact and in order is restored bit for bit, with its flow and payload, if no more of its flow's packets were lost in a row than the window allows. That includes a flow's first packets, and those after the sender restarts. It holds whatever other flows send or lose, and whatever packets are refused in between. It stops if a damaged, repeated or late packet is *delivered* as that flow's, or the receiver restarts, and holds again from the next refresh that arrives.
-- **A refresh repairs its flow,** however long the outage was. After `refresh(flow)`, one gets through any run of losses that the window allows. At least one in every `refresh_every` packets of a flow is a refresh.
+- **A refresh repairs its flow,** however long the outage was. After `refresh(flow)`, one gets through any run of losses that the window allows. At least one in every `refresh_every` packets of a flow is a refresh, and so is each packet of the runs described above.
 - **Every outage ends,** unless `refresh_every` is `none`. Whatever state the two ends are in, once a flow's packets arrive intact and in order, with no more lost in a row than the window allows, one of the next `(window + 1) × refresh_every + window` sent is restored, and so is each that arrives after it. The wait starts again if the receiver restarts, or a damaged, repeated or late packet is delivered as that flow's.
 - **Each packet is the shortest that's safe.** Unless a refresh is due, no refresh or delta that leaves the same header and patterns is shorter, and still safe for each of the flow's last `window + 1` packets. That says nothing of whether the patterns are good ones.
+- **`compress` never returns more than `link.max_compressed_size()` bytes.**
 - **A header is only delivered if it matches the check in its packet.** That check is the chosen CRC of the header, worked out a bit at a time. It starts from a seed, which is made from the sequence and from a CRC of the link's settings, the flow's number and the patterns. That doesn't make the header right, since a wrong one can match by chance.
 - `Link` puts the fields where the caller's widths say. One of over 64 bits is cut every 64, from its low end.
 - A refused packet changes no context, and leaves the caller's `header` as it was.
@@ -77,6 +79,7 @@ The first three are claims in proved.stet, on functions that make a caller's cal
 
 ## What's only tested
 - That format.stet and the check's seed are as wire.stet describes in words, and that the sequence, the flow's number and a field's index take no more bits than they need. Packets are compared, byte for byte, with those of a plain encoder that shares no code with the package, at windows of up to 20 and with up to 300 flows.
+- That some traffic reaches `link.max_compressed_size()`, so that no smaller frame would do.
 - That the three CRCs give their published check values.
 - That the seed is well mixed, so that a wrong sequence, flow or pattern passes the check no more often than by chance, whatever the header's layout.
 - Which packets are refused: damaged ones, just as by a plain decoder, repeats, those that follow too many losses, and those from an end whose link differs.

@@ -4,6 +4,7 @@ part proofs/link
 
 import crc
 import ./lsb { BitCount, Width }
+import ./wire
 
 // The CRC in each packet. A wrong header passes one of n bits about once in 2^n tries.
 pub table Check | size: Size {
@@ -167,6 +168,14 @@ pub fn Link.new(widths: [Int], window: Int, flows: Int = 1, check: Check = :crc1
   fingerprint = fingerprint_of(fields, window, flows, check)
   field_of_bit = field_of_each_bit(fields)
   Link { fields, field_of_bit, header_size: widths.sum() / 8, window, flows, check, fingerprint }
+}
+
+// Returns the most bytes that `compress` can return on this link, with the check and without the
+// payload. A delta is only sent if it's shorter than a refresh, so that's the longest refresh.
+pub fn Link.max_compressed_size(self) -> Size {
+  claim never panics
+
+  wire.max_refresh_size(self)
 }
 
 spec fn settings_crc(fields: [Field], window: Int, flows: Int, check: Check) -> u32 {

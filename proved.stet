@@ -209,6 +209,12 @@ pub fn compressed_size(edit sender: Compressor, flow: Int, header: [u8]) -> Size
     }
   }
 
+  // A frame that has room for `max_compressed_size` never overruns.
+  claim if succeeds { result <= sender.link.max_compressed_size() } by {
+    refresh = Message { ..sender.last_message(flow), is_refresh: true }
+    prove refresh.suits(sender.link) and 8 * result <= refresh.bits(sender.link).size
+  }
+
   sender.compress(flow, header).size
 }
 

@@ -55,7 +55,7 @@ Refused is Shown {
   }
 }
 
-// Returns the most bytes that a compressed header can take.
+// Returns the most bytes that either form can take, even a delta that's too long to be sent.
 pub fn max_size(link: Link) -> Size {
   claim never panics
   claim is_enough(link, 8 * result) by {
@@ -67,6 +67,20 @@ pub fn max_size(link: Link) -> Size {
   }
 
   items = link.fields.sum(field => 2 + link.index_bits() + 3 * count_bits(field) + 2 * field.width)
+  (1 + link.flow_bits() + 16 + items + 1).ceil_div(8) + link.check.size
+}
+
+// Returns the size in bytes of a refresh in which every field has a stride as wide as itself.
+pub fn max_refresh_size(link: Link) -> Size {
+  claim never panics
+  claim every message: Message {
+    if message.suits(link) and message.is_refresh { message.bits(link).size <= 8 * result }
+  } by {
+    message.is_bounded(link)
+    message.is_whole_bytes(link)
+  }
+
+  items = link.fields.sum(field => 1 + link.index_bits() + 2 * count_bits(field) + 2 * field.width)
   (1 + link.flow_bits() + 16 + items + 1).ceil_div(8) + link.check.size
 }
 

@@ -5,10 +5,19 @@ pub spec fn most_bits(link: Link, field: Field) -> Int {
   2 + link.index_bits() + 3 * field.width.bit_width() + 2 * field.width
 }
 
+// The most that it can add to a refresh.
+pub spec fn most_refresh_bits(link: Link, field: Field) -> Int {
+  1 + link.index_bits() + 2 * field.width.bit_width() + 2 * field.width
+}
+
 pub proof fn Message.is_bounded(self, link: Link) {
   require @suits(link)
 
   claim @body(link).size <= 18 + link.flow_bits() + link.fields.sum(field => most_bits(link, field))
+  claim if @is_refresh {
+    @body(link).size
+      <= 18 + link.flow_bits() + link.fields.sum(field => most_refresh_bits(link, field))
+  }
 
   @parts_are_bounded(link, link.fields.size)
 }
@@ -20,6 +29,8 @@ proof fn Message.parts_are_bounded(self, link: Link, count: Int) {
   spec most = link.fields[..count].sum(field => most_bits(link, field))
   claim @parts(link, :values, count).size + @parts(link, :patterns, count).size <= most
   claim @parts(link, :patches, count).size + @parts(link, :usual_bits, count).size <= most
+  claim @parts(link, :values, count).size + @parts(link, :patterns, count).size
+    <= link.fields[..count].sum(field => most_refresh_bits(link, field))
 
   if count > 0 { @parts_are_bounded(link, count - 1) }
 }

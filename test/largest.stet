@@ -7,6 +7,7 @@ fn main() {
   widest_window()
   many_flows()
   large_header()
+  longest_packet()
 }
 
 fn deliver(edit receiver: Decompressor, packet: [u8], flow: Int, sent: [u8]) {
@@ -51,4 +52,12 @@ fn large_header() {
     packet = sender.compress(0, header)
     if round % 2 == 1 { deliver(edit receiver, packet, 0, header) }
   }
+}
+
+// Every field flips its top bit in each header, and has learned that stride by the fourth.
+fn longest_packet() {
+  link = Link(List.filled(70_000, 8), window: 3)
+  var sender = Compressor(link), size = 0
+  for byte in [u8(0), 0x80, 0, 0x80] { size = sender.compress(0, List.filled(70_000, byte)).size }
+  if size != link.max_compressed_size() { panic("the longest packet isn't the link's most") }
 }
