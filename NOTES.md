@@ -1,13 +1,10 @@
 # Notes
 
 ## Open questions
-- **Who decides which flow a header belongs to?** SPEC.md doesn't say. The caller does, and passes the flow's number.
-- **How strong is the check?** SPEC.md doesn't say. A check of n bits lets about one wrong header in 2^n pass, so the caller chooses 8, 16 or 32 bits, and gets 16 by default.
-- **May the link reorder packets?** SPEC.md only speaks of losses, so the promise to restore every header is for a link that keeps their order. Refusing a late refresh would take a way to tell it from a restart.
-- **Does "the shortest of its forms" count forms with other patterns?** It's taken not to, since announcing a stride is what makes later packets short. So a packet can be far longer than its header. Dropping the patterns whenever they don't fit would cap it at a few bytes more, but a flow would have to learn them again.
+None.
 
 ## Rules that must always hold
-1. Every header that arrives is restored bit for bit, as long as no more packets of its flow were lost in a row than the window allows. That includes the flow's first packets.
+1. On a link that keeps order, every header that arrives is restored bit for bit, as long as no more packets of its flow were lost in a row than the window allows. That includes the flow's first packets.
 2. No packet is longer than another form that leaves the same patterns and would be safe for every reference that the receiver might hold, unless a refresh is due.
 3. A header that fails its check is never delivered.
 4. A packet that's refused does no more harm than a lost one. It changes no context, and no bytes crash the receiver.
@@ -18,6 +15,9 @@
 9. `compress` never returns more than `link.max_compressed_size()` bytes.
 
 ## Other rules
+- The caller numbers the flows.
+- The check is 8, 16 or 32 bits, and 16 by default.
+- "Shortest" is among forms that leave the same patterns, so a packet may be longer than its header.
 - A flow's first `window + 1` packets are refreshes, so a sender can restart at any time.
 - For its runs of refreshes, a flow's packets are numbered from 0, from when the sender was made, and on past 65,535. A call that fails isn't a packet.
 - Nothing moves those runs: not `refresh(flow)`, not a refresh that was sent for being shortest, and not another flow. Where a run overlaps one that was asked for, a packet counts toward both.
