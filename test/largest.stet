@@ -5,6 +5,7 @@ import tersehead { Compressor, Decompressor, Link }
 
 fn main() {
   widest_window()
+  longest_run()
   many_flows()
   large_header()
   longest_packet()
@@ -27,6 +28,16 @@ fn widest_window() {
       packet = sender.compress(0, counter.be_bytes())
       if lost == link.window { deliver(edit receiver, packet, 0, counter.be_bytes()) }
     }
+  }
+}
+
+// Nothing arrives until the last packet of the second run of refreshes.
+fn longest_run() {
+  link = Link([32, 32], window: 65_534)
+  var sender = Compressor(link, refresh_every: 128), receiver = Decompressor(link)
+  for _ in 0..65_535 * 128 + 65_534 { _ = sender.compress(0, "constant") }
+  for _ in 0..2 {
+    deliver(edit receiver, sender.compress(0, "constant"), 0, "constant")
   }
 }
 
