@@ -77,7 +77,6 @@ pub fn max_refresh_size(link: Link) -> Size {
     if message.suits(link) and message.is_refresh { message.bits(link).size <= 8 * result }
   } by {
     message.is_bounded(link)
-    message.is_whole_bytes(link)
   }
 
   items = link.fields.sum(field => 1 + link.index_bits() + 2 * count_bits(field) + 2 * field.width)
