@@ -5,29 +5,36 @@ None.
 
 ## Rules that must always hold
 1. On a link that keeps order, every header that arrives is restored bit for bit, as long as no more packets of its flow were lost in a row than the window allows. That includes the flow's first packets.
-2. No packet is longer than another form that leaves the same patterns and would be safe for every reference that the receiver might hold, unless a refresh is due.
+2. No packet is longer than another form that leaves the same patterns and would be safe for every reference that the receiver might hold, unless a refresh is due. The references are those of the flow's last `window + 1` packets that are no older than the newest one acknowledged, for patterns as well as values.
 3. A header that fails its check is never delivered.
 4. A packet that's refused does no more harm than a lost one. It changes no context, and no bytes crash the receiver.
 5. However long an outage was, the first refresh that arrives repairs its flow.
 6. One flow's traffic and losses never disturb another flow.
-7. Contexts never grow. All memory is set aside when the two ends are made.
+7. Contexts never grow. All memory is set aside when the two ends are made, and none to make or take a reply.
 8. Unless `refresh_every` is `none`, every outage ends. Whatever happened before, once a flow's packets arrive intact and in order, with no more lost in a row than the window allows, one of the next `(window + 1) × refresh_every + window` sent is restored, and so is each that arrives after it.
 9. `compress` never returns more than `link.max_compressed_size()` bytes.
+10. Replies never cost a header. Rules 1, 5 and 8 hold however the receiver's intact replies about this sender's packets are lost, repeated, reordered or delayed. The limit is that an acknowledgment of a packet from before the sender restarted, or from 65,536 or more packets ago, passes for a new one if its sequence, header and patterns are the same.
+11. A reply touches only its own flow, and a refused one touches none. Making one changes no context, and no bytes crash the sender.
+12. As surely as the check allows, a reply is refused if it's damaged, too short, too long or from a different link. So is an acknowledgment, unless it names one of the flow's last `window + 1` packets, with the header and patterns that this sender gave it.
+13. No reply is longer than `link.max_reply_size()`, which is 5 bytes with up to 128 flows and the default check.
 
 ## Other rules
 - The caller numbers the flows.
 - The check is 8, 16 or 32 bits, and 16 by default.
 - "Shortest" is among forms that leave the same patterns, so a packet may be longer than its header.
-- A flow's first `window + 1` packets are refreshes, so a sender can restart at any time.
+- A flow's first `window + 1` packets are a run of refreshes, so a sender can restart at any time.
 - For its runs of refreshes, a flow's packets are numbered from 0, from when the sender was made, and on past 65,535. A call that fails isn't a packet.
-- Nothing moves those runs: not `refresh(flow)`, not a refresh that was sent for being shortest, and not another flow. Where a run overlaps one that was asked for, a packet counts toward both.
+- Nothing moves the start of those runs: not `refresh(flow)`, not a reply, not a refresh that was sent for being shortest, and not another flow. Where a run overlaps one that was asked for, a packet counts toward both.
+- A request does just what `refresh(flow)` does, whatever its age. Each begins a new run, even a repeated one.
+- An acknowledgment ends each run that it names a packet of, and leaves one that began after that packet going. It ends the run even if the receiver has restarted since it was made.
+- An acknowledgment that's in the window, but no newer than one already accepted, is accepted and changes nothing.
 - Any refresh, whatever it was sent for, restarts the count toward the next single one.
 - When a refresh is no longer than the delta, the refresh is sent.
 - A delta that repeats the last packet is refused. So is one that comes after a later packet, as surely as the check allows. But sequences have 16 bits, so one that's at least `65,535 - window` packets late can pass for a new one.
 - A refresh is accepted whatever its age, since it may be from a sender that restarted. So a repeated one is delivered again, and a late one can stall its flow until the next.
 - A delta that follows more losses than the window allows is refused, as surely as the check allows, even if it might have been restored.
 - A refused packet counts as a loss.
-- Which `Refused` a packet gets is only a hint. Damage or a stale context can cause any of them.
+- Which `Refused` a packet gets, or which `BadReply` a reply gets, is only a hint. Damage or a stale context can cause any of them.
 - Ends whose links differ refuse each other's packets, as surely as the check allows.
 - A flow's number can be given to other traffic at any time. Its patterns are then learned again.
 - A field of over 64 bits is treated as several.
