@@ -4,6 +4,7 @@ part proofs/link
 
 import crc
 import ./lsb { BitCount, Width }
+import ./replies
 import ./wire
 
 // The CRC in each packet. A wrong header passes one of n bits about once in 2^n tries.
@@ -176,6 +177,15 @@ pub fn Link.max_compressed_size(self) -> Size {
   claim never panics
 
   wire.max_refresh_size(self)
+}
+
+// Returns the most bytes that a reply takes on this link.
+pub fn Link.max_reply_size(self) -> Size {
+  claim never allocates
+  claim never panics
+  claim if @flows <= 128 and @check is :crc16 { result == 5 }
+
+  replies.max_size(self)
 }
 
 spec fn settings_crc(fields: [Field], window: Int, flows: Int, check: Check) -> u32 {

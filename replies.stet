@@ -1,0 +1,82 @@
+// The format of a reply, which the receiver sends back. Bits go highest first.
+//
+//   is an acknowledgment    1 bit. Otherwise it's a request for refreshes
+//   flow number             as many bits as the link's last flow needs, and then up to a whole byte
+//   sequence                16 bits, only in an acknowledgment. It's that of the packet it names
+//   check                   1, 2 or 4 bytes
+//
+// An acknowledgment repeats the check of the packet that it names, which covers the link's
+// settings, the flow number, the sequence, the patterns and the header. A request's check is a CRC
+// of the link's settings and the flow number.
+
+import cursor
+import cursor/bits
+import ./bitstring { bits_of, number }
+import ./link { Link }
+import ./lsb { BitCount }
+import ./packing { Writer }
+
+// `sequence` is none in a request.
+pub data Reply { flow: Int, sequence: u16?, check: u32 }
+
+// Returns what the bytes say, if they have a reply's form. Its check may still be wrong.
+pub spec fn reply_in(link: Link, bytes: [u8]) -> Reply? {
+  opaque
+
+  claim if result is some(reply) {
+    0 <= reply.flow < link.flows and bytes.size <= max_size(link)
+  }
+
+  is_acknowledgment = number(bytes, 0, 1) == 1
+  flow = number(bytes, 1, flow_bits(link))
+  check_at = 1 + flow_bits(link) + if is_acknowledgment { 16 } else { 0 }
+  if 8 * bytes.size != check_at + 8 * link.check.size or flow >= link.flows { return none }
+  Reply {
+    flow: Int(flow),
+    sequence: if is_acknowledgment { u16.wrap(number(bytes, check_at - 16, 16)) } else { none },
+    check: u32.wrap(number(bytes, check_at, 8 * link.check.size)),
+  }
+}
+
+pub fn Reply.request(link: Link, flow: Int) -> Reply {
+  require 0 <= flow < link.flows
+
+  Reply { flow, sequence: none, check: link.check.update(link.fingerprint, u32(flow).be_bytes()) }
+}
+
+// Returns the size in bytes of an acknowledgment, which is the longer kind.
+pub fn max_size(link: Link) -> Size { (1 + flow_bits(link) + 16) / 8 + link.check.size }
+
+fn flow_bits(link: Link) -> BitCount { link.flow_bits() / 8 * 8 + 7 }
+
+pub fn Reply.write(self, edit writer: Writer, link: Link) {
+  proved require 0 <= @flow < link.flows, link.check.fits(@check)
+  proved require writer.capacity() == 8 * max_size(link)
+
+  claim never panics
+  claim writer.capacity() == old writer.capacity()
+  claim reply_in(link, writer.bytes()) == self
+
+  writer.clear()
+  writer.put_flag(@sequence is not none)
+  writer.put(u64(@flow), flow_bits(link))
+  if @sequence is some(sequence) { writer.put(sequence, 16) }
+  writer.put(@check, 8 * link.check.size)
+}
+
+// Returns none if the bytes don't have a reply's form.
+pub fn Reply.read(link: Link, bytes: [u8]) -> Reply? {
+  claim never panics
+  claim result == reply_in(link, bytes)
+
+  var reader = bits.reader(bytes)
+  reply = read_fields(edit reader, link) catch cursor.Error(_) { return none }
+  if reader.remaining() == 0 and reply.flow < link.flows { reply } else { none }
+}
+
+fn read_fields(edit reader: bits.Reader, link: Link) -> Reply {
+  is_acknowledgment = packing.read_flag(edit reader)
+  flow = Int(packing.read(edit reader, flow_bits(link)))
+  sequence: u16? = if is_acknowledgment { u16(packing.read(edit reader, 16)) } else { none }
+  Reply { flow, sequence, check: u32(packing.read(edit reader, 8 * link.check.size)) }
+}
