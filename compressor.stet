@@ -10,6 +10,7 @@ import ./link { Field, Link, bits_before }
 import ./lsb { BitCount }
 import ./packing { Writer }
 import ./patterns { Pattern, Patterns }
+import ./replies { Reply, reply_in }
 import ./wire
 
 pub type BadInput = unknown_flow(Int) | wrong_size(Size)
@@ -19,6 +20,18 @@ BadInput is Shown {
     match self {
       :unknown_flow(flow) => "the link has no flow {flow}"
       :wrong_size(size) => "the link's fields don't add up to a header of {size} bytes"
+    }
+  }
+}
+
+// The number is the flow that the reply names, which damage may have changed.
+pub type BadReply = malformed | failed_check(Int)
+
+BadReply is Shown {
+  fn text(self) -> Text {
+    match self {
+      :malformed => "the reply has the wrong size, or names a flow that the link doesn't have"
+      :failed_check(flow) => "a reply for flow {flow} failed its check"
     }
   }
 }
@@ -174,8 +187,28 @@ pub fn Compressor.refresh(edit self, flow: Int) fails BadInput {
   }
 
   edit context = @flows.get(flow) else fail :unknown_flow(flow)
-  context.refreshes_owed = @link.references()
+  context.begin_run(@link)
 }
+
+// Takes a reply that the receiver made, and returns its flow.
+pub fn Compressor.accept_reply(edit self, bytes: [u8]) -> Int fails BadReply {
+  claim never allocates
+  claim never panics
+  claim terminates
+
+  // A reply touches only its own flow, and a refused one touches none.
+  claim if fails { identical(self, old self) }
+  claim if succeeds {
+    every other in 0..@flows.size { other == result or @has_same_context(old self, other) }
+  }
+
+  reply = Reply.read(@link, bytes) else fail :malformed
+  if reply != Reply.request(@link, reply.flow) { fail :failed_check(reply.flow) }
+  @flows[reply.flow].begin_run(@link)
+  reply.flow
+}
+
+fn Flow.begin_run(edit self, link: Link) { @refreshes_owed = link.references() }
 
 fn Flow.new(link: Link, number: Int) -> Flow {
   proved require 0 <= number < link.flows

@@ -9,14 +9,31 @@ import ./format { Message, Snapshot, passed }
 import ./history { value_of }
 import ./link { Field, Link }
 import ./lsb { BitCount }
-import ./packing { source }
+import ./packing { Writer, source }
 import ./patterns { Pattern, Patterns }
+import ./replies { Reply, reply_in }
 import ./wire { Refused }
 
 // `payload` is the rest of the packet.
 pub data Restored { flow: Int, payload: [u8] }
 
-pub type Decompressor { pub readonly link: Link, contexts: List<Context>, draft: Draft }
+pub type CannotReply = unknown_flow(Int)
+
+CannotReply is Shown {
+  fn text(self) -> Text {
+    match self {
+      :unknown_flow(flow) => "the link has no flow {flow}"
+    }
+  }
+}
+
+pub type Decompressor {
+  pub readonly link: Link,
+  contexts: List<Context>,
+  draft: Draft,
+  reply: Writer,
+}
+  claim @reply.capacity() == 8 * replies.max_size(@link)
   claim @contexts.size == @link.flows and @draft.suits(@link)
   claim every context in @contexts { context.suits(@link) }
   claim every flow, context in @contexts { context.patterns.is_summarized(@link, flow) }
@@ -59,6 +76,7 @@ pub fn Decompressor.new(take link: Link) -> Decompressor {
       is_patched: List.filled(link.fields.size, false),
       patterns: Patterns(link, 0),
     },
+    reply: Writer(replies.max_size(link)),
     link,
   }
 }
@@ -141,6 +159,26 @@ pub fn Decompressor.decompress(edit self, packet: [u8], edit header: [u8]) -> Re
   header.copy_from(restored)
   @contexts[flow].adopt(edit @draft)
   Restored { flow, payload: packet[size..] }
+}
+
+// Returns a reply that asks the sender for a run of refreshes. It needs no context.
+pub fn Decompressor.request_refresh(edit self, flow: Int) -> edit [u8] fails CannotReply {
+  @write_request(flow)
+  @reply.bytes()
+}
+
+fn Decompressor.write_request(edit self, flow: Int) fails CannotReply {
+  claim never allocates
+  claim never panics
+  claim terminates
+  claim identical(@contexts, old @contexts)
+  claim fails == not (0 <= flow < @link.flows)
+  claim if succeeds {
+    reply_in(@link, @reply.bytes()) == Reply.request(@link, flow)
+  }
+
+  if not (0 <= flow < @link.flows) { fail :unknown_flow(flow) }
+  Reply.request(@link, flow).write(edit @reply, @link)
 }
 
 fn Context.adopt(edit self, edit draft: Draft) {

@@ -14,7 +14,9 @@ pub type BadLink = link.BadLink
 pub type Compressor = compressor.Compressor
 pub type RefreshInterval = compressor.RefreshInterval
 pub type BadInput = compressor.BadInput
+pub type BadReply = compressor.BadReply
 
 pub type Decompressor = decompressor.Decompressor
 pub type Restored = decompressor.Restored
 pub type Refused = wire.Refused
+pub type CannotReply = decompressor.CannotReply

@@ -1,0 +1,29 @@
+// The receiver asks for refreshes.
+
+import random
+import tersehead { Compressor, Decompressor, Link }
+import ./traffic { Settings, Source, beacon_widths }
+
+test "a request needs no context, and does just what `refresh` does" (seed: u32) {
+  var rng = random.new(seed)
+  settings = Settings.random(edit rng)
+  var sender = Compressor(settings.link(), refresh_every: rng.between(1, 30)), twin = copy sender
+  var receiver = Decompressor(settings.link())
+  var sources = List.filled_by(settings.flows, _ => Source(settings.widths, edit rng))
+  for _ in 0..200 {
+    flow = rng.below(settings.flows)
+    if rng.chance(0.1) {
+      expect sender.accept_reply(receiver.request_refresh(flow)) == flow
+      twin.refresh(flow)
+    } else {
+      header = sources[flow].next(edit rng)
+      expect sender.compress(flow, header) == twin.compress(flow, header)
+    }
+  }
+}
+
+test "there's no request for a flow that the link doesn't have" {
+  var receiver = Decompressor(Link(beacon_widths, window: 2, flows: 3))
+  expect receiver.request_refresh(3) fails :unknown_flow(3)
+  expect receiver.request_refresh(-1) fails :unknown_flow(-1)
+}
