@@ -3,6 +3,7 @@
 part proofs/sending, proofs/shortest, proofs/tracking
 
 import ./bitstring
+import ./checks { Checks }
 import ./format { Message, Patch, Snapshot, passed }
 import ./history { History }
 import ./learner { Learner }
@@ -25,12 +26,13 @@ BadInput is Shown {
 }
 
 // The number is the flow that the reply names, which damage may have changed.
-pub type BadReply = malformed | failed_check(Int)
+pub type BadReply = malformed | out_of_window(Int) | failed_check(Int)
 
 BadReply is Shown {
   fn text(self) -> Text {
     match self {
       :malformed => "the reply has the wrong size, or names a flow that the link doesn't have"
+      :out_of_window(flow) => "an acknowledgment names none of flow {flow}'s recent packets"
       :failed_check(flow) => "a reply for flow {flow} failed its check"
     }
   }
@@ -57,6 +59,9 @@ type Flow {
   is_started: Bool = false,
   sequence: u16 = 0,
   history: History,
+  checks: Checks,
+  // The receiver might hold any of this many of the last packets, but none older.
+  references: Size,
   patterns: Patterns,
   // The patterns that each reference has, newest first.
   earlier_patterns: ProofOnly<List<List<Pattern>>>,
@@ -168,6 +173,7 @@ fn Compressor.write_packet(edit self, flow: Int, header: [u8]) fails BadInput {
     proof shorter_form_is_shortest(context, @link, is_refresh)
   }
 
+  context.checks.push(check)
   context.note_sent(@link, @refresh_every, is_refresh)
   proof {
     is_safe_for_all(context, @link, is_refresh)
@@ -176,7 +182,8 @@ fn Compressor.write_packet(edit self, flow: Int, header: [u8]) fails BadInput {
 }
 
 // Makes a flow's next packets refreshes, and enough of them that one outlasts a window of losses.
-// Call it when the receiver is known to have lost its context.
+// They stop early if one is acknowledged. Call it when the receiver is known to have lost its
+// context.
 pub fn Compressor.refresh(edit self, flow: Int) fails BadInput {
   claim never allocates
   claim never panics
@@ -203,12 +210,28 @@ pub fn Compressor.accept_reply(edit self, bytes: [u8]) -> Int fails BadReply {
   }
 
   reply = Reply.read(@link, bytes) else fail :malformed
-  if reply != Reply.request(@link, reply.flow) { fail :failed_check(reply.flow) }
-  @flows[reply.flow].begin_run(@link)
+  edit context = @flows[reply.flow]
+  if reply.sequence is some(sequence) {
+    age = Int(context.sequence -% sequence)
+    check = context.checks.get(age) else fail :out_of_window(reply.flow)
+    if reply.check != check { fail :failed_check(reply.flow) }
+    context.note_acknowledged(@link, age)
+  } else {
+    if reply != Reply.request(@link, reply.flow) { fail :failed_check(reply.flow) }
+    context.begin_run(@link)
+  }
+
   reply.flow
 }
 
 fn Flow.begin_run(edit self, link: Link) { @refreshes_owed = link.references() }
+
+// The receiver has restored the packet that `age` others have followed.
+fn Flow.note_acknowledged(edit self, link: Link, age: Size) {
+  @references = min(@references, age + 1)
+  sent_in_run = link.references() - @refreshes_owed
+  if age < sent_in_run { @refreshes_owed = 0 }
+}
 
 fn Flow.new(link: Link, number: Int) -> Flow {
   proved require 0 <= number < link.flows
@@ -221,6 +244,8 @@ fn Flow.new(link: Link, number: Int) -> Flow {
   Flow {
     number,
     history: History(link),
+    checks: Checks(link.references()),
+    references: link.references(),
     earlier_patterns: proof_only(range_list(0, link.references()).map(_ => patterns.of_field)),
     patterns,
     trackers: List.filled(link.fields.size, Tracker { learner: Learner() }),
@@ -238,10 +263,13 @@ fn cycle_length(link: Link, interval: RefreshInterval) -> i128 {
 fn Flow.is_refresh_due(self, link: Link, refresh_every: RefreshInterval?) -> Bool {
   if @refreshes_owed > 0 { return true }
   interval = refresh_every else return false
-  @deltas_in_a_row >= interval - 1 or @phase <= link.window
+
+  // A periodic run lasts for as long as the receiver might hold a packet from before it.
+  @deltas_in_a_row >= interval - 1 or @phase < @references
 }
 
 fn Flow.note_sent(edit self, link: Link, refresh_every: RefreshInterval?, is_refresh: Bool) {
+  @references = min(@references + 1, link.references())
   if @refreshes_owed > 0 { @refreshes_owed -= 1 }
   @deltas_in_a_row = if is_refresh { 0 } else { @deltas_in_a_row.saturating_add(1) }
   if refresh_every is some(interval) {

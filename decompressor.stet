@@ -17,12 +17,13 @@ import ./wire { Refused }
 // `payload` is the rest of the packet.
 pub data Restored { flow: Int, payload: [u8] }
 
-pub type CannotReply = unknown_flow(Int)
+pub type CannotReply = unknown_flow(Int) | no_context(Int)
 
 CannotReply is Shown {
   fn text(self) -> Text {
     match self {
       :unknown_flow(flow) => "the link has no flow {flow}"
+      :no_context(flow) => "flow {flow} has restored no packet to acknowledge"
     }
   }
 }
@@ -39,7 +40,7 @@ pub type Decompressor {
   claim every flow, context in @contexts { context.patterns.is_summarized(@link, flow) }
 
 // What the last good packet of a flow left behind. `sequence` is none until there has been one.
-type Context { sequence: u16? = none, words: List<u64>, patterns: Patterns }
+type Context { sequence: u16? = none, check: u32 = 0, words: List<u64>, patterns: Patterns }
 
 // A packet is restored here, so that nothing else changes until it has passed its check.
 type Draft {
@@ -157,8 +158,25 @@ pub fn Decompressor.decompress(edit self, packet: [u8], edit header: [u8]) -> Re
   }
 
   header.copy_from(restored)
-  @contexts[flow].adopt(edit @draft)
+  @contexts[flow].adopt(edit @draft, check)
   Restored { flow, payload: packet[size..] }
+}
+
+// Returns a reply that names the last packet that the flow restored.
+pub fn Decompressor.acknowledge(edit self, flow: Int) -> edit [u8] fails CannotReply {
+  @write_acknowledgment(flow)
+  @reply.bytes()
+}
+
+fn Decompressor.write_acknowledgment(edit self, flow: Int) fails CannotReply {
+  claim never allocates
+  claim never panics
+  claim terminates
+  claim identical(@contexts, old @contexts)
+
+  context = @contexts.get(flow) else fail :unknown_flow(flow)
+  if context.sequence is none { fail :no_context(flow) }
+  Reply { flow, sequence: context.sequence, check: context.check }.write(edit @reply, @link)
 }
 
 // Returns a reply that asks the sender for a run of refreshes. It needs no context.
@@ -181,8 +199,9 @@ fn Decompressor.write_request(edit self, flow: Int) fails CannotReply {
   Reply.request(@link, flow).write(edit @reply, @link)
 }
 
-fn Context.adopt(edit self, edit draft: Draft) {
+fn Context.adopt(edit self, edit draft: Draft, check: u32) {
   @sequence = draft.sequence
+  @check = check
   swap(edit @words, edit draft.words)
   if draft.has_patterns { swap(edit @patterns, edit draft.patterns) }
 }

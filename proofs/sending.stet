@@ -71,7 +71,7 @@ spec fn Flow.is_safe(self, link: Link, message: Message) -> Bool {
 spec fn Flow.is_due(self, link: Link, interval: RefreshInterval?) -> Bool {
   @refreshes_owed > 0
     or (interval is some(most) and @deltas_in_a_row + 1 >= most)
-    or (interval is not none and phase_of(@sent.count, link, interval) <= link.window)
+    or (interval is not none and phase_of(@sent.count, link, interval) < @references)
 }
 
 // Returns how far a packet's number is past the last one at which a run of refreshes starts.

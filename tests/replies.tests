@@ -1,0 +1,205 @@
+// The beacon, on a link that has a way back.
+
+import tersehead { Compressor, Decompressor, Link, RefreshInterval }
+import ./traffic { beacon, beacon_widths }
+
+// Both ends, and every packet that flow 0 has sent.
+type Ends {
+  sender: Compressor,
+  receiver: Decompressor,
+  packets: List<List<u8>> = [],
+  skipped: Int = 0,  // Packet n has the beacon's header n + skipped.
+}
+
+fn Ends.new(window: Int = 62, refresh_every: RefreshInterval? = none, flows: Int = 1) -> Ends {
+  link = Link(beacon_widths, window, flows)
+  Ends { sender: Compressor(link, refresh_every), receiver: Decompressor(link) }
+}
+
+fn Ends.lose_until(edit self, end: Int) {
+  for n in @packets.size..end { @packets.push(@sender.compress(0, beacon(n + @skipped))) }
+}
+
+// Fails if a packet is refused.
+fn Ends.deliver_until(edit self, end: Int) {
+  var header = [u8(0); 12]
+  for n in @packets.size..end {
+    @lose_until(n + 1)
+    _ = @receiver.decompress(@packets[n], edit header)
+    expect header == beacon(n + @skipped)
+  }
+}
+
+// Delivers the packets up to and including that one.
+fn Ends.acknowledgment_of(edit self, n: Int) -> List<u8> {
+  @deliver_until(n + 1)
+  @receiver.acknowledge(0)
+}
+
+fn Ends.request(edit self) -> List<u8> { @receiver.request_refresh(0) }
+
+fn Ends.accept(edit self, reply: [u8]) { expect @sender.accept_reply(reply) == 0 }
+
+fn Ends.refreshes(self) -> List<Int> {
+  numbers(0, @packets.size).filter(n => @packets[n][0] >= 0x80)
+}
+
+fn numbers(start: Int, end: Int) -> List<Int> { List.filled_by(end - start, i => start + i) }
+
+test "an acknowledgment ends a flow's first run, and no other flow's" {
+  var ends = Ends(flows: 2), silent = Ends(flows: 2)
+  for n in 0..300 {
+    ends.accept(ends.acknowledgment_of(n))
+    expect ends.sender.compress(1, beacon(n)) == silent.sender.compress(1, beacon(n))
+  }
+
+  silent.deliver_until(300)
+  expect ends.refreshes() == [0] and silent.refreshes() == numbers(0, 63)
+}
+
+test "a request repairs an outage, and an acknowledgment ends its run" {
+  var ends = Ends()
+  ends.deliver_until(100)
+  ends.lose_until(200)
+  expect ends.deliver_until(201) fails _
+  request = ends.request()
+  ends.lose_until(203)
+  ends.accept(request)
+  acknowledgment = ends.acknowledgment_of(203)
+  ends.deliver_until(206)
+  ends.accept(acknowledgment)
+  ends.deliver_until(300)
+  expect ends.refreshes() == numbers(0, 63) + [203, 204, 205]
+}
+
+test "an acknowledgment is refused once its packet has left the window" {
+  var ends = Ends()
+  acknowledgment = ends.acknowledgment_of(99)
+  ends.lose_until(162)
+  if each(true, false) { ends.accept(acknowledgment) }
+  ends.lose_until(163)
+  expect ends.sender.accept_reply(acknowledgment) fails :out_of_window(0)
+}
+
+test "an acknowledgment from before the receiver restarted leaves its request's run going" {
+  var ends = Ends()
+  acknowledgment = ends.acknowledgment_of(99)
+  ends.receiver = Decompressor(ends.sender.link)
+  expect ends.receiver.acknowledge(0) fails :no_context(0)
+  ends.lose_until(103)
+  ends.accept(ends.request())
+  ends.lose_until(104)
+  ends.accept(acknowledgment)
+  ends.lose_until(165)
+  ends.deliver_until(300)
+  expect ends.refreshes() == numbers(0, 63) + numbers(103, 166)
+}
+
+test "asking again begins a new run, which an acknowledgment from the last one doesn't end" {
+  var ends = Ends(window: 4)
+  ends.deliver_until(10)
+  ends.accept(ends.request())
+  acknowledgment = ends.acknowledgment_of(11)
+  ends.accept(ends.request())
+  ends.deliver_until(each(12, 13))
+  ends.accept(acknowledgment)
+  ends.deliver_until(30)
+  expect ends.refreshes() == numbers(0, 5) + numbers(10, 17)
+}
+
+test "acknowledgments cut periodic runs short, and don't move them" {
+  var ends = Ends(window: 2, refresh_every: 10)
+  var on_its_way = ends.acknowledgment_of(0)
+  for n in 1..70 {
+    newer = ends.acknowledgment_of(n)
+    ends.accept(replace(edit on_its_way, newer))
+  }
+
+  expect ends.refreshes() == [0, 1, 11, 21, 30, 31, 41, 51, 60, 61]
+}
+
+test "where two runs overlap, an acknowledgment ends only the one that has its packet" {
+  var ends = Ends(window: 2, refresh_every: 10)
+  acknowledgment = ends.acknowledgment_of(30)
+  ends.accept(ends.request())
+  ends.deliver_until(32)
+  ends.accept(acknowledgment)
+  ends.deliver_until(70)
+  expect ends.refreshes() == [0, 1, 2, 12, 22, 30, 31, 32, 33, 43, 53, 60, 61, 62]
+
+  ends = Ends(window: 2, refresh_every: 10)
+  ends.deliver_until(29)
+  ends.accept(ends.request())
+  ends.accept(ends.acknowledgment_of(29))
+  ends.deliver_until(40)
+  expect ends.refreshes() == [0, 1, 2, 12, 22, 29, 30, 31, 32]
+}
+
+test "a sender that has restarted refuses an acknowledgment of what it sent before" {
+  var before = Ends()
+  acknowledgment = before.acknowledgment_of(2)
+  var ends = Ends { ..Ends(), receiver: before.receiver, skipped: 1000 }
+  ends.lose_until(2)
+  expect ends.sender.accept_reply(acknowledgment) fails :out_of_window(0)
+  ends.lose_until(5)
+  expect ends.sender.accept_reply(acknowledgment) fails :failed_check(0)
+  ends.deliver_until(100)
+  expect ends.refreshes() == numbers(0, 63)
+}
+
+test "a packet from before a flow's first can't be acknowledged, whatever the check" {
+  var sender = Compressor(Link(beacon_widths, window: 62, check: :crc8))
+  for n in 0..each(0, 1, 5) { _ = sender.compress(0, beacon(n)) }
+
+  // The first packet's sequence is 1.
+  for check in 0..256 {
+    expect sender.accept_reply([0x80, 0, 0, u8(check)]) fails :out_of_window(0)
+  }
+}
+
+test "a reply that's flipped, cut, lengthened or from another link changes nothing" {
+  (n, is_request) = (each(2, 99), each(true, false))
+  var ends = Ends(), other = Ends(window: 61)
+  acknowledgment = ends.acknowledgment_of(n)
+  other.deliver_until(n + 1)
+  reply = if is_request { ends.request() } else { acknowledgment }
+  var trial = copy ends
+  trial.accept(reply)
+
+  for bit in 0..8 * reply.size {
+    var flipped = copy reply
+    flipped[bit / 8] ^= u8(1) << (bit % 8)
+    expect ends.sender.accept_reply(flipped) fails _
+  }
+
+  for size in 0..reply.size {
+    expect ends.sender.accept_reply(reply[..size]) fails :malformed
+  }
+
+  for byte in 0..256 {
+    expect ends.sender.accept_reply(reply + [u8(byte)]) fails :malformed
+  }
+
+  expect other.sender.accept_reply(reply) fails :failed_check(0)
+  expect is_unmoved(ends) and is_unmoved(other)
+}
+
+// Whether the packets are those of a sender that got no reply, through a jump of the clock.
+fn is_unmoved(take ends: Ends) -> Bool {
+  var both = [Ends(ends.sender.link.window), ends]
+  for edit one in both {
+    one.deliver_until(100)
+    one.skipped = 100
+    one.deliver_until(300)
+  }
+
+  both[0].packets == both[1].packets
+}
+
+test "there's no acknowledgment for a flow that the link doesn't have, or that's restored nothing" {
+  var ends = Ends(flows: 2)
+  ends.deliver_until(3)
+  expect ends.receiver.acknowledge(1) fails :no_context(1)
+  expect ends.receiver.acknowledge(2) fails :unknown_flow(2)
+  expect ends.receiver.acknowledge(-1) fails :unknown_flow(-1)
+}
