@@ -62,6 +62,8 @@ type Flow {
   checks: Checks,
   // The receiver might hold any of this many of the last packets, but none older.
   references: Size,
+  // How many there were for the newest header.
+  served: ProofOnly<Size>,
   patterns: Patterns,
   // The patterns that each reference has, newest first.
   earlier_patterns: ProofOnly<List<List<Pattern>>>,
@@ -130,7 +132,7 @@ fn Compressor.write_packet(edit self, flow: Int, header: [u8]) fails BadInput {
     (succeeds and other == flow) or identical(@flows[other], (old @flows)[other])
   }
 
-  // The packet says the header, in a form that's safe for each of the last `window + 1`.
+  // The packet says the header, in a form that's safe for each reference that was left.
   claim if succeeds {
     message = @last_message(flow)
     message.suits(@link)
@@ -229,8 +231,15 @@ fn Flow.begin_run(edit self, link: Link) { @refreshes_owed = link.references() }
 // The receiver has restored the packet that `age` others have followed.
 fn Flow.note_acknowledged(edit self, link: Link, age: Size) {
   @references = min(@references, age + 1)
-  sent_in_run = link.references() - @refreshes_owed
-  if age < sent_in_run { @refreshes_owed = 0 }
+  @refreshes_owed = still_owed(link, @refreshes_owed, @references)
+}
+
+// A refresh or a new pattern is sent `window + 1` times, and `owed` of those are left. None are
+// needed once every reference is a packet that had it.
+fn still_owed(link: Link, owed: Int, references: Size) -> Size {
+  require references <= link.references()
+
+  if owed > link.references() - references { owed } else { 0 }
 }
 
 fn Flow.new(link: Link, number: Int) -> Flow {
@@ -246,6 +255,7 @@ fn Flow.new(link: Link, number: Int) -> Flow {
     history: History(link),
     checks: Checks(link.references()),
     references: link.references(),
+    served: proof_only(link.references()),
     earlier_patterns: proof_only(range_list(0, link.references()).map(_ => patterns.of_field)),
     patterns,
     trackers: List.filled(link.fields.size, Tracker { learner: Learner() }),
@@ -297,6 +307,7 @@ fn Flow.advance(edit self, link: Link, header: [u8]) {
   @sequence +%= 1
   if @is_started { @history.push(header) } else { @history.fill(header) }
   @earlier_patterns = proof_only([@patterns.of_field] + @earlier_patterns[..link.window])
+  @served = proof_only(@references)
   @is_started = true
   @patch_count = 0
   proof falls_due(old self, self, link)
@@ -369,18 +380,18 @@ fn Flow.track(edit self, link: Link, index: Size, step: u64) -> Bool {
   field = link.fields[index]
   present = @patterns.of_field[index]
   edit tracker = @trackers[index]
-  if tracker.announcements_owed > 0 { tracker.announcements_owed -= 1 }
+  tracker.announcements_owed = still_owed(link, tracker.announcements_owed - 1, @references)
 
   // If every reference led to the last value, one more stride leads from them all to this one.
   if tracker.needed > 0 or step != present.stride {
-    tracker.needed = @history.bits_needed(field, present)
+    tracker.needed = @history.bits_needed(field, present, @references)
   }
 
   pattern = tracker.learner.observe(link, field, present, step, tracker.needed)
   if pattern != present {
     @patterns.of_field[index] = pattern
     tracker.announcements_owed = link.references()
-    tracker.needed = @history.bits_needed(field, pattern)
+    tracker.needed = @history.bits_needed(field, pattern, @references)
   }
 
   tracker.is_patched = tracker.announcements_owed > 0

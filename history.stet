@@ -147,23 +147,27 @@ pub fn History.step(self, field: Field) -> u64 {
   (@value(field) -% @value_in(@previous, field)) & lsb.mask(field.width)
 }
 
-// Returns the fewest low bits that restore the newest value from every reference.
-pub fn History.bits_needed(self, field: Field, pattern: Pattern) -> BitCount {
+// Returns the fewest low bits that restore the newest value from each of the `references`
+// headers before it.
+pub fn History.bits_needed(self, field: Field, pattern: Pattern, references: Size) -> BitCount {
+  require 1 <= references < @slots
   proved require field.end() <= 8 * @header_size()
 
   claim never panics
   claim result <= field.width
-  claim is_fewest(result, @headers, field, pattern)
+  claim is_fewest(result, @headers[..references + 1], field, pattern)
 
   proof cell_is_inside(field.at / 64 + 1, @slots - 1, row_count(@header_size()), @slots)
   start = field.at / 64 * @slots
   (high, low) = (@rows[start..start + @slots], @rows[start + @slots..start + 2 * @slots])
   value = @value(field)
-  recent = widest_miss(high[@newest + 1..], low[@newest + 1..], 1, field, pattern, value)
-  older = widest_miss(high[..@newest], low[..@newest], @slots - @newest, field, pattern, value)
-  prove every age in 1..@slots {
+  end = min(@newest + 1 + references, @slots)
+  wrapped = @newest + 1 + references - end
+  recent = widest_miss(high[@newest + 1..end], low[@newest + 1..end], 1, field, pattern, value)
+  older = widest_miss(high[..wrapped], low[..wrapped], @slots - @newest, field, pattern, value)
+  prove every age in 1..references + 1 {
     slot = slot_of(age, @newest, @slots)
-    needed_from(@headers, age, field, pattern)
+    needed_from(@headers[..references + 1], age, field, pattern)
       == needed_in(high[slot], low[slot], age, field, pattern, value)
   } by {
     stores_field(self, age, field)

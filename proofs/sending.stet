@@ -64,7 +64,7 @@ internal spec fn Compressor.has_same_context(self, before: Compressor, flow: Int
 spec fn Flow.is_safe(self, link: Link, message: Message) -> Bool {
   require @suits(link), message.suits(link)
 
-  every age in 1..link.window + 2 { message.is_safe_for(link, @snapshot(age)) }
+  every age in 1..@served + 1 { message.is_safe_for(link, @snapshot(age)) }
 }
 
 // Whether the next packet has to be a refresh.
@@ -169,7 +169,7 @@ proof fn is_safe_for_all(flow: Flow, link: Link, is_refresh: Bool) {
   claim message.suits(link) and flow.is_safe(link, message)
 
   lists_its_parts(flow, link, is_refresh)
-  prove every age in 1..link.window + 2 { message.is_safe_for(link, flow.snapshot(age)) } by {
+  prove every age in 1..flow.served + 1 { message.is_safe_for(link, flow.snapshot(age)) } by {
     reference = flow.snapshot(age)
     values = reference.values(link)
     prove message.next.sequence -% reference.sequence == age

@@ -44,6 +44,8 @@ fn Ends.refreshes(self) -> List<Int> {
   numbers(0, @packets.size).filter(n => @packets[n][0] >= 0x80)
 }
 
+fn Ends.sizes(self) -> List<Size> { @packets.map(packet => packet.size) }
+
 fn numbers(start: Int, end: Int) -> List<Int> { List.filled_by(end - start, i => start + i) }
 
 test "an acknowledgment ends a flow's first run, and no other flow's" {
@@ -55,6 +57,39 @@ test "an acknowledgment ends a flow's first run, and no other flow's" {
 
   silent.deliver_until(300)
   expect ends.refreshes() == [0] and silent.refreshes() == numbers(0, 63)
+}
+
+test "when each packet is acknowledged, a new pattern is only sent once" {
+  var ends = Ends()
+  for n in 0..300 { ends.accept(ends.acknowledgment_of(n)) }
+  expect ends.sizes()[..4] == [17, 6, 6, 7] and ends.sizes()[4..].all(size => size == 3)
+}
+
+test "a jump is patched for a whole window, unless a packet that has it is acknowledged" {
+  var ends = Ends()
+  before_jump = ends.acknowledgment_of(99)
+  ends.skipped = 100
+  ends.deliver_until(104)
+  if each(false, true) { ends.accept(before_jump) }
+  ends.deliver_until(164)
+  expect ends.sizes()[100..163].all(size => size == 6) and ends.sizes()[163] == 3
+}
+
+test "an acknowledged jump costs no more, and an older or repeated acknowledgment changes nothing" {
+  var ends = Ends()
+  before_jump = ends.acknowledgment_of(99)
+  ends.skipped = 100
+  after_jump = ends.acknowledgment_of(100)
+  ends.lose_until(104)
+  ends.accept(after_jump)
+  if each(false, true) {
+    ends.accept(before_jump)
+    ends.accept(after_jump)
+  }
+
+  ends.lose_until(163)
+  ends.deliver_until(300)
+  expect ends.sizes()[104..].all(size => size == 3)
 }
 
 test "a request repairs an outage, and an acknowledgment ends its run" {
