@@ -1,18 +1,7 @@
 import random
 import tersehead { Compressor, Decompressor, Link }
 import ./plain { Context }
-import ./traffic { Settings, Source }
-
-fn damaged(packet: [u8], edit rng: random.Rng) -> List<u8> {
-  var bytes = copy packet
-  match rng.below(4) {
-    0 => bytes.truncate(rng.below(bytes.size))
-    1 => bytes = rng.bytes(rng.below(40))
-    else => for _ in 0..rng.between(1, 3) { bytes[rng.below(bytes.size)] ^= u8(1) << rng.below(8) }
-  }
-
-  bytes
-}
+import ./traffic { Settings, Source, damaged }
 
 // The weakest check lets some damage through, so this also covers contexts that no sender made.
 test "on a bad link, just what the plain decoder accepts is delivered" (seed: u32) {

@@ -49,6 +49,18 @@ fn Field.is_constant(self) -> Bool { @stride == 0 and @usual_bits == 0 }
 
 // The padding and the check, for a packet that has `size` bits so far.
 fn ending(settings: Settings, context: Context, size: Int) -> Bits {
+  bits_of(context.sequence >> digits(settings.window + 1), 7 - (size + 7) % 8)
+    + check_of(settings, context)
+}
+
+fn check_of(settings: Settings, context: Context) -> Bits {
+  (check_bits, polynomial) = crc_kind(settings)
+  digest = digest_of(settings, context)
+  seed = Int(modulo(splitmix.mix(u64(65_536 * digest + context.sequence)), check_bits))
+  bits_of(crc_of(seed, polynomial, header_of(settings, context)), check_bits)
+}
+
+fn digest_of(settings: Settings, context: Context) -> Int {
   var covered = settings.widths.map(width => u8(width))
   covered += bytes_of(bits_of(settings.window, 16) + bits_of(settings.flows - 1, 32))
   covered += bytes_of(bits_of(context.flow, 32))
@@ -57,16 +69,17 @@ fn ending(settings: Settings, context: Context, size: Int) -> Bits {
     covered += bytes_of(bits_of(i, 56) + bits_of(field.usual_bits, 8) + bits_of(field.stride, 64))
   }
 
-  (check_bits, polynomial) = match settings.check {
+  (check_bits, polynomial) = crc_kind(settings)
+  crc_of((1 << check_bits) - 1, polynomial, covered)
+}
+
+// The check's size in bits, and its polynomial.
+fn crc_kind(settings: Settings) -> (Int, Int) {
+  match settings.check {
     :crc8 => (8, 0xe0)
     :crc16 => (16, 0x8408)
     :crc32 => (32, 0x82f6_3b78)
   }
-
-  digest = crc_of((1 << check_bits) - 1, polynomial, covered)
-  seed = Int(modulo(splitmix.mix(u64(65_536 * digest + context.sequence)), check_bits))
-  bits_of(context.sequence >> digits(settings.window + 1), 7 - (size + 7) % 8)
-    + bits_of(crc_of(seed, polynomial, header_of(settings, context)), check_bits)
 }
 
 fn crc_of(start: Int, polynomial: Int, bytes: [u8]) -> Int {
@@ -155,6 +168,53 @@ fn is_enough(references: [Context], next: Context, index: Int, count: Int, width
     guess = held.fields[index].value + field.stride * modulo(next.sequence - held.sequence, 16)
     nearest(guess, modulo(field.value, count), count, width) == field.value
   })
+}
+
+pub fn acknowledgment(settings: Settings, named: Context) -> List<u8> {
+  opening = reply_opening(settings, 1, named.flow)
+  bytes_of(opening + bits_of(named.sequence, 16) + check_of(settings, named))
+}
+
+pub fn request(settings: Settings, flow: Int) -> List<u8> {
+  check = digest_of(settings, Context { flow, sequence: 0, fields: [] })
+  bytes_of(reply_opening(settings, 0, flow) + bits_of(check, crc_kind(settings).0))
+}
+
+fn reply_opening(settings: Settings, kind: Int, flow: Int) -> Bits {
+  var count = digits(settings.flows - 1)
+  while (1 + count) % 8 != 0 { count += 1 }
+  bits_of(kind, 1) + bits_of(flow, count)
+}
+
+// All that one flow has sent and been told. Packets are numbered from 0.
+pub data Flow {
+  past: List<Context> = [],
+  forms: List<Bool> = [],
+  requests: List<Int> = [],
+  acknowledged: List<Int> = [],
+}
+
+// The packet that has to leave the next context.
+pub fn Flow.packet(self, settings: Settings, interval: Int?, next: Context) -> List<u8> {
+  whole = refresh(settings, next)
+  if @is_in_run(settings.window, interval) { return whole }
+  if interval is some(most) and not @forms.last_items(most - 1).has(true) { return whole }
+  references = @past[(@acknowledged.max() else 0)..].last_items(settings.window + 1)
+  delta = shortest_delta(settings, references, next)
+  if delta.size < whole.size { delta } else { whole }
+}
+
+fn Flow.is_in_run(self, window: Int, interval: Int?) -> Bool {
+  for first in max(@past.size - window, 0)..=@past.size {
+    begins_run = first == 0
+      or @requests.has(first)
+      or (interval is some(most) and first % ((window + 1) * most) == 0)
+    if begins_run and not @acknowledged.any(named => first <= named <= first + window) {
+      return true
+    }
+  }
+
+  false
 }
 
 type Reader { bits: Bits, at: Int = 0 }

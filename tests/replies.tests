@@ -238,3 +238,23 @@ test "there's no acknowledgment for a flow that the link doesn't have, or that's
   expect ends.receiver.acknowledge(2) fails :unknown_flow(2)
   expect ends.receiver.acknowledge(-1) fails :unknown_flow(-1)
 }
+
+test "acknowledgments work as the sequence wraps, and one from a lap before is refused" {
+  var ends = Ends()
+  stale = ends.acknowledgment_of(9)
+  ends.deliver_until(65_533)
+  ends.skipped = 100
+  acknowledgment = ends.acknowledgment_of(65_533)
+  ends.lose_until(65_538)
+  ends.accept(acknowledgment)
+  ends.deliver_until(65_550)
+  expect ends.sizes()[65_537] == 6 and ends.sizes()[65_538..].all(size => size == 3)
+  expect ends.sender.accept_reply(stale) fails :failed_check(0)
+}
+
+test "an acknowledgment is refused if only its packet's patterns differ" {
+  var before = Ends(), sender = Ends().sender
+  acknowledgment = before.acknowledgment_of(5)
+  for _ in 0..=5 { _ = sender.compress(0, beacon(5)) }
+  expect sender.accept_reply(acknowledgment) fails :failed_check(0)
+}

@@ -64,6 +64,17 @@ pub fn Source.next(edit self, edit rng: random.Rng) -> List<u8> {
   header
 }
 
+pub fn damaged(packet: [u8], edit rng: random.Rng) -> List<u8> {
+  var bytes = copy packet
+  match rng.below(4) {
+    0 => bytes.truncate(rng.below(bytes.size))
+    1 => bytes = rng.bytes(rng.below(40))
+    else => for _ in 0..rng.between(1, 3) { bytes[rng.below(bytes.size)] ^= u8(1) << rng.below(8) }
+  }
+
+  bytes
+}
+
 // The README's example: a 64-bit address and a 32-bit clock.
 pub const beacon_widths: List<Int> = [64, 32]
 
