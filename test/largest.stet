@@ -9,6 +9,9 @@ fn main() {
   many_flows()
   large_header()
   longest_packet()
+  oldest_acknowledgment()
+  replies_for_each(Link([32, 32], window: 3, flows: 70_000))
+  replies_for_each(Link(List.filled(70_000, 8), window: 3))
 }
 
 fn deliver(edit receiver: Decompressor, packet: [u8], flow: Int, sent: [u8]) {
@@ -71,4 +74,30 @@ fn longest_packet() {
   var sender = Compressor(link), size = 0
   for byte in [u8(0), 0x80, 0, 0x80] { size = sender.compress(0, List.filled(70_000, byte)).size }
   if size != link.max_compressed_size() { panic("the longest packet isn't the link's most") }
+}
+
+// At the widest window, all but one of the sequences name a packet that can be acknowledged.
+fn oldest_acknowledgment() {
+  link = Link([32, 32], window: 65_534)
+  var sender = Compressor(link, refresh_every: none), receiver = Decompressor(link)
+  deliver(edit receiver, sender.compress(0, "constant"), 0, "constant")
+  for _ in 0..link.window { _ = sender.compress(0, "constant") }
+  _ = sender.accept_reply(receiver.acknowledge(0))
+  stale = copy receiver.acknowledge(0)
+  deliver(edit receiver, sender.compress(0, "changed!"), 0, "changed!")
+  _ = sender.accept_reply(stale) catch :out_of_window(_) { return }
+  panic("an acknowledgment was accepted from outside the window")
+}
+
+// Each flow's first run is ended by an acknowledgment, and then it asks for another.
+fn replies_for_each(link: Link) {
+  var sender = Compressor(link), receiver = Decompressor(link)
+  header = List.filled(link.header_size, u8(7))
+  for flow in 0..link.flows {
+    deliver(edit receiver, sender.compress(flow, header), flow, header)
+    _ = sender.accept_reply(receiver.acknowledge(flow))
+    if sender.compress(flow, header)[0] >= 0x80 { panic("an acknowledgment didn't end its run") }
+    _ = sender.accept_reply(receiver.request_refresh(flow))
+    if sender.compress(flow, header)[0] < 0x80 { panic("a request didn't begin a run") }
+  }
 }
