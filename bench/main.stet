@@ -16,6 +16,7 @@ fn main() {
 
   var rng = random.new(1)
   measure("noise", Link(voice.widths, window: 4), rng.bytes(count * header_size))
+  for packets in [500, count] { measure_with_replies(packets) }
 }
 
 fn measure(name: Str, link: Link, headers: [u8]) {
@@ -45,6 +46,26 @@ fn measure(name: Str, link: Link, headers: [u8]) {
       + "{nanoseconds(middle - start, count)} ns to compress, "
       + "{nanoseconds(end - middle, count)} ns to restore"
   )
+}
+
+// Every fourth packet is acknowledged, and the reply to packet n comes just before packet n + 4.
+// The ends take turns, so they aren't timed.
+fn measure_with_replies(count: Size) {
+  link = Link(voice.widths, window: 62)
+  var sender = Compressor(link), receiver = Decompressor(link), call = Call(0)
+  var header = [u8(0); header_size], reply = List<u8>(), total = 0
+  for i in 0..count {
+    if i > 0 and i % 4 == 0 { _ = sender.accept_reply(reply) }
+    original = call.next_header()
+    packet = sender.compress(0, original)
+    total += packet.size
+    _ = receiver.decompress(packet, edit header)
+    if header != original { panic("a header came back wrong") }
+    if i % 4 == 0 { reply = receiver.acknowledge(0) }
+  }
+
+  size = (F64(total) / F64(count)).to_fixed(2)
+  Console.print("voice with replies, window 62, {count.with_commas()} packets: {size} bytes")
 }
 
 fn nanoseconds(total: Duration, count: Size) -> Int { total.micros() * 1000 / count }
