@@ -52,6 +52,7 @@ pub type Compressor {
   claim every flow in @flows {
     flow.phase == phase_of(flow.sent.count, @link, @refresh_every)
   }
+  claim every flow in @flows { flow.is_ready_for_replies(@link) }
   claim wire.is_enough(@link, @packet.capacity()) and @alternative.capacity() == @packet.capacity()
 
 type Flow {
@@ -108,6 +109,8 @@ pub fn Compressor.new(take link: Link, refresh_every: RefreshInterval? = 128) ->
     flow.refreshes_owed == link.window + 1 and flow.deltas_in_a_row == 0 and flow.sent.count == 0
   }
 
+  claim every flow in result.flows { flow.references == link.window + 1 }
+
   Compressor {
     refresh_every,
     flows: List.filled_by(link.flows, number => Flow(link, number)),
@@ -156,7 +159,7 @@ fn Compressor.write_packet(edit self, flow: Int, header: [u8]) fails BadInput {
 
   context.advance(@link, header)
   check = wire.check_of(@link, context.patterns, context.sequence, header)
-  var is_refresh = context.is_refresh_due(@link, @refresh_every)
+  var is_refresh = context.is_refresh_due(@refresh_every)
   if is_refresh {
     context.write_refresh(edit @packet, @link, check)
   } else {
@@ -211,6 +214,11 @@ pub fn Compressor.accept_reply(edit self, bytes: [u8]) -> Int fails BadReply {
     every other in 0..@flows.size { other == result or @has_same_context(old self, other) }
   }
 
+  claim succeeds == (reply_in(@link, bytes) is some(said) and (old self).recognizes(said))
+  claim if succeeds and reply_in(@link, bytes) is some(said) {
+    result == said.flow and @flows[result].has_heeded((old @flows)[result], @link, said)
+  }
+
   reply = Reply.read(@link, bytes) else fail :malformed
   edit context = @flows[reply.flow]
   if reply.sequence is some(sequence) {
@@ -247,7 +255,8 @@ fn Flow.new(link: Link, number: Int) -> Flow {
 
   claim result.number == number and result.refreshes_owed == link.window + 1
   claim result.deltas_in_a_row == 0 and result.phase == 0 and result.sent.count == 0
-  claim result.is_sound(link)
+  claim result.is_sound(link) and result.is_ready_for_replies(link)
+  claim result.references == link.window + 1
 
   patterns = Patterns(link, number)
   Flow {
@@ -270,7 +279,7 @@ fn cycle_length(link: Link, interval: RefreshInterval) -> i128 {
   i128(link.references()) * interval
 }
 
-fn Flow.is_refresh_due(self, link: Link, refresh_every: RefreshInterval?) -> Bool {
+fn Flow.is_refresh_due(self, refresh_every: RefreshInterval?) -> Bool {
   if @refreshes_owed > 0 { return true }
   interval = refresh_every else return false
 
@@ -296,7 +305,7 @@ fn Flow.advance(edit self, link: Link, header: [u8]) {
 
   claim never panics
   claim terminates
-  claim @is_sound(link) and @is_started
+  claim @is_sound(link) and @is_started and @served == @references
   claim @history.headers[0] == header and @sequence == old @sequence +% 1
   claim if old @is_started {
     @history.headers[1..] == (old @history.headers)[..link.references()]
@@ -316,7 +325,7 @@ fn Flow.advance(edit self, link: Link, header: [u8]) {
 
 // Tracks each field that's watched or has changed. Returns whether any has a new pattern.
 fn Flow.track_fields(edit self, link: Link) -> Bool {
-  proved require @is_tracked(link, 0)
+  proved require @is_tracked(link, 0), @served == @references
 
   claim never panics
   claim @is_tracked(link, link.fields.size)
@@ -362,7 +371,7 @@ fn Flow.track_fields(edit self, link: Link) -> Bool {
 
 // Works out what one field needs. Returns whether it has a new pattern.
 fn Flow.track(edit self, link: Link, index: Size, step: u64) -> Bool {
-  proved require index < link.fields.size, @is_tracked(link, index)
+  proved require index < link.fields.size, @is_tracked(link, index), @served == @references
   proved require step == history.step_of(@history.headers, link.fields[index])
 
   claim never panics

@@ -36,7 +36,7 @@ pub type Decompressor {
 }
   claim @reply.capacity() == 8 * replies.max_size(@link)
   claim @contexts.size == @link.flows and @draft.suits(@link)
-  claim every context in @contexts { context.suits(@link) }
+  claim every context in @contexts { context.suits(@link) and @link.check.fits(context.check) }
   claim every flow, context in @contexts { context.patterns.is_summarized(@link, flow) }
 
 // What the last good packet of a flow left behind. `sequence` is none until there has been one.
@@ -173,6 +173,11 @@ fn Decompressor.write_acknowledgment(edit self, flow: Int) fails CannotReply {
   claim never panics
   claim terminates
   claim identical(@contexts, old @contexts)
+  claim succeeds == (0 <= flow < @link.flows and @contexts[flow].sequence is not none)
+  claim if succeeds {
+    held = @contexts[flow]
+    reply_in(@link, @reply.bytes()) == Reply { flow, sequence: held.sequence, check: held.check }
+  }
 
   context = @contexts.get(flow) else fail :unknown_flow(flow)
   if context.sequence is none { fail :no_context(flow) }

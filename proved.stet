@@ -100,7 +100,7 @@ pub fn ends_every_outage(
   for event in events {
     invariant identical(sender.link, link) and identical(receiver.link, link)
     invariant sender.interval() == interval and header.size == link.header_size
-    invariant 0 <= lost <= link.window
+    invariant 0 <= lost <= link.window and lost < sender.references(watched)
     invariant if is_repaired {
       is_in_step(sender, receiver, watched, lost)
     } else {
@@ -158,6 +158,7 @@ pub fn refreshes_in_time(
     invariant identical(sender.link, link) and sender.interval() == interval
     invariant deltas == sender.deltas_in_a_row(watched) and deltas < interval
     invariant sent == sender.packets_sent(watched) and sent >= 0
+    invariant sender.references(watched) == link.window + 1
 
     match event {
       :send(send) => {
@@ -225,12 +226,14 @@ fn restores(edit receiver: Decompressor, packet: [u8], edit header: [u8], send: 
 
 fn is_refresh(packet: [u8]) -> Bool { packet[0] >= 0x80 }
 
-// The receiver holds what the last packet that arrived left, or a refresh is sure to reach it.
+// The references go back past the losses. The receiver holds what the last packet that arrived
+// left, or a refresh is sure to reach it.
 spec fn is_in_step(sender: Compressor, receiver: Decompressor, flow: Int, lost: Int) -> Bool {
   require 0 <= flow < sender.link.flows, 0 <= lost <= sender.link.window
 
-  sender.refreshes_owed(flow) + lost > sender.link.window
-    or (sender.has_sent(flow) and receiver.holds(sender.sent(flow, lost)))
+  lost < sender.references(flow)
+    and (sender.refreshes_owed(flow) + lost > sender.link.window
+      or (sender.has_sent(flow) and receiver.holds(sender.sent(flow, lost))))
 }
 
 // Returns the most packets that a flow can send before a refresh has arrived. Either enough are

@@ -11,10 +11,10 @@
 
 import cursor
 import cursor/bits
-import ./bitstring { bits_of, number }
+import ./bitstring { bits_of, has_bits, number }
 import ./link { Link }
 import ./lsb { BitCount }
-import ./packing { Writer }
+import ./packing { Writer, flag_bits }
 
 // `sequence` is none in a request.
 pub data Reply { flow: Int, sequence: u16?, check: u32 }
@@ -62,6 +62,10 @@ pub fn Reply.write(self, edit writer: Writer, link: Link) {
   writer.put(u64(@flow), flow_bits(link))
   if @sequence is some(sequence) { writer.put(sequence, 16) }
   writer.put(@check, 8 * link.check.size)
+  proof {
+    packing.bytes_are_written(writer, [])
+    @is_read_back(link, writer.bytes())
+  }
 }
 
 // Returns none if the bytes don't have a reply's form.
@@ -79,4 +83,33 @@ fn read_fields(edit reader: bits.Reader, link: Link) -> Reply {
   flow = Int(packing.read(edit reader, flow_bits(link)))
   sequence: u16? = if is_acknowledgment { u16(packing.read(edit reader, 16)) } else { none }
   Reply { flow, sequence, check: u32(packing.read(edit reader, 8 * link.check.size)) }
+}
+
+proof fn Reply.is_read_back(self, link: Link, bytes: [u8]) {
+  require 0 <= @flow < link.flows, link.check.fits(@check)
+
+  spec kind = flag_bits(@sequence is not none)
+  spec flow = bits_of(u64(@flow), flow_bits(link))
+  spec named = if @sequence is some(sequence) { bits_of(sequence, 16) } else { [] }
+  spec check = bits_of(@check, 8 * link.check.size)
+  spec whole = kind + flow + named + check
+
+  require has_bits(bytes, 0, whole), 8 * bytes.size == whole.size
+
+  claim reply_in(link, bytes) == self
+
+  bitstring.has_both(bytes, 0, kind + flow + named, check)
+  bitstring.has_both(bytes, 0, kind + flow, named)
+  bitstring.has_both(bytes, 0, kind, flow)
+  bitstring.has_number(bytes, 0, u64(Int(@sequence is not none)), 1)
+  bitstring.has_number(bytes, 1, u64(@flow), flow.size)
+  lsb.keeps_fitting(u64(@flow), flow.size)
+  if @sequence is some(sequence) {
+    bitstring.has_number(bytes, 1 + flow.size, sequence, 16)
+    lsb.keeps_fitting(sequence, 16)
+  }
+
+  bitstring.has_number(bytes, whole.size - check.size, @check, check.size)
+  lsb.keeps_fitting(@check, check.size)
+  unfold reply_in(link, bytes)
 }

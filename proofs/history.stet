@@ -170,9 +170,8 @@ pub proof fn stride_carries_on(
   field: Field,
   pattern: Pattern,
 ) {
-  require 2 <= before.size <= 1 << 16,
-    after.size == before.size,
-    after[1..] == before[..before.size - 1]
+  require 2 <= before.size <= 1 << 16, 2 <= after.size <= before.size + 1
+  require after[1..] == before[..after.size - 1]
 
   claim if is_fewest(0, before, field, pattern) and step_of(after, field) == pattern.stride {
     is_fewest(0, after, field, pattern)

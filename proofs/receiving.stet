@@ -6,6 +6,7 @@ part of decompressor
 internal spec fn Decompressor.holds(self, snapshot: Snapshot) -> Bool {
   @contexts.get(snapshot.flow) is some(context)
     and context.sequence == snapshot.sequence
+    and context.check == snapshot.check(@link)
     and values_in(@link, context.words) == snapshot.values(@link)
     and context.patterns.of_field == snapshot.patterns
     and context.patterns.is_summarized(@link, snapshot.flow)

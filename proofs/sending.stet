@@ -31,6 +31,12 @@ internal spec fn Compressor.refreshes_owed(self, flow: Int) -> Int {
   @flows[flow].refreshes_owed
 }
 
+internal spec fn Compressor.references(self, flow: Int) -> Int {
+  require 0 <= flow < @link.flows
+
+  @flows[flow].references
+}
+
 internal spec fn Compressor.deltas_in_a_row(self, flow: Int) -> Int {
   require 0 <= flow < @link.flows
 
@@ -102,12 +108,51 @@ spec fn Flow.follows(self, before: Flow, link: Link, interval: RefreshInterval?)
 
   @is_started
     and @sent.count == before.sent.count + 1
+    and @served == before.references
+    and @references == min(before.references + 1, link.window + 1)
     and @refreshes_owed == max(before.refreshes_owed - 1, 0)
     and (@deltas_in_a_row == 0
       or (not before.is_due(link, interval)
         and @deltas_in_a_row == min(before.deltas_in_a_row + 1, Int.max_value())))
     and (not before.is_started
       or every age in 0..link.references() { @snapshot(age + 1) == before.snapshot(age) })
+}
+
+// The flow has the check of each of its last `window + 1` packets, and owes no refreshes for a run
+// that has been acknowledged.
+spec fn Flow.is_ready_for_replies(self, link: Link) -> Bool {
+  @suits(link)
+    and @sent.count >= 0
+    and @is_started == (@sent.count > 0)
+    and @sequence == @sent.count % 65_536
+    and @refreshes_owed <= link.window + 1
+    and (@refreshes_owed == 0 or @refreshes_owed + @references > link.window + 1)
+    and @checks.capacity() == link.window + 1
+    and every age in 0..link.window + 1 {
+      @checks.get(age) == if age < @sent.count { @snapshot(age).check(link) } else { none }
+    }
+}
+
+// Whether it's a request of this link, or has the sequence and check of one of its flow's last
+// `window + 1` packets.
+internal spec fn Compressor.recognizes(self, reply: Reply) -> Bool {
+  require 0 <= reply.flow < @link.flows
+
+  sequence = reply.sequence else return reply == Reply.request(@link, reply.flow)
+  age = (@packets_sent(reply.flow) - sequence).floor_mod(65_536)
+  age <= @link.window
+    and age < @packets_sent(reply.flow)
+    and reply.check == @sent(reply.flow, age).check(@link)
+}
+
+// Whether this is the flow `before`, once it has accepted the reply.
+spec fn Flow.has_heeded(self, before: Flow, link: Link, reply: Reply) -> Bool {
+  run = link.window + 1
+  sequence = reply.sequence else return identical(self, Flow { ..before, refreshes_owed: run })
+  age = (before.sent.count - sequence).floor_mod(65_536)
+  if age + 1 >= before.references { return identical(self, before) }
+  owed = if age < run - before.refreshes_owed { 0 } else { before.refreshes_owed }
+  identical(self, Flow { ..before, references: age + 1, refreshes_owed: owed })
 }
 
 // Returns what the packet for the newest header says, in either form.

@@ -114,9 +114,7 @@ proof fn field_is_shortest(flow: Flow, link: Link, other: Message, index: Int) {
 }
 
 proof fn serves_reference(flow: Flow, link: Link, other: Message, index: Int, age: Int) {
-  require flow.is_rival_delta(link, other),
-    0 <= index < link.fields.size,
-    1 <= age <= link.references()
+  require flow.is_rival_delta(link, other), 0 <= index < link.fields.size, 1 <= age <= flow.served
 
   spec view = flow.view(link, index)
   claim history.needed_from(view.headers, age, view.field, view.pattern) <= other.count(index)

@@ -12,6 +12,8 @@ spec fn Flow.is_sound(self, link: Link) -> Bool {
 spec fn Flow.suits(self, link: Link) -> Bool {
   0 <= @number < link.flows
     and @history.suits(link)
+    and 1 <= @served <= link.references()
+    and 1 <= @references <= min(@served + 1, link.references())
     and @patterns.suits(link)
     and @trackers.size == link.fields.size
     and @watched.size == packing.word_count(link.header_size)
@@ -76,7 +78,7 @@ spec data View {
   field: Field,
   tracker: Tracker,
   pattern: Pattern,
-  headers: List<List<u8>>,
+  headers: List<List<u8>>,  // The newest, and then its references.
   earlier_patterns: List<List<Pattern>>,
 }
 
@@ -88,7 +90,7 @@ spec fn Flow.view(self, link: Link, index: Int) -> View {
     field: link.fields[index],
     tracker: @trackers[index],
     pattern: @patterns.of_field[index],
-    headers: @history.headers,
+    headers: @history.headers[..@served + 1],
     earlier_patterns: @earlier_patterns,
   }
 }
@@ -104,6 +106,7 @@ spec fn View.is_current(self, link: Link) -> Bool {
 spec fn View.is_due(self, link: Link) -> Bool {
   opaque
 
+  owed = max(@tracker.announcements_owed - 1, 0)
   @is_consistent(link)
     and (if @tracker.needed == 0 and @keeps_stride() {
       history.is_fewest(0, @headers, @field, @pattern)
@@ -111,7 +114,7 @@ spec fn View.is_due(self, link: Link) -> Bool {
       true
     })
     and @earlier_patterns.first()?.get(@index) == @pattern
-    and @owes(max(@tracker.announcements_owed - 1, 0))
+    and @owes(if @earlier_patterns.size - owed < @headers.size - 1 { owed } else { 0 })
 }
 
 spec fn View.is_consistent(self, link: Link) -> Bool {
@@ -130,9 +133,13 @@ spec fn View.keeps_stride(self) -> Bool {
 // The newest reference that has another pattern leaves the window in that many packets.
 spec fn View.owes(self, owed: Int) -> Bool {
   agreeing = @earlier_patterns.size - owed
+  references = @headers.size - 1
   0 <= agreeing <= @earlier_patterns.size
-    and (every back in 0..agreeing { @earlier_patterns[back].get(@index) == @pattern })
-    and (owed == 0 or @earlier_patterns[agreeing].get(@index) != @pattern)
+    and (every back in 0..min(agreeing, references) {
+      @earlier_patterns[back].get(@index) == @pattern
+    })
+    and (owed == 0
+      or (agreeing < references and @earlier_patterns[agreeing].get(@index) != @pattern))
 }
 
 // A new header leaves every field one behind.
@@ -140,6 +147,7 @@ proof fn falls_due(before: Flow, after: Flow, link: Link) {
   spec headers = after.history.headers
 
   require before.is_sound(link), after.suits(link), after.patch_count == 0
+  require after.served == before.references
   require after.trackers == before.trackers, after.watched == before.watched
   require after.patterns.of_field == before.patterns.of_field
   require after.earlier_patterns
@@ -160,16 +168,21 @@ proof fn falls_due(before: Flow, after: Flow, link: Link) {
     view = after.view(link, index)
     unfold view.is_due(link)
     if before.is_started {
-      history.stride_carries_on(before.history.headers, headers, view.field, view.pattern)
+      history.stride_carries_on(
+        before.view(link, index).headers,
+        view.headers,
+        view.field,
+        view.pattern,
+      )
     } else {
-      history.constant_needs_nothing(headers, view.field)
+      history.constant_needs_nothing(view.headers, view.field)
     }
   }
 }
 
 proof fn tracks_one(before: Flow, after: Flow, link: Link, index: Int) {
   require 0 <= index < link.fields.size, before.is_tracked(link, index), after.suits(link)
-  require after.history.headers == before.history.headers
+  require after.history.headers == before.history.headers, after.served == before.served
   require after.earlier_patterns == before.earlier_patterns
   require every other in 0..link.fields.size {
     other == index
