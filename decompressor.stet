@@ -174,6 +174,7 @@ fn Decompressor.write_acknowledgment(edit self, flow: Int) fails CannotReply {
   claim terminates
   claim identical(@contexts, old @contexts)
   claim succeeds == (0 <= flow < @link.flows and @contexts[flow].sequence is not none)
+  claim if succeeds { @reply.bytes().size <= @link.max_reply_size() }
   claim if succeeds {
     held = @contexts[flow]
     reply_in(@link, @reply.bytes()) == Reply { flow, sequence: held.sequence, check: held.check }
@@ -196,6 +197,7 @@ fn Decompressor.write_request(edit self, flow: Int) fails CannotReply {
   claim terminates
   claim identical(@contexts, old @contexts)
   claim fails == not (0 <= flow < @link.flows)
+  claim if succeeds { @reply.bytes().size <= @link.max_reply_size() }
   claim if succeeds {
     reply_in(@link, @reply.bytes()) == Reply.request(@link, flow)
   }

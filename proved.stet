@@ -5,6 +5,7 @@ import ./compressor { Compressor, RefreshInterval }
 import ./decompressor { Decompressor }
 import ./format { Message }
 import ./link { Link }
+import ./way_back { WayBack, age_named }
 
 pub data Send { flow: Int, header: List<u8>, payload: List<u8>, is_lost: Bool }
 
@@ -12,11 +13,13 @@ pub type Event =
   | send(Send)
   | ask_for_refresh(Int)
   | stray(List<u8>)  // Any bytes at all arrive, such as a damaged, repeated or late packet.
+  | reply(List<u8>)  // Any bytes at all come back to the sender.
   | restart_sender
   | restart_receiver
 
 // A packet of the watched flow that arrives is restored, with its flow and payload, if no more were
 // lost in a row than the window allows, or if it's a refresh. Other flows may lose any number.
+// None of the receiver's replies changes that, and nor does any that the sender refuses.
 pub fn restores_every_header(
   link: Link,
   refresh_every: RefreshInterval?,
@@ -31,11 +34,12 @@ pub fn restores_every_header(
   var header = List.filled(link.header_size, u8(0))
 
   // The watched flow's losses in a row, up to `too_many`, at which only a refresh is promised.
-  var lost = 0
+  var lost = 0, back = WayBack { flow: watched }
   too_many = link.window + 1
   for event in events {
     invariant identical(sender.link, link) and identical(receiver.link, link)
     invariant 0 <= lost <= too_many and header.size == link.header_size
+    invariant back.flow == watched and back.suits(sender, if lost < too_many { lost } else { 0 })
     invariant lost == too_many or is_in_step(sender, receiver, watched, lost)
 
     match event {
@@ -44,6 +48,7 @@ pub fn restores_every_header(
         var packet = copy (sender.compress(send.flow, send.header) catch _ { return false })
         packet.extend(send.payload)
         proof sender.has_written(send.flow, send.payload)
+        if send.flow == watched { back.sent += 1 }
         if send.is_lost {
           if send.flow == watched { lost = min(lost + 1, too_many) }
           continue
@@ -54,6 +59,10 @@ pub fn restores_every_header(
         is_right = restores(edit receiver, packet, edit header, send)
         if is_promised and not is_right { return false }
         if is_promised { lost = 0 }
+        if send.flow == watched and is_right {
+          age = back.acknowledge(edit receiver)
+          if is_promised and age != 0 { return false }
+        }
       }
       :ask_for_refresh(flow) => {
         sender.refresh(flow) catch _ { continue }
@@ -62,11 +71,21 @@ pub fn restores_every_header(
       :stray(bytes) => {
         // Only one that's delivered as the watched flow's can put that out of step.
         restored = receiver.decompress(bytes, edit header) catch _ { continue }
-        if restored.flow == watched { lost = too_many }
+        if restored.flow != watched { continue }
+        lost = too_many
+        _ = back.acknowledge(edit receiver)
+      }
+      :reply(bytes) => {
+        // The same goes for an acknowledgment that's accepted, though it's forged or past the
+        // limit.
+        flow = sender.accept_reply(bytes) catch _ { continue }
+        if flow != watched or back.has(bytes) { continue }
+        lost = if age_named(link, bytes, back.sent) is none { 0 } else { too_many }
       }
       :restart_sender => {
         sender = Compressor(link, refresh_every)
         lost = 0
+        back = WayBack { flow: watched }
       }
       :restart_receiver => {
         receiver = Decompressor(link)
@@ -78,18 +97,20 @@ pub fn restores_every_header(
   true
 }
 
-// Takes two ends in any state at all. If the watched flow then loses no more in a row than the
-// window allows, one of its next `longest_wait` packets is restored, and so is each that arrives
-// after that one.
+// Takes two ends in any state at all, with acknowledgments of any earlier packets on their way. If
+// the watched flow then loses no more in a row than the window allows, one of its next
+// `longest_wait` packets is restored, and so is each that arrives after that one.
 pub fn ends_every_outage(
   edit sender: Compressor,
   edit receiver: Decompressor,
+  edit back: WayBack,
   interval: RefreshInterval,
   watched: Int,
   events: [Event],
 ) -> Bool {
   require 0 <= watched < sender.link.flows
   proved require identical(sender.link, receiver.link), sender.interval() == interval
+  proved require back.flow == watched, back.suits(sender, 0)
 
   claim result
 
@@ -101,6 +122,7 @@ pub fn ends_every_outage(
     invariant identical(sender.link, link) and identical(receiver.link, link)
     invariant sender.interval() == interval and header.size == link.header_size
     invariant 0 <= lost <= link.window and lost < sender.references(watched)
+    invariant back.flow == watched and back.suits(sender, lost)
     invariant if is_repaired {
       is_in_step(sender, receiver, watched, lost)
     } else {
@@ -115,6 +137,7 @@ pub fn ends_every_outage(
         proof sender.has_written(send.flow, send.payload)
         if send.flow == watched {
           waited += 1
+          back.sent += 1
           lost = if send.is_lost { lost + 1 } else { 0 }
           if lost > link.window { return true }
           if not send.is_lost and is_refresh(packet) { is_repaired = true }
@@ -124,14 +147,23 @@ pub fn ends_every_outage(
         if send.is_lost { continue }
         is_right = restores(edit receiver, packet, edit header, send)
         if send.flow == watched and is_repaired and not is_right { return false }
+        if send.flow == watched and is_right { _ = back.acknowledge(edit receiver) }
       }
       :ask_for_refresh(flow) => sender.refresh(flow) catch _ {}
-      :restart_sender => sender = Compressor(link, interval)
+      :restart_sender => {
+        sender = Compressor(link, interval)
+        back = WayBack { flow: watched }
+      }
 
       // These can begin another outage.
       :stray(bytes) => {
         restored = receiver.decompress(bytes, edit header) catch _ { continue }
         if restored.flow == watched { return true }
+      }
+      :reply(bytes) => {
+        flow = sender.accept_reply(bytes) catch _ { continue }
+        if flow != watched or back.has(bytes) { continue }
+        if age_named(link, bytes, back.sent) is not none { return true }
       }
       :restart_receiver => return true
     }
@@ -141,7 +173,8 @@ pub fn ends_every_outage(
 }
 
 // At least one in every `interval` packets of the watched flow is a refresh, and so are the
-// `window + 1` from each multiple of `(window + 1) * interval`. They may be lost.
+// `window + 1` from each multiple of `(window + 1) * interval`, until one of those is
+// acknowledged. They may be lost.
 pub fn refreshes_in_time(
   link: Link,
   interval: RefreshInterval,
@@ -154,11 +187,14 @@ pub fn refreshes_in_time(
 
   cycle = i128(link.window + 1) * interval
   var sender = Compressor(link, interval), deltas = 0, sent = 0
+  var acknowledged = -1  // The number of the newest packet that has been.
   for event in events {
     invariant identical(sender.link, link) and sender.interval() == interval
     invariant deltas == sender.deltas_in_a_row(watched) and deltas < interval
     invariant sent == sender.packets_sent(watched) and sent >= 0
-    invariant sender.references(watched) == link.window + 1
+    invariant -1 <= acknowledged < sent
+    invariant sender.references(watched)
+      == if acknowledged < 0 { link.window + 1 } else { min(sent - acknowledged, link.window + 1) }
 
     match event {
       :send(send) => {
@@ -166,7 +202,8 @@ pub fn refreshes_in_time(
         proof sender.has_written(send.flow, [])
         if send.flow == watched {
           proof compressor.phase_is_remainder(sent, link, interval)
-          if sent % cycle <= link.window and not is_refresh(packet) { return false }
+          is_in_run = sent % cycle <= link.window and acknowledged < sent - sent % cycle
+          if is_in_run and not is_refresh(packet) { return false }
           deltas = if is_refresh(packet) { 0 } else { deltas + 1 }
           sent += 1
         }
@@ -178,6 +215,13 @@ pub fn refreshes_in_time(
         sender = Compressor(link, interval)
         deltas = 0
         sent = 0
+        acknowledged = -1
+      }
+      :reply(bytes) => {
+        flow = sender.accept_reply(bytes) catch _ { continue }
+        if flow == watched and age_named(link, bytes, sent) is some(age) {
+          acknowledged = max(acknowledged, sent - 1 - age)
+        }
       }
       :stray(_) | :restart_receiver => {}
     }
@@ -217,6 +261,42 @@ pub fn compressed_size(edit sender: Compressor, flow: Int, header: [u8]) -> Size
   }
 
   sender.compress(flow, header).size
+}
+
+// A request is always accepted, and begins a whole run.
+pub fn carry_request(edit sender: Compressor, edit receiver: Decompressor, flow: Int) -> Int {
+  proved require identical(sender.link, receiver.link)
+
+  claim never allocates
+  claim never panics
+  claim succeeds == (0 <= flow < sender.link.flows)
+  claim if succeeds {
+    result == flow and sender.refreshes_owed(flow) == sender.link.window + 1
+  }
+
+  sender.accept_reply(receiver.request_refresh(flow))
+}
+
+// An acknowledgment is accepted if the receiver holds one of the flow's last `window + 1` packets,
+// and then no older one is a reference.
+pub fn carry_acknowledgment(
+  edit sender: Compressor,
+  edit receiver: Decompressor,
+  flow: Int,
+) -> Int {
+  proved require identical(sender.link, receiver.link), 0 <= flow < sender.link.flows
+
+  claim never allocates
+  claim never panics
+  claim every age in 0..min(sender.packets_sent(flow), sender.link.window + 1) {
+    if (old receiver).holds((old sender).sent(flow, age)) {
+      succeeds
+        and result == flow
+        and sender.references(flow) == min((old sender).references(flow), age + 1)
+    }
+  }
+
+  sender.accept_reply(receiver.acknowledge(flow))
 }
 
 fn restores(edit receiver: Decompressor, packet: [u8], edit header: [u8], send: Send) -> Bool {
