@@ -192,7 +192,6 @@ pub fn refreshes_in_time(
     invariant identical(sender.link, link) and sender.interval() == interval
     invariant deltas == sender.deltas_in_a_row(watched) and deltas < interval
     invariant sent == sender.packets_sent(watched) and sent >= 0
-    invariant -1 <= acknowledged < sent
     invariant sender.references(watched)
       == if acknowledged < 0 { link.window + 1 } else { min(sent - acknowledged, link.window + 1) }
 

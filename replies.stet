@@ -111,5 +111,4 @@ proof fn Reply.is_read_back(self, link: Link, bytes: [u8]) {
 
   bitstring.has_number(bytes, whole.size - check.size, @check, check.size)
   lsb.keeps_fitting(@check, check.size)
-  unfold reply_in(link, bytes)
 }
