@@ -1,5 +1,5 @@
 # tersehead
-Shrinks the repetitive headers of packets to a few bytes, on a slow link that loses some of them. You give the widths of your header's fields. For each flow, it learns which fields are constant, which advance by a stride and which wander, and sends just enough low bits of each for any header that the receiver might have last seen. It needs no reply from the receiver.
+Shrinks the repetitive headers of packets to a few bytes, on a slow link that loses some of them. You give the widths of your header's fields. For each flow, it learns which fields are constant, which advance by a stride and which wander, and sends just enough low bits of each for any header that the receiver might have last seen. It needs no reply from the receiver, but [replies](#replies) make a wide window cheap.
 
 Add it to your program with `stet add DIR net/tersehead`, where DIR is this folder.
 
@@ -34,19 +34,59 @@ It prints sizes of 17, 7, 3 and 3 bytes. `stet run demo/main.stet` draws two voi
 |-|-|
 | `Link(widths, window, flows = 1, check = :crc16)` | Describes the link, and has to be the same at both ends. Widths are in bits, and fields are big-endian. `window` is how many packets of one flow may be lost in a row. |
 | `link.max_compressed_size()` | Returns the most bytes that `compress` can return on that link, with the check and without the payload. Some traffic reaches it. |
+| `link.max_reply_size()` | Returns the most bytes that a reply takes, which is 5 with up to 128 flows and the default check. |
 | `Compressor(link, refresh_every = 128)` | Makes the sender. At least one in every `refresh_every` packets of a flow is a refresh, and now and then `window + 1` in a row are. `none` turns both off. |
 | `compress(flow, header)` | Returns the bytes to send in the header's place, borrowed until the next call. Put the payload straight after them. |
-| `refresh(flow)` | Makes the flow's next `window + 1` packets refreshes. Use it if the receiver can tell you that it's refusing them. |
+| `refresh(flow)` | Makes the flow's next `window + 1` packets refreshes, or fewer if one of them is acknowledged. Use it if you know that the receiver is refusing them. |
+| `accept_reply(bytes)` | Gives the sender a reply, and returns its flow. Otherwise it fails with a `BadReply`, and changes nothing. |
 | `Decompressor(link)` | Makes the receiver. |
 | `decompress(packet, edit header)` | Fills in `header`, which has to be of `link.header_size` bytes, and returns the flow and the payload. Otherwise it fails with a `Refused`. |
+| `acknowledge(flow)` | Returns a reply that names the last packet that the flow restored, borrowed until the next call. It fails with a `CannotReply` if there's no such packet or flow. |
+| `request_refresh(flow)` | Returns a reply that does what `refresh(flow)` does, borrowed in the same way. It needs no context, and only fails if there's no such flow. |
 
 A packet is a *refresh*, which has the whole header, or a *delta*, which has low bits. wire.stet describes both. After more losses than the window allows, a flow's packets are refused until a refresh arrives.
 
-A single refresh follows `refresh_every - 1` deltas in a row. Losses can keep time with those, so at each multiple of `(window + 1) × refresh_every`, counting a flow's packets from 0, that packet and the flow's next `window` are refreshes too. Once its losses are back within the window, **the longest wait for a repair is `(window + 1) × refresh_every + window` of the flow's packets,** which is 644 at a window of 4 and the default interval. After `refresh(flow)`, it's `window + 1`.
+A single refresh follows `refresh_every - 1` deltas in a row. Losses can keep time with those, so at each multiple of `(window + 1) × refresh_every`, counting a flow's packets from 0, that packet and the flow's next `window` are refreshes too, until one of them is acknowledged. Once its losses are back within the window, **the longest wait for a repair is `(window + 1) × refresh_every + window` of the flow's packets,** which is 644 at a window of 4 and the default interval. After `refresh(flow)`, it's `window + 1`.
 
 **Size your frames by `link.max_compressed_size()`,** plus the payload. A packet can be longer than its header, since it may carry a pattern for each field. With one flow and the default check, forty bytes can take 106 as 32-bit fields, 160 as 8-bit fields and 565 as single bits.
 
 The check is a CRC of the header, and doesn't cover the payload or stop a forger. A header that's wrong, through damage or a long outage, passes it about once in 2^8, 2^16 or 2^32 tries, for `:crc8`, `:crc16` or `:crc32`. If one does, later ones can be wrong too, until the next refresh.
+
+## Replies
+If the link has a way back, the receiver can settle the sender's doubts. There's nothing to set. You decide when to reply, carry the bytes back whole, and keep them apart from packets. replies.stet describes them.
+
+```stet
+import net/tersehead { Compressor, Decompressor, Link, Refused }
+
+fn main() {
+  link = Link([64, 32], window: 62)
+  var sender = Compressor(link), receiver = Decompressor(link)
+  var header = [u8(0); 12]
+
+  for i in 0..104 {
+    packet = sender.compress(0, concat(["beacon-7", u32(160 * i).be_bytes()]))
+    if 5 <= i < 100 { continue }  // An outage that's longer than the window.
+
+    reply = {
+      restored = receiver.decompress(packet, edit header)
+      Console.print("clock {header.load_be32(8)} came in {packet.size} bytes")
+      copy receiver.acknowledge(restored.flow)
+    } catch Refused(_) {
+      copy receiver.request_refresh(0)
+    }
+
+    // Here the reply would cross the way back.
+    _ = sender.accept_reply(reply) catch refusal { Log.line("dropped a reply: {refusal}") }
+  }
+}
+```
+
+It prints sizes of 17, 6, 6, 7 and 3 bytes, and after the outage 20, 3 and 3.
+
+- **Acknowledge every few packets that a flow restores,** and soon after it starts or recovers. The sender then stops allowing for older packets, and ends any run of refreshes that the named packet is part of. A run that began later goes on. An acknowledgment is refused unless it names one of the flow's last `window + 1` packets, so the window has to be longer than the round trip.
+- **Request when a flow's packets are being refused,** or when the receiver restarts. Each request begins a new run, so wait a round trip before you ask again.
+
+Replies may be lost, repeated, reordered or delayed, with one limit. **An acknowledgment of a packet from before the sender restarted, or from 65,536 or more packets ago, can't be told from a new one if its sequence, header and patterns are the same.** Any other wrong reply passes its check about as often as a wrong header does. If a wrong acknowledgment is accepted, losses within the window can stall its flow until the next refresh.
 
 ## Size and speed
 These are for the demo's 40-byte header, over a million packets on one core. They include refreshes and the two-byte check. To repeat them, run `stet build bench/main.stet -o tmp/bench && tmp/bench`.
@@ -55,34 +95,40 @@ These are for the demo's 40-byte header, over a million packets on one core. The
 |-|-:|-:|-:|-:|
 | A voice call | 4 | 4.9 | 130 ns | 75 ns |
 | A voice call | 62 | 7.2 | 260 ns | 85 ns |
+| A voice call, with every fourth packet acknowledged four packets later | 62 | 4.6 | | |
 | Random bytes | 4 | 43.4 | 800 ns | 150 ns |
 
-With that header and a window of 4, a flow's contexts take under 3 KB for both ends together. The sender keeps `window + 2` headers, and compares a field with all of them while it's off its stride, so a wider window costs it memory and time.
+With that header and a window of 4, a flow's contexts take about 3 KB for both ends together. The sender keeps `window + 2` headers and `window + 1` checks. While a field is off its stride, it's compared with each header back to the newest one acknowledged, so a wider window costs the sender memory and time.
 
 ## What's proved
 These hold for every link, and for all headers, payloads and losses. Both ends have to have the same `Link`.
 
 - **Every header comes back.** A packet that arrives intact and in order is restored bit for bit, with its flow and payload, if no more of its flow's packets were lost in a row than the window allows. That includes a flow's first packets, and those after the sender restarts. It holds whatever other flows send or lose, and whatever packets are refused in between. It stops if a damaged, repeated or late packet is *delivered* as that flow's, or the receiver restarts, and holds again from the next refresh that arrives.
-- **A refresh repairs its flow,** however long the outage was. After `refresh(flow)`, one gets through any run of losses that the window allows. At least one in every `refresh_every` packets of a flow is a refresh, and so is each packet of the runs described above.
+- **A refresh repairs its flow,** however long the outage was. After `refresh(flow)`, one gets through any run of losses that the window allows. At least one in every `refresh_every` packets of a flow is a refresh, and so is each packet of the runs described above, until one in its run is acknowledged.
 - **Every outage ends,** unless `refresh_every` is `none`. Whatever state the two ends are in, once a flow's packets arrive intact and in order, with no more lost in a row than the window allows, one of the next `(window + 1) × refresh_every + window` sent is restored, and so is each that arrives after it. The wait starts again if the receiver restarts, or a damaged, repeated or late packet is delivered as that flow's.
-- **Each packet is the shortest that's safe.** Unless a refresh is due, no refresh or delta that leaves the same header and patterns is shorter, and still safe for each of the flow's last `window + 1` packets. That says nothing of whether the patterns are good ones.
-- **`compress` never returns more than `link.max_compressed_size()` bytes.**
+- **Replies never cost a header.** Those three hold however the receiver's replies are lost, repeated, reordered or delayed, and whatever replies are refused. The exception is an acknowledgment that's *accepted* though it's damaged or forged, or names a header that was wrongly restored, or a packet from before the sender restarted or from 65,536 or more packets ago. That counts as a damaged packet being delivered.
+- **Each packet is the shortest that's safe.** Unless a refresh is due, no refresh or delta that leaves the same header and patterns is shorter, and still safe for each of the flow's last `window + 1` packets that's no older than the newest one acknowledged. That says nothing of whether the patterns are good ones.
+- **`compress` never returns more than `link.max_compressed_size()` bytes,** and no reply is longer than `link.max_reply_size()`.
 - **A header is only delivered if it matches the check in its packet.** That check is the chosen CRC of the header, worked out a bit at a time. It starts from a seed, which is made from the sequence and from a CRC of the link's settings, the flow's number and the patterns. That doesn't make the header right, since a wrong one can match by chance.
+- **A reply is accepted just if it has the right form and check.** For an acknowledgment, that's the sequence and check of one of its flow's last `window + 1` packets. So the receiver's requests are all accepted, and so are its acknowledgments of those packets. A request changes what `refresh(flow)` does. An acknowledgment only drops older references and ends the runs that its packet is in, and changes nothing if it's no newer than one already accepted.
+- A reply touches only its own flow, and a refused one changes nothing. Making one changes no context.
 - `Link` puts the fields where the caller's widths say. One of over 64 bits is cut every 64, from its low end.
 - A refused packet changes no context, and leaves the caller's `header` as it was.
 - Compressing or restoring a header changes no other flow's context.
-- No call of `compress`, `refresh` or `decompress` panics or allocates memory, and neither `compress` nor `decompress` can loop forever. So the sender's buffer is large enough for every packet. Making a link or either end can't panic, though it can run out of memory.
+- No call of `compress`, `refresh`, `decompress`, `acknowledge`, `request_refresh` or `accept_reply` panics or allocates memory, and those that make or take bytes can't loop forever. So the sender's buffer is large enough for every packet. Making a link or either end can't panic, though it can run out of memory.
 
 One thing is checked at run time: `decompress` panics if `header` isn't of the link's size.
 
-The first three are claims in proved.stet, on functions that make a caller's calls for any list of events. Those about `compress` are there too, on `compressed_size`. The rest are at the top of `Decompressor.decompress` and the other calls. format.stet defines a packet's bits and what makes one safe, and the lemmas are in proofs/. The proofs rely on the claims of Stet's own bit reader and CRC.
+The first four are claims in proved.stet, on functions that make a caller's calls for any list of events. Those about `compress` are there too, on `compressed_size`, as are a reply's round trips. The rest are at the top of `Decompressor.decompress` and the other calls. format.stet defines a packet's bits and what makes one safe, and the lemmas are in proofs/. The proofs rely on the claims of Stet's own bit reader and CRC.
 
 ## What's only tested
 - That format.stet and the check's seed are as wire.stet describes in words, and that the sequence, the flow's number and a field's index take no more bits than they need. Packets are compared, byte for byte, with those of a plain encoder that shares no code with the package, at windows of up to 20 and with up to 300 flows.
+- That replies are as replies.stet describes in words. They're compared with a plain version's, byte for byte, as are the packets that follow them, at windows of up to 8.
+- That the check catches a reply that's damaged, from a different link, or about another header or other patterns.
 - That some traffic reaches `link.max_compressed_size()`, so that no smaller frame would do.
 - That the three CRCs give their published check values.
 - That the seed is well mixed, so that a wrong sequence, flow or pattern passes the check no more often than by chance, whatever the header's layout.
 - Which packets are refused: damaged ones, just as by a plain decoder, repeats, those that follow too many losses, and those from an end whose link differs.
 - That the learning finds good patterns, and finds a stride that a field seldom leaves, whatever its flow carried before.
 
-test/largest.stet runs the widest window, 70,000 flows and a header of 70,000 fields.
+test/largest.stet runs the widest window, 70,000 flows and a header of 70,000 fields, with replies and without.
