@@ -89,7 +89,7 @@ It prints sizes of 17, 6, 6, 7 and 3 bytes, and after the outage 20, 3 and 3.
 Replies may be lost, repeated, reordered or delayed, with one limit. **An acknowledgment of a packet from before the sender restarted, or from 65,536 or more packets ago, can't be told from a new one if its sequence, header and patterns are the same.** Any other wrong reply passes its check about as often as a wrong header does. If a wrong acknowledgment is accepted, losses within the window can stall its flow until the next refresh.
 
 ## Size and speed
-These are for the demo's 40-byte header, over a million packets on one core. They include refreshes and the two-byte check. To repeat them, run `stet build bench/main.stet -o tmp/bench && tmp/bench`.
+These are for the demo's 40-byte header, over a million packets on one core. They include refreshes and the two-byte check, but not the replies, whose row isn't timed. To repeat them, run `stet build bench/main.stet -o tmp/bench && tmp/bench`.
 
 | Traffic | Window | Bytes sent | To compress | To restore |
 |-|-:|-:|-:|-:|
