@@ -1,52 +1,8 @@
 // The beacon, on a link that has a way back.
 
-import tersehead { Compressor, Decompressor, Link, RefreshInterval }
+import tersehead { Compressor, Decompressor, Link }
+import ./ends { Ends, numbers }
 import ./traffic { beacon, beacon_widths }
-
-// Both ends, and every packet that flow 0 has sent.
-type Ends {
-  sender: Compressor,
-  receiver: Decompressor,
-  packets: List<List<u8>> = [],
-  skipped: Int = 0,  // Packet n has the beacon's header n + skipped.
-}
-
-fn Ends.new(window: Int = 62, refresh_every: RefreshInterval? = none, flows: Int = 1) -> Ends {
-  link = Link(beacon_widths, window, flows)
-  Ends { sender: Compressor(link, refresh_every), receiver: Decompressor(link) }
-}
-
-fn Ends.lose_until(edit self, end: Int) {
-  for n in @packets.size..end { @packets.push(@sender.compress(0, beacon(n + @skipped))) }
-}
-
-// Fails if a packet is refused.
-fn Ends.deliver_until(edit self, end: Int) {
-  var header = [u8(0); 12]
-  for n in @packets.size..end {
-    @lose_until(n + 1)
-    _ = @receiver.decompress(@packets[n], edit header)
-    expect header == beacon(n + @skipped)
-  }
-}
-
-// Delivers the packets up to and including that one.
-fn Ends.acknowledgment_of(edit self, n: Int) -> List<u8> {
-  @deliver_until(n + 1)
-  @receiver.acknowledge(0)
-}
-
-fn Ends.request(edit self) -> List<u8> { @receiver.request_refresh(0) }
-
-fn Ends.accept(edit self, reply: [u8]) { expect @sender.accept_reply(reply) == 0 }
-
-fn Ends.refreshes(self) -> List<Int> {
-  numbers(0, @packets.size).filter(n => @packets[n][0] >= 0x80)
-}
-
-fn Ends.sizes(self) -> List<Size> { @packets.map(packet => packet.size) }
-
-fn numbers(start: Int, end: Int) -> List<Int> { List.filled_by(end - start, i => start + i) }
 
 test "an acknowledgment ends a flow's first run, and no other flow's" {
   var ends = Ends(flows: 2), silent = Ends(flows: 2)
