@@ -202,6 +202,13 @@ pub fn Compressor.refresh(edit self, flow: Int) fails BadInput {
   context.begin_run(@link)
 }
 
+// Makes a flow forget what it has learned, so that its packets have the kinds and sizes that an
+// unused flow's would. Call it when the flow's number goes to traffic that's unlike the last.
+pub fn Compressor.start_afresh(edit self, flow: Int) fails BadInput {
+  edit context = @flows.get(flow) else fail :unknown_flow(flow)
+  context.start_afresh(@link)
+}
+
 // Takes a reply that the receiver made, and returns its flow.
 pub fn Compressor.accept_reply(edit self, bytes: [u8]) -> Int fails BadReply {
   claim never allocates
@@ -272,6 +279,22 @@ fn Flow.new(link: Link, number: Int) -> Flow {
     patched: List.filled(link.fields.size, 0),
     refreshes_owed: link.references(),
   }
+}
+
+// The sequence carries on, or a late acknowledgment of an old packet could pass for one of a new
+// packet that was lost. The history is left for the next header to fill.
+fn Flow.start_afresh(edit self, link: Link) {
+  @is_started = false
+  @references = link.references()
+  @served = proof_only(link.references())
+  @patterns.clear(link, @number)
+  @earlier_patterns = proof_only(range_list(0, link.references()).map(_ => @patterns.of_field))
+  @trackers.fill(Tracker { learner: Learner() })
+  @watched.fill(0)
+  @patch_count = 0
+  @deltas_in_a_row = 0
+  @phase = 0
+  @begin_run(link)
 }
 
 // Returns how many packets there are from the start of one run of refreshes to the next.

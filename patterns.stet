@@ -92,6 +92,14 @@ pub fn Patterns.new(link: Link, flow: Int) -> Patterns {
   patterns
 }
 
+// Makes every field a constant again.
+pub fn Patterns.clear(edit self, link: Link, flow: Int) {
+  require @suits(link)
+
+  @of_field.fill(Pattern {})
+  @summarize(link, flow)
+}
+
 pub fn Patterns.summarize(edit self, link: Link, flow: Int) {
   require @suits(link)
 
