@@ -61,6 +61,8 @@ type Flow {
   sequence: u16 = 0,
   history: History,
   checks: Checks,
+  // How many of those are of packets since the flow was made, or last started afresh.
+  fresh_checks: Size = 0,
   // The receiver might hold any of this many of the last packets, but none older.
   references: Size,
   // How many there were for the newest header.
@@ -245,6 +247,8 @@ fn Flow.begin_run(edit self, link: Link) { @refreshes_owed = link.references() }
 
 // The receiver has restored the packet that `age` others have followed.
 fn Flow.note_acknowledged(edit self, link: Link, age: Size) {
+  // One from before a fresh start would narrow the references, and so change what's learned.
+  if age >= @fresh_checks { return }
   @references = min(@references, age + 1)
   @refreshes_owed = still_owed(link, @refreshes_owed, @references)
 }
@@ -285,6 +289,7 @@ fn Flow.new(link: Link, number: Int) -> Flow {
 // packet that was lost. The history is left for the next header to fill.
 fn Flow.start_afresh(edit self, link: Link) {
   @is_started = false
+  @fresh_checks = 0
   @references = link.references()
   @served = proof_only(link.references())
   @patterns.clear(link, @number)
@@ -312,6 +317,7 @@ fn Flow.is_refresh_due(self, refresh_every: RefreshInterval?) -> Bool {
 
 fn Flow.note_sent(edit self, link: Link, refresh_every: RefreshInterval?, is_refresh: Bool) {
   @references = min(@references + 1, link.references())
+  @fresh_checks = min(@fresh_checks + 1, link.references())
   if @refreshes_owed > 0 { @refreshes_owed -= 1 }
   @deltas_in_a_row = if is_refresh { 0 } else { @deltas_in_a_row.saturating_add(1) }
   if refresh_every is some(interval) {

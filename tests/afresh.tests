@@ -1,9 +1,9 @@
 // A flow is started afresh, as its number goes to a new call.
 
 import random
-import tersehead { Compressor, Link }
+import tersehead { Compressor, Decompressor, Link, RefreshInterval }
 import ./ends { Ends, numbers }
-import ./traffic { beacon, beacon_widths }
+import ./traffic { Settings, Source, beacon, beacon_widths }
 
 // The new call begins with that header of the beacon, and its packets are numbered from 0.
 fn start_call(edit ends: Ends, first_header: Int) {
@@ -81,5 +81,89 @@ test "starting a flow afresh changes no other, and a call that fails changes non
         expect failed.start_afresh(unknown) fails :unknown_flow(unknown)
       }
     }
+  }
+}
+
+test "a late acknowledgment doesn't end the new run, even if the new headers are the old ones" {
+  var ends = Ends()
+  late = ends.acknowledgment_of(2)
+  start_call(edit ends, 0)
+  ends.lose_until(each(0, 1, 3, 62))
+  ends.accept(late)
+  ends.lose_until(62)
+  ends.deliver_until(63)
+  expect ends.sender.accept_reply(late) fails :out_of_window(0)
+  ends.deliver_until(100)
+  expect ends.refreshes() == numbers(0, 63)
+}
+
+test "a flow can be started afresh as its sequence wraps" {
+  var ends = Ends()
+  late = ends.acknowledgment_of(65_533)
+  start_call(edit ends, 0)
+  for n in 0..10 {
+    ends.accept(late)
+    ends.accept(ends.acknowledgment_of(n))
+  }
+
+  expect ends.sizes() == [17, 6, 6, 7, 3, 3, 3, 3, 3, 3]
+}
+
+// Delivers a header, and returns its packet's acknowledgment.
+fn deliver(edit ends: Ends, header: [u8]) -> List<u8> {
+  var restored = List.filled(header.size, u8(0))
+  packet = copy ends.sender.compress(0, header)
+  _ = ends.receiver.decompress(packet, edit restored)
+  expect restored == header
+  ends.packets.push(packet)
+  ends.receiver.acknowledge(0)
+}
+
+// With fewer references, the clock would need fewer bits at first, and get fewer usual bits.
+test "a late acknowledgment has no say in what the flow learns" {
+  var reused = Ends(), unused = Ends(), rng = random.new(1)
+  late = reused.acknowledgment_of(9)
+  start_call(edit reused, 0)
+  arrival = each(0, 1, 3)
+  for i in 0..1000 {
+    if i == arrival { reused.accept(late) }
+    jitter = if i < 10 { 0 } else { rng.below(8) }
+    header = concat(["beacon-7", u32(20 * i + jitter).be_bytes()])
+    _ = deliver(edit reused, header)
+    _ = deliver(edit unused, header)
+  }
+
+  expect reused.sizes() == unused.sizes()
+}
+
+test "each call is sent as on an unused flow, though the last is still acknowledged" (seed: u32) {
+  var rng = random.new(seed)
+  settings = Settings { ..Settings.random(edit rng), window: rng.below(1 << rng.below(6)) }
+  interval: RefreshInterval? = if rng.chance(0.3) { none } else { rng.between(1, 30) }
+  link = settings.link()
+  blank = Ends { sender: Compressor(link, interval), receiver: Decompressor(link) }
+  var reused = copy blank, late = List<List<u8>>()
+  for _ in 0..5 {
+    var unused = copy blank, source = Source(settings.widths, edit rng)
+    var replies = List<(List<u8>, List<u8>)>()
+    for _ in 0..rng.below([4, 30, 400][rng.below(3)]) {
+      if rng.chance(0.3) and late.pop() is some(reply) {
+        _ = reused.sender.accept_reply(reply) catch :out_of_window(_) { 0 }
+      }
+
+      header = source.next(edit rng)
+      replies.push((deliver(edit reused, header), deliver(edit unused, header)))
+      if rng.chance(0.01) { replies.push((reused.request(), unused.request())) }
+      if rng.chance(0.1) {
+        recent = replies.last_items(settings.window + 1)
+        (for_reused, for_unused) = recent[rng.below(recent.size)]
+        reused.accept(for_reused)
+        unused.accept(for_unused)
+      }
+    }
+
+    expect reused.refreshes() == unused.refreshes() and reused.sizes() == unused.sizes()
+    late += replies.map(pair => pair.0).filter(reply => reply[0] >= 0x80)
+    start_call(edit reused, 0)
   }
 }
