@@ -192,6 +192,7 @@ pub data Flow {
   forms: List<Bool> = [],
   requests: List<Int> = [],
   acknowledged: List<Int> = [],
+  start: Int = 0,  // The first packet since the flow was last started afresh.
 }
 
 // The packet that has to leave the next context.
@@ -205,10 +206,10 @@ pub fn Flow.packet(self, settings: Settings, interval: Int?, next: Context) -> L
 }
 
 fn Flow.is_in_run(self, window: Int, interval: Int?) -> Bool {
-  for first in max(@past.size - window, 0)..=@past.size {
-    begins_run = first == 0
+  for first in max(@past.size - window, @start)..=@past.size {
+    begins_run = first == @start
       or @requests.has(first)
-      or (interval is some(most) and first % ((window + 1) * most) == 0)
+      or (interval is some(most) and (first - @start) % ((window + 1) * most) == 0)
     if begins_run and not @acknowledged.any(named => first <= named <= first + window) {
       return true
     }

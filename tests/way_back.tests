@@ -44,13 +44,20 @@ test "replies, refusals and packets are the plain version's, byte for byte" (see
   var sender = Compressor(settings.link(), interval), receiver = Decompressor(settings.link())
   var sources = List.filled_by(settings.flows, _ => Source(settings.widths, edit rng))
   var flows = List.filled(settings.flows, plain.Flow {}), replies = List<List<u8>>()
+  starts_afresh = each(false, true)
   for _ in 0..150 {
     flow = rng.below(settings.flows)
+    if starts_afresh and rng.chance(0.04) {
+      sender.start_afresh(flow)
+      flows[flow].start = flows[flow].past.size
+    }
+
     header = sources[flow].next(edit rng)
     packet = copy sender.compress(flow, header)
     (next, _) = plain.decode(settings, flows.map(one => one.past.last()), packet)
       else panic("the plain decoder refused a packet")
     expect packet == flows[flow].packet(settings, interval, next)
+    expect next.sequence == flows[flow].past.size + 1
     flows[flow].past.push(next)
     flows[flow].forms.push(packet[0] >= 0x80)
 
@@ -81,7 +88,9 @@ test "no reply costs a header, though whole windows are lost" (seed: u32) {
   var receiver = Decompressor(settings.link()), replies = List<List<u8>>()
   var sources = List.filled_by(settings.flows, _ => Source(settings.widths, edit rng))
   var to_lose = List.filled(settings.flows, rng.between(0, settings.window))
+  starts_afresh = each(false, true)
   for _ in 0..600 {
+    if starts_afresh and rng.chance(0.03) { sender.start_afresh(rng.below(settings.flows)) }
     while rng.chance(0.4) and any_of(replies, edit rng) is some(reply) {
       _ = sender.accept_reply(reply) catch :out_of_window(_) { continue }
     }
@@ -116,7 +125,9 @@ test "an outage ends in time, though replies from before it keep arriving" (seed
   receiver = Decompressor(settings.link())
   longest_wait = (settings.window + 1) * interval + settings.window
   var lost = 0, is_alive = false
+  starts_afresh = each(false, true)
   for count in 1..=longest_wait + 30 {
+    if starts_afresh and rng.chance(0.1) { sender.start_afresh(0) }
     while rng.chance(0.7) and any_of(replies, edit rng) is some(reply) {
       _ = sender.accept_reply(reply) catch :out_of_window(_) { continue }
     }
