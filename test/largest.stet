@@ -12,6 +12,9 @@ fn main() {
   oldest_acknowledgment()
   replies_for_each(Link([32, 32], window: 3, flows: 70_000))
   replies_for_each(Link(List.filled(70_000, 8), window: 3))
+  each_afresh(Link([32, 32], window: 65_534))
+  each_afresh(Link([32, 32], window: 3, flows: 70_000))
+  each_afresh(Link(List.filled(70_000, 8), window: 3))
 }
 
 fn deliver(edit receiver: Decompressor, packet: [u8], flow: Int, sent: [u8]) {
@@ -99,5 +102,25 @@ fn replies_for_each(link: Link) {
     if sender.compress(flow, header)[0] >= 0x80 { panic("an acknowledgment didn't end its run") }
     _ = sender.accept_reply(receiver.request_refresh(flow))
     if sender.compress(flow, header)[0] < 0x80 { panic("a request didn't begin a run") }
+  }
+}
+
+// Each flow learns strides, is started afresh, and loses all but the last packet of its new run.
+fn each_afresh(link: Link) {
+  var sender = Compressor(link), unused = Compressor(link), receiver = Decompressor(link)
+  header = List.filled(link.header_size, u8(7))
+  for flow in 0..link.flows {
+    for i in 0..6 {
+      earlier = List.filled(link.header_size, u8(i))
+      deliver(edit receiver, sender.compress(flow, earlier), flow, earlier)
+    }
+
+    sender.start_afresh(flow)
+    _ = sender.accept_reply(receiver.acknowledge(flow))
+    for i in 0..link.window + 3 {
+      packet = sender.compress(flow, header)
+      if packet.size != unused.compress(flow, header).size { panic("a flow kept its habits") }
+      if i >= link.window { deliver(edit receiver, packet, flow, header) }
+    }
   }
 }
