@@ -50,7 +50,7 @@ pub type Compressor {
   claim @flows.size == @link.flows
   claim every number, flow in @flows { flow.number == number and flow.is_sound(@link) }
   claim every flow in @flows {
-    flow.phase == phase_of(flow.sent.count, @link, @refresh_every)
+    flow.phase == phase_of(flow.sent.fresh, @link, @refresh_every)
   }
   claim every flow in @flows { flow.is_ready_for_replies(@link) }
   claim wire.is_enough(@link, @packet.capacity()) and @alternative.capacity() == @packet.capacity()
@@ -83,11 +83,15 @@ type Flow {
   deltas_in_a_row: Int where it >= 0 = 0,
   // The next packet's number, modulo `cycle_length`, which can be too long for an Int.
   phase: i128 = 0,
-  sent: ProofOnly<Packets> = proof_only(Packets { count: 0 }),
+  sent: ProofOnly<Packets> = proof_only(Packets { count: 0, fresh: 0, forgotten: [] }),
 }
 
 // A spec type's Int has no limit.
-spec data Packets { count: Int }
+spec data Packets {
+  count: Int,
+  fresh: Int,                 // How many were sent since the flow was made, or last started afresh.
+  forgotten: List<Snapshot>,  // Up to `window + 1` from before those, newest first.
+}
 
 type Tracker {
   learner: Learner,
@@ -107,11 +111,7 @@ type Tracker {
 pub fn Compressor.new(take link: Link, refresh_every: RefreshInterval? = 128) -> Compressor {
   claim never panics
   claim identical(result.link, link) and result.refresh_every == refresh_every
-  claim every flow in result.flows {
-    flow.refreshes_owed == link.window + 1 and flow.deltas_in_a_row == 0 and flow.sent.count == 0
-  }
-
-  claim every flow in result.flows { flow.references == link.window + 1 }
+  claim every flow in result.flows { flow.is_fresh(link) and flow.sent.count == 0 }
 
   Compressor {
     refresh_every,
@@ -207,8 +207,25 @@ pub fn Compressor.refresh(edit self, flow: Int) fails BadInput {
 // Makes a flow forget what it has learned, so that its packets have the kinds and sizes that an
 // unused flow's would. Call it when the flow's number goes to traffic that's unlike the last.
 pub fn Compressor.start_afresh(edit self, flow: Int) fails BadInput {
+  claim never allocates
+  claim never panics
+  claim terminates
+  claim fails == not (0 <= flow < @flows.size)
+
+  // It touches only that flow, and a call that fails touches none.
+  claim if fails { identical(self, old self) }
+  claim every other in 0..@flows.size { other == flow or @has_same_context(old self, other) }
+
+  // Nor does a call on an unused flow, or a second one in a row.
+  claim if succeeds and (old self).fresh_packets(flow) == 0 { identical(self, old self) }
+
+  // The flow is as a new one is, but still knows its last packets when they're acknowledged.
+  claim if succeeds {
+    @flows[flow].is_fresh(@link) and @flows[flow].has_same_packets((old @flows)[flow], @link)
+  }
+
   edit context = @flows.get(flow) else fail :unknown_flow(flow)
-  context.start_afresh(@link)
+  if context.is_started { context.start_afresh(@link) }
 }
 
 // Takes a reply that the receiver made, and returns its flow.
@@ -264,10 +281,8 @@ fn still_owed(link: Link, owed: Int, references: Size) -> Size {
 fn Flow.new(link: Link, number: Int) -> Flow {
   proved require 0 <= number < link.flows
 
-  claim result.number == number and result.refreshes_owed == link.window + 1
-  claim result.deltas_in_a_row == 0 and result.phase == 0 and result.sent.count == 0
+  claim result.number == number and result.is_fresh(link) and result.sent.count == 0
   claim result.is_sound(link) and result.is_ready_for_replies(link)
-  claim result.references == link.window + 1
 
   patterns = Patterns(link, number)
   Flow {
@@ -288,6 +303,14 @@ fn Flow.new(link: Link, number: Int) -> Flow {
 // The sequence carries on, or a late acknowledgment of an old packet could pass for one of a new
 // packet that was lost. The history is left for the next header to fill.
 fn Flow.start_afresh(edit self, link: Link) {
+  proved require @is_ready_for_replies(link)
+
+  claim never panics
+  claim @is_sound(link) and @is_ready_for_replies(link)
+  claim @is_fresh(link) and @has_same_packets(old self, link)
+
+  spec forgotten = range_list(0, min(@sent.count, link.references())).map(age => @packet(age))
+  @sent = proof_only(Packets { count: @sent.count, fresh: 0, forgotten })
   @is_started = false
   @fresh_checks = 0
   @references = link.references()
@@ -324,8 +347,8 @@ fn Flow.note_sent(edit self, link: Link, refresh_every: RefreshInterval?, is_ref
     @phase = if @phase < cycle_length(link, interval) - 1 { @phase + 1 } else { 0 }
   }
 
-  proof phase_advances(@sent.count, link, refresh_every)
-  @sent = proof_only(Packets { count: @sent.count + 1 })
+  proof phase_advances(@sent.fresh, link, refresh_every)
+  @sent = proof_only(Packets { ..@sent, count: @sent.count + 1, fresh: @sent.fresh + 1 })
 }
 
 // Takes in the next header, and works out what each field needs.

@@ -96,6 +96,9 @@ pub fn Patterns.new(link: Link, flow: Int) -> Patterns {
 pub fn Patterns.clear(edit self, link: Link, flow: Int) {
   require @suits(link)
 
+  claim @suits(link) and @is_summarized(link, flow)
+  claim every pattern in @of_field { pattern.is_constant() }
+
   @of_field.fill(Pattern {})
   @summarize(link, flow)
 }

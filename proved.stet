@@ -12,6 +12,7 @@ pub data Send { flow: Int, header: List<u8>, payload: List<u8>, is_lost: Bool }
 pub type Event =
   | send(Send)
   | ask_for_refresh(Int)
+  | start_afresh(Int)
   | stray(List<u8>)  // Any bytes at all arrive, such as a damaged, repeated or late packet.
   | reply(List<u8>)  // Any bytes at all come back to the sender.
   | restart_sender
@@ -66,6 +67,10 @@ pub fn restores_every_header(
       }
       :ask_for_refresh(flow) => {
         sender.refresh(flow) catch _ { continue }
+        if flow == watched { lost = 0 }
+      }
+      :start_afresh(flow) => {
+        sender.start_afresh(flow) catch _ { continue }
         if flow == watched { lost = 0 }
       }
       :stray(bytes) => {
@@ -145,11 +150,16 @@ pub fn ends_every_outage(
         }
 
         if send.is_lost { continue }
+        prove if send.flow == watched and is_repaired {
+          receiver.can_restore(sender.last_message(watched))
+        }
+
         is_right = restores(edit receiver, packet, edit header, send)
         if send.flow == watched and is_repaired and not is_right { return false }
         if send.flow == watched and is_right { _ = back.acknowledge(edit receiver) }
       }
       :ask_for_refresh(flow) => sender.refresh(flow) catch _ {}
+      :start_afresh(flow) => sender.start_afresh(flow) catch _ {}
       :restart_sender => {
         sender = Compressor(link, interval)
         back = WayBack { flow: watched }
@@ -174,7 +184,7 @@ pub fn ends_every_outage(
 
 // At least one in every `interval` packets of the watched flow is a refresh, and so are the
 // `window + 1` from each multiple of `(window + 1) * interval`, until one of those is
-// acknowledged. They may be lost.
+// acknowledged. They may be lost, and are counted from the last fresh start.
 pub fn refreshes_in_time(
   link: Link,
   interval: RefreshInterval,
@@ -187,21 +197,28 @@ pub fn refreshes_in_time(
 
   cycle = i128(link.window + 1) * interval
   var sender = Compressor(link, interval), deltas = 0, sent = 0
+  var start = 0          // The number of the first packet since the last fresh start.
   var acknowledged = -1  // The number of the newest packet that has been.
   for event in events {
     invariant identical(sender.link, link) and sender.interval() == interval
     invariant deltas == sender.deltas_in_a_row(watched) and deltas < interval
-    invariant sent == sender.packets_sent(watched) and sent >= 0
+    invariant sent == sender.packets_sent(watched) and sent - start == sender.fresh_packets(watched)
+    invariant acknowledged < sent
     invariant sender.references(watched)
-      == if acknowledged < 0 { link.window + 1 } else { min(sent - acknowledged, link.window + 1) }
+      == if acknowledged < start {
+        link.window + 1
+      } else {
+        min(sent - acknowledged, link.window + 1)
+      }
 
     match event {
       :send(send) => {
         packet = copy (sender.compress(send.flow, send.header) catch _ { continue })
         proof sender.has_written(send.flow, [])
         if send.flow == watched {
-          proof compressor.phase_is_remainder(sent, link, interval)
-          is_in_run = sent % cycle <= link.window and acknowledged < sent - sent % cycle
+          proof compressor.phase_is_remainder(sent - start, link, interval)
+          phase = (sent - start) % cycle
+          is_in_run = phase <= link.window and acknowledged < sent - phase
           if is_in_run and not is_refresh(packet) { return false }
           deltas = if is_refresh(packet) { 0 } else { deltas + 1 }
           sent += 1
@@ -210,9 +227,16 @@ pub fn refreshes_in_time(
         if deltas >= interval { return false }
       }
       :ask_for_refresh(flow) => sender.refresh(flow) catch _ {}
+      :start_afresh(flow) => {
+        sender.start_afresh(flow) catch _ { continue }
+        if flow != watched { continue }
+        deltas = 0
+        start = sent
+      }
       :restart_sender => {
         sender = Compressor(link, interval)
         deltas = 0
+        start = 0
         sent = 0
         acknowledged = -1
       }
@@ -277,7 +301,7 @@ pub fn carry_request(edit sender: Compressor, edit receiver: Decompressor, flow:
 }
 
 // An acknowledgment is accepted if the receiver holds one of the flow's last `window + 1` packets,
-// and then no older one is a reference.
+// and then no older one is a reference. One from before a fresh start leaves the references alone.
 pub fn carry_acknowledgment(
   edit sender: Compressor,
   edit receiver: Decompressor,
@@ -289,9 +313,9 @@ pub fn carry_acknowledgment(
   claim never panics
   claim every age in 0..min(sender.packets_sent(flow), sender.link.window + 1) {
     if (old receiver).holds((old sender).sent(flow, age)) {
-      succeeds
-        and result == flow
-        and sender.references(flow) == min((old sender).references(flow), age + 1)
+      before = (old sender).references(flow)
+      left = if age < sender.fresh_packets(flow) { min(before, age + 1) } else { before }
+      succeeds and result == flow and sender.references(flow) == left
     }
   }
 
@@ -312,7 +336,7 @@ spec fn is_in_step(sender: Compressor, receiver: Decompressor, flow: Int, lost: 
 
   lost < sender.references(flow)
     and (sender.refreshes_owed(flow) + lost > sender.link.window
-      or (sender.has_sent(flow) and receiver.holds(sender.sent(flow, lost))))
+      or (lost < sender.fresh_packets(flow) and receiver.holds(sender.sent(flow, lost))))
 }
 
 // Returns the most packets that a flow can send before a refresh has arrived. Either enough are

@@ -10,6 +10,7 @@ test "the promises are kept through losses, an outage, strays and restarts" {
     events.push(send(u8(i), is_lost: i % 3 != 0 or 50 <= i < 70))
     if i % 7 == 0 { events.push(:stray([u8(i), 1, 2, 3])) }
     if i == 80 or i == 160 { events.push(:ask_for_refresh(1)) }
+    if i == 31 or i == 100 { events.push(:start_afresh(1)) }
     if i == 120 { events.push(:restart_sender) }
     if i == 150 { events.push(:restart_receiver) }
   }

@@ -18,11 +18,7 @@ internal spec fn Compressor.is_safe(self, flow: Int, message: Message) -> Bool {
 internal spec fn Compressor.sent(self, flow: Int, age: Int) -> Snapshot {
   require 0 <= flow < @link.flows, 0 <= age <= @link.references()
 
-  @flows[flow].snapshot(age)
-}
-
-internal spec fn Compressor.has_sent(self, flow: Int) -> Bool {
-  0 <= flow < @link.flows and @flows[flow].is_started
+  @flows[flow].packet(age)
 }
 
 internal spec fn Compressor.refreshes_owed(self, flow: Int) -> Int {
@@ -49,10 +45,16 @@ internal spec fn Compressor.packets_sent(self, flow: Int) -> Int {
   @flows[flow].sent.count
 }
 
+internal spec fn Compressor.fresh_packets(self, flow: Int) -> Int {
+  require 0 <= flow < @link.flows
+
+  @flows[flow].sent.fresh
+}
+
 internal spec fn Compressor.phase(self, flow: Int) -> Int {
   require 0 <= flow < @link.flows
 
-  phase_of(@packets_sent(flow), @link, @refresh_every)
+  phase_of(@fresh_packets(flow), @link, @refresh_every)
 }
 
 internal spec fn Compressor.interval(self) -> RefreshInterval? { @refresh_every }
@@ -77,7 +79,7 @@ spec fn Flow.is_safe(self, link: Link, message: Message) -> Bool {
 spec fn Flow.is_due(self, link: Link, interval: RefreshInterval?) -> Bool {
   @refreshes_owed > 0
     or (interval is some(most) and @deltas_in_a_row + 1 >= most)
-    or (interval is not none and phase_of(@sent.count, link, interval) < @references)
+    or (interval is not none and phase_of(@sent.fresh, link, interval) < @references)
 }
 
 // Returns how far a packet's number is past the last one at which a run of refreshes starts.
@@ -108,6 +110,7 @@ spec fn Flow.follows(self, before: Flow, link: Link, interval: RefreshInterval?)
 
   @is_started
     and @sent.count == before.sent.count + 1
+    and @sent.fresh == before.sent.fresh + 1
     and @served == before.references
     and @references == min(before.references + 1, link.window + 1)
     and @refreshes_owed == max(before.refreshes_owed - 1, 0)
@@ -119,17 +122,24 @@ spec fn Flow.follows(self, before: Flow, link: Link, interval: RefreshInterval?)
 }
 
 // The flow has the check of each of its last `window + 1` packets, and owes no refreshes for a run
-// that has been acknowledged.
+// that has been acknowledged. It does owe some while a reference is from before a fresh start.
 spec fn Flow.is_ready_for_replies(self, link: Link) -> Bool {
   @suits(link)
-    and @sent.count >= 0
-    and @is_started == (@sent.count > 0)
+    and 0 <= @sent.fresh <= @sent.count
+    and @is_started == (@sent.fresh > 0)
+    and (@is_started or @is_fresh(link))
+    and @fresh_checks == min(@sent.fresh, link.window + 1)
+    and @sent.forgotten.size == min(@sent.count - @sent.fresh, link.window + 1)
+    and (every back, one in @sent.forgotten {
+      one.flow == @number and one.sequence == (@sent.count - @sent.fresh - back) % 65_536
+    })
     and @sequence == @sent.count % 65_536
     and @refreshes_owed <= link.window + 1
     and (@refreshes_owed == 0 or @refreshes_owed + @references > link.window + 1)
+    and (@references <= @sent.fresh or @refreshes_owed + @sent.fresh > link.window)
     and @checks.capacity() == link.window + 1
     and every age in 0..link.window + 1 {
-      @checks.get(age) == if age < @sent.count { @snapshot(age).check(link) } else { none }
+      @checks.get(age) == if age < @sent.count { @packet(age).check(link) } else { none }
     }
 }
 
@@ -150,7 +160,7 @@ spec fn Flow.has_heeded(self, before: Flow, link: Link, reply: Reply) -> Bool {
   run = link.window + 1
   sequence = reply.sequence else return identical(self, Flow { ..before, refreshes_owed: run })
   age = (before.sent.count - sequence).floor_mod(65_536)
-  if age + 1 >= before.references { return identical(self, before) }
+  if age + 1 >= before.references or age >= before.sent.fresh { return identical(self, before) }
   owed = if age < run - before.refreshes_owed { 0 } else { before.refreshes_owed }
   identical(self, Flow { ..before, references: age + 1, refreshes_owed: owed })
 }
@@ -161,6 +171,21 @@ spec fn Flow.message(self, is_refresh: Bool) -> Message {
 }
 
 // Returns what the packet that was sent `age` packets ago left a receiver with.
+spec fn Flow.packet(self, age: Int) -> Snapshot {
+  require 0 <= age < @history.headers.size, age <= @earlier_patterns.size
+
+  if age < @sent.fresh { return @snapshot(age) }
+  @sent.forgotten.get(age - @sent.fresh) else @snapshot(age)
+}
+
+spec fn Flow.has_same_packets(self, before: Flow, link: Link) -> Bool {
+  require @suits(link), before.suits(link)
+
+  @sent.count == before.sent.count
+    and every age in 0..min(@sent.count, link.window + 1) { @packet(age) == before.packet(age) }
+}
+
+// Returns what the flow's history has for that packet, which is only right if it's a fresh one.
 spec fn Flow.snapshot(self, age: Int) -> Snapshot {
   require 0 <= age < @history.headers.size, age <= @earlier_patterns.size
 

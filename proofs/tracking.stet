@@ -30,6 +30,18 @@ spec fn Flow.is_blank(self) -> Bool {
     and every word in @watched { word == 0 }
 }
 
+// The flow has learned nothing, and is at the start of its first run and of its cycle.
+spec fn Flow.is_fresh(self, link: Link) -> Bool {
+  not @is_started
+    and @is_blank()
+    and @references == link.window + 1
+    and @refreshes_owed == link.window + 1
+    and @patch_count == 0
+    and @fresh_checks == 0
+    and @deltas_in_a_row == 0
+    and @phase == 0
+}
+
 // The first `done` fields have been brought up to the newest header, and the rest are one behind.
 spec fn Flow.is_tracked(self, link: Link, done: Int) -> Bool {
   @suits(link)
