@@ -17,6 +17,10 @@ fn main() {
   var rng = random.new(1)
   measure("noise", Link(voice.widths, window: 4), rng.bytes(count * header_size))
   for packets in [500, count] { measure_with_replies(packets) }
+
+  var earlier = Call(1)
+  measure_reuse("noise", () => rng.bytes(header_size))
+  measure_reuse("voice", () => earlier.next_header())
 }
 
 fn measure(name: Str, link: Link, headers: [u8]) {
@@ -48,15 +52,39 @@ fn measure(name: Str, link: Link, headers: [u8]) {
   )
 }
 
-// Every fourth packet is acknowledged, and the reply to packet n comes just before packet n + 4.
-// The ends take turns, so they aren't timed.
 fn measure_with_replies(count: Size) {
   link = Link(voice.widths, window: 62)
   var sender = Compressor(link), receiver = Decompressor(link), call = Call(0)
+  size = size_with_replies(edit sender, edit receiver, count, () => call.next_header()).to_fixed(2)
+  Console.print("voice with replies, window 62, {count.with_commas()} packets: {size} bytes")
+}
+
+// A voice call's first 500 packets, on a flow that has carried 2,000 other headers.
+fn measure_reuse(name: Str, earlier_header: fn() -> List<u8>) {
+  link = Link(voice.widths, window: 62)
+  var used = Compressor(link), held = Decompressor(link)
+  _ = size_with_replies(edit used, edit held, 2000, earlier_header)
+  for starts_afresh in [false, true] {
+    var sender = copy used, receiver = copy held, call = Call(0)
+    if starts_afresh { sender.start_afresh(0) }
+    size = size_with_replies(edit sender, edit receiver, 500, () => call.next_header()).to_fixed(2)
+    how = if starts_afresh { "started afresh" } else { "carried on" }
+    Console.print("voice with replies after {name}, {how}: {size} bytes")
+  }
+}
+
+// Every fourth packet is acknowledged, and the reply to packet n comes just before packet n + 4.
+// The ends take turns, so they aren't timed. Returns the mean size.
+fn size_with_replies(
+  edit sender: Compressor,
+  edit receiver: Decompressor,
+  count: Size,
+  next_header: fn() -> List<u8>,
+) -> F64 {
   var header = [u8(0); header_size], reply = List<u8>(), total = 0
   for i in 0..count {
     if i > 0 and i % 4 == 0 { _ = sender.accept_reply(reply) }
-    original = call.next_header()
+    original = next_header()
     packet = sender.compress(0, original)
     total += packet.size
     _ = receiver.decompress(packet, edit header)
@@ -64,8 +92,7 @@ fn measure_with_replies(count: Size) {
     if i % 4 == 0 { reply = receiver.acknowledge(0) }
   }
 
-  size = (F64(total) / F64(count)).to_fixed(2)
-  Console.print("voice with replies, window 62, {count.with_commas()} packets: {size} bytes")
+  F64(total) / F64(count)
 }
 
 fn nanoseconds(total: Duration, count: Size) -> Int { total.micros() * 1000 / count }
