@@ -38,6 +38,7 @@ It prints sizes of 17, 7, 3 and 3 bytes. `stet run demo/main.stet` draws two voi
 | `Compressor(link, refresh_every = 128)` | Makes the sender. At least one in every `refresh_every` packets of a flow is a refresh, and now and then `window + 1` in a row are. `none` turns both off. |
 | `compress(flow, header)` | Returns the bytes to send in the header's place, borrowed until the next call. Put the payload straight after them. |
 | `refresh(flow)` | Makes the flow's next `window + 1` packets refreshes, or fewer if one of them is acknowledged. Use it if you know that the receiver is refusing them. |
+| `start_afresh(flow)` | Makes the flow forget what it has learned, for when [its number goes to a new call](#reusing-a-flows-number). It fails with a `BadInput` if there's no such flow, and changes nothing. |
 | `accept_reply(bytes)` | Gives the sender a reply, and returns its flow. Otherwise it fails with a `BadReply`, and changes nothing. |
 | `Decompressor(link)` | Makes the receiver. |
 | `decompress(packet, edit header)` | Fills in `header`, which has to be of `link.header_size` bytes, and returns the flow and the payload. Otherwise it fails with a `Refused`. |
@@ -46,7 +47,7 @@ It prints sizes of 17, 7, 3 and 3 bytes. `stet run demo/main.stet` draws two voi
 
 A packet is a *refresh*, which has the whole header, or a *delta*, which has low bits. wire.stet describes both. After more losses than the window allows, a flow's packets are refused until a refresh arrives.
 
-A single refresh follows `refresh_every - 1` deltas in a row. Losses can keep time with those, so at each multiple of `(window + 1) × refresh_every`, counting a flow's packets from 0, that packet and the flow's next `window` are refreshes too, until one of them is acknowledged. Once its losses are back within the window, **the longest wait for a repair is `(window + 1) × refresh_every + window` of the flow's packets,** which is 644 at a window of 4 and the default interval. After `refresh(flow)`, it's `window + 1`.
+A single refresh follows `refresh_every - 1` deltas in a row. Losses can keep time with those, so at each multiple of `(window + 1) × refresh_every`, counting a flow's packets from 0 at its start or its last `start_afresh`, that packet and the flow's next `window` are refreshes too, until one of them is acknowledged. Once its losses are back within the window, **the longest wait for a repair is `(window + 1) × refresh_every + window` of the flow's packets,** which is 644 at a window of 4 and the default interval. After `refresh(flow)`, it's `window + 1`.
 
 **Size your frames by `link.max_compressed_size()`,** plus the payload. A packet can be longer than its header, since it may carry a pattern for each field. With one flow and the default check, forty bytes can take 106 as 32-bit fields, 160 as 8-bit fields and 565 as single bits.
 
@@ -88,6 +89,16 @@ It prints sizes of 17, 6, 6, 7 and 3 bytes, and after the outage 20, 3 and 3.
 
 Replies may be lost, repeated, reordered or delayed, with one limit. **An acknowledgment of a packet from before the sender restarted, or from 65,536 or more packets ago, can't be told from a new one if its sequence, header and patterns are the same.** Any other wrong reply passes its check about as often as a wrong header does. If a wrong acknowledgment is accepted, losses within the window can stall its flow until the next refresh.
 
+## Reusing a flow's number
+You can give a flow's number to other traffic at any time, but the new traffic then pays for the habits of the old. After `sender.start_afresh(flow)`, the flow's packets have the kinds and sizes that an unused flow's would, given the same headers, and replies at the same points. So it begins with a run of refreshes. You can call it at any time, even during a run or an outage, and the receiver needn't be told. A late acknowledgment of the old traffic changes nothing.
+
+**It pays when the new traffic is unlike the old.** It doesn't when they're alike, since the patterns then still fit. These are the bytes sent for each of a voice call's first 500 packets, at window 62 with every fourth acknowledged, from the benchmark below.
+
+| The flow had carried | Without `start_afresh` | With it |
+|-|-:|-:|
+| Random bytes | 21.6 | 6.3 |
+| Another voice call | 4.7 | 6.3 |
+
 ## Size and speed
 These are for the demo's 40-byte header, over a million packets on one core. They include refreshes and the two-byte check, but not the replies, whose row isn't timed. To repeat them, run `stet build bench/main.stet -o tmp/bench && tmp/bench`.
 
@@ -103,19 +114,20 @@ With that header and a window of 4, a flow's contexts take about 3 KB for both e
 ## What's proved
 These hold for every link, and for all headers, payloads and losses. Both ends have to have the same `Link`.
 
-- **Every header comes back.** A packet that arrives intact and in order is restored bit for bit, with its flow and payload, if no more of its flow's packets were lost in a row than the window allows. That includes a flow's first packets, and those after the sender restarts. It holds whatever other flows send or lose, and whatever packets are refused in between. It stops if a damaged, repeated or late packet is *delivered* as that flow's, or the receiver restarts, and holds again from the next refresh that arrives.
-- **A refresh repairs its flow,** however long the outage was. After `refresh(flow)`, one gets through any run of losses that the window allows. At least one in every `refresh_every` packets of a flow is a refresh, and so is each packet of the runs described above, until one in its run is acknowledged.
+- **Every header comes back.** A packet that arrives intact and in order is restored bit for bit, with its flow and payload, if no more of its flow's packets were lost in a row than the window allows. That includes a flow's first packets, and those after the sender restarts or starts the flow afresh. It holds whatever other flows send or lose, and whatever packets are refused in between. It stops if a damaged, repeated or late packet is *delivered* as that flow's, or the receiver restarts, and holds again from the next refresh that arrives.
+- **A refresh repairs its flow,** however long the outage was. After `refresh(flow)` or `start_afresh(flow)`, one gets through any run of losses that the window allows. At least one in every `refresh_every` packets of a flow is a refresh, and so is each packet of the runs described above, until one in its run is acknowledged.
 - **Every outage ends,** unless `refresh_every` is `none`. Whatever state the two ends are in, once a flow's packets arrive intact and in order, with no more lost in a row than the window allows, one of the next `(window + 1) × refresh_every + window` sent is restored, and so is each that arrives after it. The wait starts again if the receiver restarts, or a damaged, repeated or late packet is delivered as that flow's.
 - **Replies never cost a header.** Those three hold however the receiver's replies are lost, repeated, reordered or delayed, and whatever replies are refused. The exception is an acknowledgment that's *accepted* though it's damaged or forged, or names a header that was wrongly restored, or a packet from before the sender restarted or from 65,536 or more packets ago. That counts as a damaged packet being delivered.
 - **Each packet is the shortest that's safe.** Unless a refresh is due, no refresh or delta that leaves the same header and patterns is shorter, and still safe for each of the flow's last `window + 1` packets that's no older than the newest one acknowledged. That says nothing of whether the patterns are good ones.
 - **`compress` never returns more than `link.max_compressed_size()` bytes,** and no reply is longer than `link.max_reply_size()`.
 - **A header is only delivered if it matches the check in its packet.** That check is the chosen CRC of the header, worked out a bit at a time. It starts from a seed, which is made from the sequence and from a CRC of the link's settings, the flow's number and the patterns. That doesn't make the header right, since a wrong one can match by chance.
-- **A reply is accepted just if it has the right form and check.** For an acknowledgment, that's the sequence and check of one of its flow's last `window + 1` packets. So the receiver's requests are all accepted, and so are its acknowledgments of those packets. A request changes what `refresh(flow)` does. An acknowledgment only drops older references and ends the runs that its packet is in, and changes nothing if it's no newer than one already accepted.
+- **A reply is accepted just if it has the right form and check.** For an acknowledgment, that's the sequence and check of one of its flow's last `window + 1` packets. So the receiver's requests are all accepted, and so are its acknowledgments of those packets. A request changes what `refresh(flow)` does. An acknowledgment only drops older references and ends the runs that its packet is in, and changes nothing if it's no newer than one already accepted, or is from before the flow was started afresh.
+- **`start_afresh` makes a flow's patterns, learning, references and counts toward refreshes those of an unused flow.** That its packets then have the same kinds and sizes is only tested. It changes no other flow, and nothing at all if the flow is unused or was just started afresh. It fails just if the link has no such flow, and then changes nothing.
 - A reply touches only its own flow, and a refused one changes nothing. Making one changes no context.
 - `Link` puts the fields where the caller's widths say. One of over 64 bits is cut every 64, from its low end.
 - A refused packet changes no context, and leaves the caller's `header` as it was.
 - Compressing or restoring a header changes no other flow's context.
-- No call of `compress`, `refresh`, `decompress`, `acknowledge`, `request_refresh` or `accept_reply` panics or allocates memory, and those that make or take bytes can't loop forever. So the sender's buffer is large enough for every packet. Making a link or either end can't panic, though it can run out of memory.
+- No call of `compress`, `refresh`, `start_afresh`, `decompress`, `acknowledge`, `request_refresh` or `accept_reply` panics or allocates memory, and those that make or take bytes can't loop forever. So the sender's buffer is large enough for every packet. Making a link or either end can't panic, though it can run out of memory.
 
 One thing is checked at run time: `decompress` panics if `header` isn't of the link's size.
 
@@ -125,10 +137,11 @@ The first four are claims in proved.stet, on functions that make a caller's call
 - That format.stet and the check's seed are as wire.stet describes in words, and that the sequence, the flow's number and a field's index take no more bits than they need. Packets are compared, byte for byte, with those of a plain encoder that shares no code with the package, at windows of up to 20 and with up to 300 flows.
 - That replies are as replies.stet describes in words. They're compared with a plain version's, byte for byte, as are the packets that follow them, at windows of up to 8.
 - That the check catches a reply that's damaged, from a different link, or about another header or other patterns.
+- That a flow that's started afresh sends the kinds and sizes that an unused one would. The two are compared on generated traffic and replies, at windows of up to 31, and on examples at 62.
 - That some traffic reaches `link.max_compressed_size()`, so that no smaller frame would do.
 - That the three CRCs give their published check values.
 - That the seed is well mixed, so that a wrong sequence, flow or pattern passes the check no more often than by chance, whatever the header's layout.
 - Which packets are refused: damaged ones, just as by a plain decoder, repeats, those that follow too many losses, and those from an end whose link differs.
 - That the learning finds good patterns, and finds a stride that a field seldom leaves, whatever its flow carried before.
 
-test/largest.stet runs the widest window, 70,000 flows and a header of 70,000 fields, with replies and without.
+test/largest.stet runs the widest window, 70,000 flows and a header of 70,000 fields, with replies and without, and starts their flows afresh.
