@@ -114,24 +114,33 @@ With that header and a window of 4, a flow's contexts take about 3 KB for both e
 ## What's proved
 These hold for every link, and for all headers, payloads and losses. Both ends have to have the same `Link`.
 
-- **Every header comes back.** A packet that arrives intact and in order is restored bit for bit, with its flow and payload, if no more of its flow's packets were lost in a row than the window allows. That includes a flow's first packets, and those after the sender restarts or starts the flow afresh. It holds whatever other flows send or lose, and whatever packets are refused in between. It stops if a damaged, repeated or late packet is *delivered* as that flow's, or the receiver restarts, and holds again from the next refresh that arrives.
-- **A refresh repairs its flow,** however long the outage was. After `refresh(flow)` or `start_afresh(flow)`, one gets through any run of losses that the window allows. At least one in every `refresh_every` packets of a flow is a refresh, and so is each packet of the runs described above, until one in its run is acknowledged.
-- **Every outage ends,** unless `refresh_every` is `none`. Whatever state the two ends are in, once a flow's packets arrive intact and in order, with no more lost in a row than the window allows, one of the next `(window + 1) × refresh_every + window` sent is restored, and so is each that arrives after it. The wait starts again if the receiver restarts, or a damaged, repeated or late packet is delivered as that flow's.
-- **Replies never cost a header.** Those three hold however the receiver's replies are lost, repeated, reordered or delayed, and whatever replies are refused. The exception is an acknowledgment that's *accepted* though it's damaged or forged, or names a header that was wrongly restored, or a packet from before the sender restarted or from 65,536 or more packets ago. That counts as a damaged packet being delivered.
-- **Each packet is the shortest that's safe.** Unless a refresh is due, no refresh or delta that leaves the same header and patterns is shorter, and still safe for each of the flow's last `window + 1` packets that's no older than the newest one acknowledged. That says nothing of whether the patterns are good ones.
+- **Every header comes back.** A packet that arrives intact and in order is restored bit for bit, with its flow and payload, if no more of its flow's packets were lost in a row than the window allows. That includes a flow's first packets, and those after the sender restarts or starts the flow afresh. It holds whatever other flows send or lose. A refused packet does no more harm than a lost one.
+- **A refresh repairs its flow,** however long the outage was. After `refresh(flow)` or `start_afresh(flow)`, one gets through any run of losses that the window allows. Unless `refresh_every` is `none`, at least one in every `refresh_every` packets of a flow is a refresh. So is each packet of the periodic runs described above, until one in its run is acknowledged.
+- **Every outage ends,** unless `refresh_every` is `none`. Whatever state the two ends are in, once a flow's packets arrive intact and in order, with no more lost in a row than the window allows, one of the next `(window + 1) × refresh_every + window` sent is restored, and so is each that arrives after it.
+- **Those three hold with replies too,** however the receiver's replies are lost, repeated, reordered or delayed, and whatever replies are refused.
+
+Three things can put a flow out of step. Its headers are then only promised from the next refresh that arrives, and the wait for that starts again.
+
+- The receiver restarts. An acknowledgment that it made earlier can still end the run that would have repaired it, so have it request a refresh.
+- A damaged, repeated or late packet is *delivered* as that flow's. A repeated or late refresh always is.
+- The sender *accepts* a wrong acknowledgment. That's one that's damaged or forged, that names a wrongly restored header, or whose packet is from before the sender restarted or from 65,536 or more packets ago.
+
+These are proved too:
+
+- **Each packet is the shortest that's safe,** for the patterns that the flow has learned, unless a refresh is due. Safe means that it can be restored from each of the flow's last `window + 1` packets, leaving out those older than the newest one acknowledged. That the patterns are good ones is only tested.
 - **`compress` never returns more than `link.max_compressed_size()` bytes,** and no reply is longer than `link.max_reply_size()`.
-- **A header is only delivered if it matches the check in its packet.** That check is the chosen CRC of the header, worked out a bit at a time. It starts from a seed, which is made from the sequence and from a CRC of the link's settings, the flow's number and the patterns. That doesn't make the header right, since a wrong one can match by chance.
-- **A reply is accepted just if it has the right form and check.** For an acknowledgment, that's the sequence and check of one of its flow's last `window + 1` packets. So the receiver's requests are all accepted, and so are its acknowledgments of those packets. A request changes what `refresh(flow)` does. An acknowledgment only drops older references and ends the runs that its packet is in, and changes nothing if it's no newer than one already accepted, or is from before the flow was started afresh.
-- **`start_afresh` makes a flow's patterns, learning, references and counts toward refreshes those of an unused flow.** That its packets then have the same kinds and sizes is only tested. It changes no other flow, and nothing at all if the flow is unused or was just started afresh. It fails just if the link has no such flow, and then changes nothing.
-- A reply touches only its own flow, and a refused one changes nothing. Making one changes no context.
+- **A header is only delivered if it matches the check in its packet,** which is the chosen CRC of the header. That the check also covers the link's settings, the flow, the sequence and the patterns is only tested. A match doesn't make the header right. A wrong one can match by chance, and if your headers end in that same CRC of their other bytes, an out-of-date one can match every time (see REVIEWS.md).
+- **A reply is accepted if it has the right form and check, and not otherwise.** An acknowledgment needs the sequence and check of one of its flow's last `window + 1` packets. So the receiver's acknowledgments of those packets are all accepted, and so are its requests.
+- **A reply touches only its own flow.** A request has the same effect as `refresh(flow)`. An acknowledgment only stops the sender allowing for older packets, and ends the runs that its packet is in. It changes nothing if it's no newer than one already accepted, or is from before the flow was started afresh. A refused reply changes nothing, and making a reply changes no context.
+- **`start_afresh` makes a flow forget** its patterns, what it was learning and what was acknowledged, and its refreshes are counted as an unused flow's are. That its packets then have an unused flow's kinds and sizes is only tested. It changes no other flow, and nothing at all if the flow is unused or was just started afresh. It only fails if the link has no such flow, and then changes nothing.
 - `Link` puts the fields where the caller's widths say. One of over 64 bits is cut every 64, from its low end.
 - A refused packet changes no context, and leaves the caller's `header` as it was.
 - Compressing or restoring a header changes no other flow's context.
 - No call of `compress`, `refresh`, `start_afresh`, `decompress`, `acknowledge`, `request_refresh` or `accept_reply` panics or allocates memory, and those that make or take bytes can't loop forever. So the sender's buffer is large enough for every packet. Making a link or either end can't panic, though it can run out of memory.
 
-One thing is checked at run time: `decompress` panics if `header` isn't of the link's size.
+The exceptions are two arguments that are checked at run time. Calling `decompress` panics if `header` isn't of the link's size, and calling `Compressor` panics if `refresh_every` is below 1.
 
-The first four are claims in proved.stet, on functions that make a caller's calls for any list of events. Those about `compress` are there too, on `compressed_size`, as are a reply's round trips. The rest are at the top of `Decompressor.decompress` and the other calls. format.stet defines a packet's bits and what makes one safe, and the lemmas are in proofs/. The proofs rely on the claims of Stet's own bit reader and CRC.
+The first four rules are claims in proved.stet, on functions that make a caller's calls for any list of events. Those about `compress` are there too, on `compressed_size`, as are a reply's round trips. The rest are at the top of `Decompressor.decompress` and the other calls. format.stet defines a packet's bits and what makes one safe, and the lemmas are in proofs/. The proofs rely on the claims of Stet's own bit reader and CRC.
 
 ## What's only tested
 - That format.stet and the check's seed are as wire.stet describes in words, and that the sequence, the flow's number and a field's index take no more bits than they need. Packets are compared, byte for byte, with those of a plain encoder that shares no code with the package, at windows of up to 20 and with up to 300 flows.
