@@ -45,3 +45,27 @@ These were corrected there:
 - It said that making an end can't panic, and that only a header's size is checked at run time. A `refresh_every` of 0 that's read at run time panics at the call.
 - "Replies never cost a header" said more than its claims. See gap 3.
 - It said that a wrong header can match the check "by chance". See the bug.
+
+## 2027-01-07, of e3d0ef4
+No new bug was found. The code is as it was for the review above, so its bug and its four questions still stand. This one looked where that one didn't, from a program that imports the package.
+
+### For the owner to decide
+README.md or NOTES.md names each of these gaps, so they aren't counted as bugs. They're worst first, and use the ticket's beacon, at window 62 with the default check and interval, unless they say otherwise.
+
+5. **Should one damaged refresh be able to give a flow the wrong address for good?** Packet 0 is `8000b132b0b1b7b7169b8000000000b8eb`, and arrives as `8000b1337d28b7b7169b8000000000b8eb`. That passes the check, as do 255 of the 2^24 ways to damage those three bytes, which is the rate that README.md gives. Then 10,000 more packets arrive intact, and the receiver acknowledges each one that it delivers, and would request a refresh for any that it refused.
+   - With no replies, the next refresh of the run repairs the flow, and no more headers are wrong.
+   - With replies, the sender accepts the acknowledgment of the wrong header and ends the run. The next 127 packets are delivered under the wrong address.
+   - With replies and `refresh_every: none`, **all 10,000 are.** None is refused, so the receiver never asks for a refresh.
+
+   That was so for all 255, and for 255 with `:crc8`, where one way in 256 passes. README.md says that later headers can be wrong until the next refresh, but not that replies put that refresh off, or that with `none` it may never come.
+6. **Should a cut or damaged payload be delivered?** A packet that lost its last 3 bytes came back with "payl" for "payload", and no refusal. So the link needs a check of its own. One that covered the whole packet would also guard against 5.
+7. **Should the widest windows deliver a delta twice?** At window 65,534, a delta that was repeated just one packet late was delivered again, and at 65,000 so was one that was 535 late. That's for a header that's constant or has a 16-bit counter, since the beacon's 32-bit clock fails the check. At window 62 it has to be 65,473 late, and the next 63 packets were then refused.
+8. **Should a repeated request count each time?** One request, repeated every 63 packets, made every packet a refresh. That's 20 bytes each against 3.3, for a header of 12.
+9. **Is 65,536 packets a long enough limit for a late acknowledgment?** With a header that's constant or has a 16-bit counter, one that late was accepted. Six losses across a change of address then cost 117 more packets, and none without it. With the beacon's clock, it was refused.
+
+### What else was tried, and held
+- **Damage:** 33 million packets with one bit or two neighboring bits flipped, at every place in a voice call's compressed headers, with 1, 4 and 300 flows. The payloads were zeros, random bytes and copies of the packet itself. `:crc16` and `:crc32` gave no wrong header, flow or payload. `:crc8` gave at most 1 in 3,000, and no place stood out.
+- **Ends that differ:** 156,420 pairs of links for each check, which differed in widths, order of fields, window or flows. No pair got along. Of 15.6 million packets, 2,133 were delivered with `:crc8`, 3 with `:crc16` and none with `:crc32`.
+- **Learning:** 19 habits of a 32-bit field, such as bursts, sawtooths, video clocks, a little-endian counter and jitter with resets. They ran at windows from 0 to 1,000 without replies, and up to 65,534 with them, for up to 2.4 million packets. Every header came back, in a mean of 3 to 10 bytes, and a steady stride always took the least.
+- **Other builds:** 300 random links, with losses, replies and fresh starts, gave the same bytes as JavaScript, as Wasm, with `--min` and without AVX-512. A caller's `stet release` and `stet prove deps` both pass.
+- **Size:** headers of up to 2^28 bits and up to 4 million flows work, in time that grows in step with them. The limits of 2^32 weren't tried, for the memory that they'd take. 100,000 voice flows took 3.0 KB each, as README.md says.
