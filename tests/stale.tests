@@ -1,0 +1,99 @@
+// The receiver is left with an old address, and each header ends in its address's CRC.
+
+import random
+import tersehead { Check, Compressor, Decompressor, Link }
+import ./checksums { with_crc }
+
+fn beacon() -> List<u8> { with_crc("beacon-7", :crc16) }
+
+fn harbor() -> List<u8> { with_crc("harbor-2", :crc16) }
+
+type Ends { sender: Compressor, receiver: Decompressor }
+
+fn Ends.new(link: Link) -> Ends {
+  Ends { sender: Compressor(link), receiver: Decompressor(link) }
+}
+
+fn Ends.restart_sender(edit self) { @sender = Compressor(@receiver.link) }
+
+fn Ends.lose(edit self, header: [u8], count: Int) {
+  for _ in 0..count { _ = @sender.compress(0, header) }
+}
+
+// Returns a mark for each packet: . if it's restored, x if it's refused and ! if it's wrong.
+fn Ends.deliver(edit self, sent: [u8], count: Int) -> Text {
+  var marks = "", header = List.filled(sent.size, u8(0))
+  for _ in 0..count {
+    packet = @sender.compress(0, sent)
+    marks.add(
+      {
+        _ = @receiver.decompress(packet, edit header)
+        if header == sent { "." } else { "!" }
+      } catch _ {
+        "x"
+      }
+    )
+  }
+
+  marks
+}
+
+// The sender restarts with a new header, and loses one more packet than a window of 4 allows.
+fn after_restart(link: Link, before: [u8], after: [u8]) -> Text {
+  var ends = Ends(link)
+  expect ends.deliver(before, 20) == ".".repeat(20)
+  ends.restart_sender()
+  ends.lose(after, 5)
+  ends.deliver(after, 295)
+}
+
+test "a new address whose first run is lost is refused until its next refresh" {
+  expect after_restart(Link([64, 16], window: 4), beacon(), harbor())
+    == "x".repeat(127) + ".".repeat(168)
+}
+
+test "an acknowledgment of the old address doesn't end the new one's run" {
+  var ends = Ends(Link([64, 16], window: 62))
+  expect ends.deliver(beacon(), 3) == "..."
+  stale = copy ends.receiver.acknowledge(0)
+  ends.restart_sender()
+  ends.lose(harbor(), 3)
+  expect ends.sender.accept_reply(stale) fails :failed_check(0)
+  expect ends.deliver(harbor(), 297) == ".".repeat(297)
+}
+
+test "after a repeat of the old address's refresh, the new one is refused until its next" {
+  var ends = Ends(Link([64, 16], window: 62)), header = [u8(0); 10]
+  first = copy ends.sender.compress(0, beacon())
+  _ = ends.receiver.decompress(first, edit header)
+  _ = ends.sender.accept_reply(ends.receiver.acknowledge(0))
+  expect ends.deliver(harbor(), 1) == "."
+  _ = ends.sender.accept_reply(ends.receiver.acknowledge(0))
+
+  _ = ends.receiver.decompress(first, edit header)
+  expect ends.deliver(harbor(), 300) == "x".repeat(127) + ".".repeat(173)
+}
+
+test "after a fresh start and a whole lap of losses, the new address waits for a refresh" {
+  var ends = Ends(Link([64, 16], window: 4))
+  expect ends.deliver(beacon(), 20) == ".".repeat(20)
+  ends.sender.start_afresh(0)
+  ends.lose(harbor(), 65_536)
+  expect ends.deliver(harbor(), 300) == "x".repeat(4) + ".".repeat(296)
+}
+
+// Each outage gives the check about 10 tries, so chance fools the weakest in about 40 of them.
+test "of 1,000 pairs of addresses, few are mistaken for each other" {
+  (check, limit) = each((Check.crc8, 80), (Check.crc16, 5), (Check.crc32, 0))
+  tail = each("", "tail")
+  link =
+    Link([64, 8 * check.size, 8 * tail.size].filter(width => width > 0), window: 4, check: check)
+  var rng = random.new(1), fooled = 0
+  for _ in 0..1000 {
+    before = concat([with_crc(rng.bytes(8), check), tail])
+    after = concat([with_crc(rng.bytes(8), check), tail])
+    if after_restart(link, before, after).has('!') { fooled += 1 }
+  }
+
+  expect fooled <= limit
+}
