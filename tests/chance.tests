@@ -1,0 +1,91 @@
+// A wrong header passes its check only by chance.
+
+import crc
+import random
+import tersehead { Check, Compressor, Decompressor, Link }
+import ./checksums { with_crc }
+
+// One header is mistaken for another 1,024 times, in a delta and in an acknowledgment. Chance lets
+// about 4 of each pass the weakest check, and breaks each limit less than once in a billion runs.
+fn expect_chance(link: Link, held: [u8], sent: [u8]) {
+  var earlier = Compressor(link, refresh_every: none), sender = copy earlier
+  var receiver = Decompressor(link), header = copy held, deltas = 0, acknowledgments = 0
+  _ = sender.compress(0, sent)
+  for _ in 0..1024 {
+    _ = receiver.decompress(earlier.compress(0, held), edit header)
+    if is_accepted(edit sender, receiver.acknowledge(0)) { acknowledgments += 1 }
+    if is_delivered(receiver, sender.compress(0, sent)) { deltas += 1 }
+  }
+
+  limit = match link.check {
+    :crc8 => 22
+    :crc16 => 4
+    :crc32 => 1
+  }
+
+  expect deltas <= limit and acknowledgments <= limit
+}
+
+fn is_accepted(edit sender: Compressor, reply: [u8]) -> Bool {
+  _ = sender.accept_reply(reply) catch _ { return false }
+  true
+}
+
+fn is_delivered(take receiver: Decompressor, packet: [u8]) -> Bool {
+  var header = List.filled(receiver.link.header_size, u8(0))
+  _ = receiver.decompress(packet, edit header) catch _ { return false }
+  true
+}
+
+// The ways in which two headers can be alike. Each of them blinds some kind of checksum.
+type Likeness =
+  | usual_crc
+  | any_crc
+  | same_sum
+  | same_xor
+  | repeated
+  | swapped
+  | two_flips
+  | inverted
+
+fn Likeness.pair(self, check: Check, edit rng: random.Rng) -> (List<u8>, List<u8>) {
+  size = [1, 2, 4, 8, 16, rng.between(1, 20)][rng.below(6)]
+  (a, b) = (rng.bytes(size), rng.bytes(size))
+  match self {
+    :usual_crc => (with_crc(a, check), with_crc(b, check))
+    :any_crc => {
+      other = crc.Crc.of(u32.wrap(rng.next()) | 0x8000_0000)
+      (
+        concat([a, other.update_raw(0, a).le_bytes()]),
+        concat([b, other.update_raw(0, b).le_bytes()]),
+      )
+    }
+    :same_sum => (a + [0 -% u8.wrap(a.sum(x => Int(x)))], b + [0 -% u8.wrap(b.sum(x => Int(x)))])
+    :same_xor => (a + a.map(x => ~x), b + b.map(x => ~x))
+    :repeated => (a + a + a + a, b + b + b + b)
+    :swapped => (a + b, b + a)
+    :two_flips => {
+      var flipped = a + b
+      bit = rng.below(8 * size)
+      for at in [bit, bit + [1, 8 * size, rng.between(1, 8 * size)][rng.below(3)]] {
+        flipped[at / 8] ^= u8(0x80) >> (at % 8)
+      }
+
+      (a + b, flipped)
+    }
+    :inverted => (List.filled(size, u8(0)), List.filled(size, u8(0xff)))
+  }
+}
+
+test "however alike two headers are, one passes for the other only by chance" (
+  seed: u32,
+  likeness: Likeness,
+  check: Check,
+) {
+  var rng = random.new(seed)
+  (a, b) = likeness.pair(check, edit rng)
+  if a == b { return }
+  (head, tail) = (rng.bytes(rng.below(10)), rng.bytes(rng.below(10)))
+  link = Link([8 * (head.size + a.size + tail.size)], window: 0, check: check)
+  expect_chance(link, head + a + tail, head + b + tail)
+}
