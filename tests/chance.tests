@@ -89,3 +89,31 @@ test "however alike two headers are, one passes for the other only by chance" (
   link = Link([8 * (head.size + a.size + tail.size)], window: 0, check: check)
   expect_chance(link, head + a + tail, head + b + tail)
 }
+
+// Tries random headers until two have the same check in a flow's first packet.
+fn pair_that_passes(link: Link, edit rng: random.Rng) -> (List<u8>, List<u8>) {
+  var seen = Map<List<u8>, List<u8>>()
+  loop {
+    header = rng.bytes(link.header_size)
+    var sender = Compressor(link)
+    check = copy sender.compress(0, header).last_items(link.check.size)
+    if seen.get(check) is some(other) and other != header { return (other, header) }
+    seen[check] = header
+  }
+}
+
+test "a wrong header that has passed once is no likelier to pass again" (seed: u32) {
+  var rng = random.new(seed)
+  link = Link([8 * rng.between(3, 40)], window: 0, check: each(Check.crc8, Check.crc16))
+  (held, sent) = pair_that_passes(link, edit rng)
+  expect_chance(link, held, sent)
+}
+
+// It takes about 80,000 headers to find each pair.
+test "nor is one that has passed the strongest check" {
+  size = each(5, 12, 40)
+  var rng = random.new(size)
+  link = Link([8 * size], window: 0, check: :crc32)
+  (held, sent) = pair_that_passes(link, edit rng)
+  expect_chance(link, held, sent)
+}
