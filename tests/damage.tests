@@ -1,7 +1,7 @@
 import random
-import tersehead { Compressor, Decompressor, Link }
+import tersehead { Check, Compressor, Decompressor, Link }
 import ./plain { Context }
-import ./traffic { Settings, Source, damaged }
+import ./traffic { Settings, Source, beacon, beacon_widths, damaged }
 
 // The weakest check lets some damage through, so this also covers contexts that no sender made.
 test "on a bad link, just what the plain decoder accepts is delivered" (seed: u32) {
@@ -60,5 +60,23 @@ test "no flipped bit or cut gives a wrong header, or keeps the true packet from 
 
     _ = receiver.decompress(packet, edit header)
     expect header == sent
+  }
+}
+
+test "a refresh that has one flipped bit in its header is always refused" {
+  link = Link(beacon_widths, window: 62, check: each(Check.all))
+  var sender = Compressor(link), receiver = Decompressor(link), header = [u8(0); 12]
+  for i in 0..63 {
+    packet = sender.compress(0, beacon(i))
+    expect packet[0] >= 0x80
+
+    // The header follows the packet's kind and its sequence.
+    for bit in 17..17 + 96 {
+      var flipped = copy packet
+      flipped[bit / 8] ^= u8(0x80) >> (bit % 8)
+      expect receiver.decompress(flipped, edit header) fails :failed_check(0)
+    }
+
+    _ = receiver.decompress(packet, edit header)
   }
 }
