@@ -19,10 +19,14 @@ None.
 13. No reply is longer than `link.max_reply_size()`, which is 5 bytes with up to 128 flows and the default check.
 14. A flow that's started afresh compresses as well as an unused one, whatever it carried before. Its packets have the same kinds and sizes, given the same headers, and replies at the same points.
 15. Starting one flow afresh changes no other, and a call that fails changes none.
+16. A wrong header passes a check of n bits only by chance, about once in 2^n tries, whatever the headers hold. So does an acknowledgment of another header.
+17. A wrong header that has passed once is no likelier to pass in a later packet, even if it was acknowledged.
+18. A refresh that has one flipped bit in its header is always refused.
 
 ## Other rules
 - The caller numbers the flows.
 - The check is 8, 16 or 32 bits, and 16 by default.
+- A check depends only on the link, the flow, the 16-bit sequence, the patterns and the header. So the same mistake at the same sequence isn't a new try (rule 17), and gets the same answer.
 - "Shortest" is among forms that leave the same patterns, so a packet may be longer than its header.
 - A flow's first `window + 1` packets are a run of refreshes, and so are those after `start_afresh(flow)`. So a sender can restart, or start a flow afresh, at any time.
 - A flow's sequence carries on when it's started afresh, so that a late acknowledgment of the old traffic can't pass for one of the new (rule 10). So its bytes may differ from an unused flow's.

@@ -51,7 +51,7 @@ A single refresh follows `refresh_every - 1` deltas in a row. Losses can keep ti
 
 **Size your frames by `link.max_compressed_size()`,** plus the payload. A packet can be longer than its header, since it may carry a pattern for each field. With one flow and the default check, forty bytes can take 106 as 32-bit fields, 160 as 8-bit fields and 565 as single bits.
 
-The check is a CRC of the header, and doesn't cover the payload or stop a forger. A header that's wrong, through damage or a long outage, passes it about once in 2^8, 2^16 or 2^32 tries, for `:crc8`, `:crc16` or `:crc32`. If one does, later ones can be wrong too, until the next refresh.
+The check covers the header, and doesn't cover the payload or stop a forger. A header that's wrong, through damage or a long outage, passes it about once in 2^8, 2^16 or 2^32 tries, for `:crc8`, `:crc16` or `:crc32`, whatever your headers hold. If one does, each later packet is as likely to be refused as ever, until a refresh repairs the flow. A refresh that has one flipped bit in its header is always refused. Despite the names, a header's check isn't a CRC, but parities of bits that are picked anew for each packet. parity.stet describes it.
 
 ## Replies
 If the link has a way back, the receiver can settle the sender's doubts. There's nothing to set. You decide when to reply, carry the bytes back whole, and keep them apart from packets. replies.stet describes them.
@@ -129,7 +129,7 @@ These are proved too:
 
 - **Each packet is the shortest that's safe,** for the patterns that the flow has learned, unless a refresh is due. Safe means that it can be restored from each of the flow's last `window + 1` packets, leaving out those older than the newest one acknowledged. That the patterns are good ones is only tested.
 - **`compress` never returns more than `link.max_compressed_size()` bytes,** and no reply is longer than `link.max_reply_size()`.
-- **A header is only delivered if it matches the check in its packet,** which is the chosen CRC of the header. That the check also covers the link's settings, the flow, the sequence and the patterns is only tested. A match doesn't make the header right. A wrong one can match by chance, and if your headers end in that same CRC of their other bytes, an out-of-date one can match every time (see REVIEWS.md).
+- **A header is only delivered if it matches the check in its packet,** which is the parities that parity.stet defines. That the check also covers the link's settings, the flow, the sequence and the patterns is only tested. A match doesn't make the header right, since a wrong one can match by chance. How seldom it does is only tested.
 - **A reply is accepted if it has the right form and check, and not otherwise.** An acknowledgment needs the sequence and check of one of its flow's last `window + 1` packets. So the receiver's acknowledgments of those packets are all accepted, and so are its requests.
 - **A reply touches only its own flow.** A request has the same effect as `refresh(flow)`. An acknowledgment only stops the sender allowing for older packets, and ends the runs that its packet is in. It changes nothing if it's no newer than one already accepted, or is from before the flow was started afresh. A refused reply changes nothing, and making a reply changes no context.
 - **`start_afresh` makes a flow forget** its patterns, what it was learning and what was acknowledged, and its refreshes are counted as an unused flow's are. That its packets then have an unused flow's kinds and sizes is only tested. It changes no other flow, and nothing at all if the flow is unused or was just started afresh. It only fails if the link has no such flow, and then changes nothing.
@@ -143,12 +143,13 @@ The exceptions are two arguments that are checked at run time. Calling `decompre
 The first four rules are claims in proved.stet, on functions that make a caller's calls for any list of events. Those about `compress` are there too, on `compressed_size`, as are a reply's round trips. The rest are at the top of `Decompressor.decompress` and the other calls. format.stet defines a packet's bits and what makes one safe, and the lemmas are in proofs/. The proofs rely on the claims of Stet's own bit reader and CRC.
 
 ## What's only tested
-- That format.stet and the check's seed are as wire.stet describes in words, and that the sequence, the flow's number and a field's index take no more bits than they need. Packets are compared, byte for byte, with those of a plain encoder that shares no code with the package, at windows of up to 20 and with up to 300 flows.
+- That format.stet, the check's seed and the bits that it picks are as wire.stet and parity.stet describe in words, and that the sequence, the flow's number and a field's index take no more bits than they need. Packets are compared, byte for byte, with those of a plain encoder that shares no code with the package, at windows of up to 20 and with up to 300 flows.
 - That replies are as replies.stet describes in words. They're compared with a plain version's, byte for byte, as are the packets that follow them, at windows of up to 8.
 - That the check catches a reply that's damaged, from a different link, or about another header or other patterns.
 - That a flow that's started afresh sends the kinds and sizes that an unused one would. The two are compared on generated traffic and replies, at windows of up to 31, and on examples at 62.
 - That some traffic reaches `link.max_compressed_size()`, so that no smaller frame would do.
-- That the three CRCs give their published check values.
+- That a wrong header, or an acknowledgment of one, passes only by chance. The pairs that are tried include headers that end in their own CRC or sum, and ones that have passed once already.
+- That the three CRCs, which check requests and go into the seed, give their published check values.
 - That the seed is well mixed, so that a wrong sequence, flow or pattern passes the check no more often than by chance, whatever the header's layout.
 - Which packets are refused: damaged ones, just as by a plain decoder, repeats, those that follow too many losses, and those from an end whose link differs.
 - That the learning finds good patterns, and finds a stride that a field seldom leaves, whatever its flow carried before.

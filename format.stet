@@ -8,6 +8,7 @@ import ./history { value_of }
 import ./link { Field, Link, bits_before }
 import ./lsb { BitCount }
 import ./packing { flag_bits }
+import ./parity
 import ./patterns { Pattern }
 import ./wire
 
@@ -196,5 +197,5 @@ pub spec fn ending_bits(link: Link, size: Int, sequence: u16, check: u32) -> Lis
 
 pub spec fn Snapshot.check(self, link: Link) -> u32 {
   digest = patterns.digest_of(link, @flow, @patterns, @patterns.size)
-  link.check.crc(wire.seed_of(link, digest, @sequence), @header)
+  parity.defined(link.check, wire.seed_of(digest, @sequence), @header)
 }

@@ -7,7 +7,8 @@ import ./lsb { BitCount, Width }
 import ./replies
 import ./wire
 
-// The CRC in each packet. A wrong header passes one of n bits about once in 2^n tries.
+// The size of the check in each packet. A wrong header passes one of n bits about once in 2^n
+// tries. parity.stet describes a header's check, and only a request's is the CRC of that name.
 pub table Check | size: Size {
   crc8          | 1
   crc16         | 2
@@ -17,6 +18,8 @@ pub table Check | size: Size {
 const crc8 = crc.Crc.of(0xe0)          // ROHC's polynomial
 const crc16 = crc.Crc.of(0x8408)       // HDLC's
 const crc32 = crc.Crc.of(0x82f6_3b78)  // iSCSI's
+
+internal fn Check.bits(self) -> Int { 8 * @size }
 
 internal fn Check.update(self, register: u32, bytes: [u8]) -> u32 {
   claim never panics

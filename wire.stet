@@ -27,9 +27,9 @@
 // as another count.
 //
 // The check covers the context that the receiver is left with, and not the packet, so it catches a
-// wrong reference as well as damage. It's a CRC of the header, which starts from a seed. The seed
-// is the low bits of SplitMix64's mix of a digest followed by the sequence. The digest is a CRC of
-// the link's settings, the flow number and the patterns.
+// wrong reference as well as damage. parity.stet works it out from the header and a seed. The seed
+// is SplitMix64's mix of a digest followed by the sequence. The digest is a CRC of the link's
+// settings, the flow number and the patterns.
 
 import splitmix
 import cursor/bits
@@ -38,6 +38,7 @@ import ./format { Message, has_number }
 import ./link { Field, Link }
 import ./lsb { BitCount }
 import ./packing { Writer, has_read, source }
+import ./parity
 import ./patterns { Pattern, Patterns }
 
 // The number is the flow that the packet names, which damage may have changed.
@@ -219,18 +220,14 @@ pub fn read_pattern(edit reader: bits.Reader, field: Field) -> Pattern {
 }
 
 pub fn check_of(link: Link, patterns: Patterns, sequence: u16, header: [u8]) -> u32 {
-  claim result == link.check.crc(seed_of(link, patterns.digest, sequence), header)
+  claim result == parity.defined(link.check, seed_of(patterns.digest, sequence), header)
 
-  link.check.update(seed_of(link, patterns.digest, sequence), header)
+  parity.check_of(link.check, seed_of(patterns.digest, sequence), header)
 }
 
-// A wrong sequence, flow or stride makes the header wrong in a way that goes with it. A CRC is
-// linear, so if one covered them all, the two errors would keep canceling in some layouts.
-pub fn seed_of(link: Link, digest: u32, sequence: u16) -> u32 {
-  claim link.check.fits(result)
-
-  u32(splitmix.mix((u64(digest) << 16) | sequence) & lsb.mask(8 * link.check.size))
-}
+// Each packet has a new seed, so a wrong header that passes one's check has no better chance at the
+// next one's.
+pub fn seed_of(digest: u32, sequence: u16) -> u64 { splitmix.mix((u64(digest) << 16) | sequence) }
 
 pub fn put_ending(edit writer: Writer, link: Link, sequence: u16, check: u32) {
   spec ending = format.ending_bits(link, old writer.position, sequence, check)

@@ -22,10 +22,8 @@ test "max_size is just enough for a delta that patches everything at full length
 // The ways in which a receiver can be wrong about a packet, apart from its header.
 data Mistake { sequence: u16, flow: u8, stride: u64, usual_bits: BitCount }
 
-// A given error in the header always changes its CRC by the same bits. So if a mistake often
-// changed the check by the same bits, there would be a wrong header that often passed along with
-// it.
-test "no error in a header hides another mistake more often than by chance" (mistake: Mistake) {
+// If a mistake often changed the check by the same bits, damage to those bits would often hide it.
+test "no mistake changes the check by the same bits more often than by chance" (mistake: Mistake) {
   // Of 1,024 tries, chance gives 4 for the weakest check, and next to none for the others.
   (check, limit) = each((Check.crc8, 32), (Check.crc16, 8), (Check.crc32, 3))
   link = Link([64], window: 0, flows: 256, check: check)
@@ -34,7 +32,7 @@ test "no error in a header hides another mistake more often than by chance" (mis
   wrong.of_field[0] = Pattern { stride: mistake.stride, usual_bits: mistake.usual_bits }
   wrong.summarize(link, mistake.flow)
 
-  // Digests are as short as the check, so two can be equal. That leaves the header's own CRC.
+  // Digests are as short as the check, so two can be equal. That leaves only the header to tell by.
   if mistake.sequence == 0 and wrong.digest == right.digest { return }
 
   var changes = Map<u32, Int>()

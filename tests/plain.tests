@@ -54,10 +54,23 @@ fn ending(settings: Settings, context: Context, size: Int) -> Bits {
 }
 
 fn check_of(settings: Settings, context: Context) -> Bits {
-  (check_bits, polynomial) = crc_kind(settings)
-  digest = digest_of(settings, context)
-  seed = Int(modulo(splitmix.mix(u64(65_536 * digest + context.sequence)), check_bits))
-  bits_of(crc_of(seed, polynomial, header_of(settings, context)), check_bits)
+  (check_bits, _) = crc_kind(settings)
+  var state = splitmix.mix(u64(65_536 * digest_of(settings, context) + context.sequence))
+  var check = u64(modulo(state, check_bits)), masks = List<u64>()
+  for at, is_set in header_of(settings, context).flat_map(byte => bits_of(byte, 8)) {
+    if at % 64 == 0 {
+      masks = List.filled_by(check_bits, _ => splitmix.next(edit state))
+    }
+
+    if not is_set { continue }
+
+    // The bits of the check that this bit of the header flips.
+    var flips = u64(0)
+    for bit, mask in masks { flips |= ((mask >> (63 - at % 64)) & 1) << bit }
+    check ^= if flips == 0 { 1 } else { flips }
+  }
+
+  bits_of(check, check_bits)
 }
 
 fn digest_of(settings: Settings, context: Context) -> Int {
