@@ -130,6 +130,7 @@ These are proved too:
 - **Each packet is the shortest that's safe,** for the patterns that the flow has learned, unless a refresh is due. Safe means that it can be restored from each of the flow's last `window + 1` packets, leaving out those older than the newest one acknowledged. That the patterns are good ones is only tested.
 - **`compress` never returns more than `link.max_compressed_size()` bytes,** and no reply is longer than `link.max_reply_size()`.
 - **A header is only delivered if it matches the check in its packet,** which is the parities that parity.stet defines. That the check also covers the link's settings, the flow, the sequence and the patterns is only tested. A match doesn't make the header right, since a wrong one can match by chance. How seldom it does is only tested.
+- **One flipped bit in a header always changes its check,** if the rest of the packet is the same. That the receiver then refuses the refresh is only tested.
 - **A reply is accepted if it has the right form and check, and not otherwise.** An acknowledgment needs the sequence and check of one of its flow's last `window + 1` packets. So the receiver's acknowledgments of those packets are all accepted, and so are its requests.
 - **A reply touches only its own flow.** A request has the same effect as `refresh(flow)`. An acknowledgment only stops the sender allowing for older packets, and ends the runs that its packet is in. It changes nothing if it's no newer than one already accepted, or is from before the flow was started afresh. A refused reply changes nothing, and making a reply changes no context.
 - **`start_afresh` makes a flow forget** its patterns, what it was learning and what was acknowledged, and its refreshes are counted as an unused flow's are. That its packets then have an unused flow's kinds and sizes is only tested. It changes no other flow, and nothing at all if the flow is unused or was just started afresh. It only fails if the link has no such flow, and then changes nothing.
@@ -140,7 +141,7 @@ These are proved too:
 
 The exceptions are two arguments that are checked at run time. Calling `decompress` panics if `header` isn't of the link's size, and calling `Compressor` panics if `refresh_every` is below 1.
 
-The first four rules are claims in proved.stet, on functions that make a caller's calls for any list of events. Those about `compress` are there too, on `compressed_size`, as are a reply's round trips. The rest are at the top of `Decompressor.decompress` and the other calls. format.stet defines a packet's bits and what makes one safe, and the lemmas are in proofs/. The proofs rely on the claims of Stet's own bit reader and CRC.
+The first four rules are claims in proved.stet, on functions that make a caller's calls for any list of events. Those about `compress` are there too, on `compressed_size`, as are a reply's round trips. The one about a flipped bit is `shows_one_flip`, in proofs/parity.stet. The rest are at the top of `Decompressor.decompress` and the other calls. format.stet defines a packet's bits and what makes one safe, and the lemmas are in proofs/. The proofs rely on the claims of Stet's own bit reader and CRC.
 
 ## What's only tested
 - That format.stet, the check's seed and the bits that it picks are as wire.stet and parity.stet describe in words, and that the sequence, the flow's number and a field's index take no more bits than they need. Packets are compared, byte for byte, with those of a plain encoder that shares no code with the package, at windows of up to 20 and with up to 300 flows.

@@ -11,6 +11,7 @@
 part proofs/parity
 
 import splitmix
+import ./bitstring { is_set }
 import ./link { Check }
 import ./lsb
 import ./packing { word_of }
