@@ -117,3 +117,21 @@ test "nor is one that has passed the strongest check" {
   (held, sent) = pair_that_passes(link, edit rng)
   expect_chance(link, held, sent)
 }
+
+// There are more flows than the weakest check has values. Chance passes each number once in 256.
+test "a refresh whose flow number is damaged doesn't keep passing as another flow's" {
+  link = Link([64], window: 0, flows: 512, check: :crc8)
+  var sender = Compressor(link, refresh_every: 1), receiver = Decompressor(link)
+  var header = [u8(0); 8], passes = Map<Int, Int>()
+  for _ in 0..64 {
+    intact = copy sender.compress(0, "a header")
+    for flow in 1..512 {
+      var packet = copy intact
+      packet.store_be16(0, packet.load_be16(0) | (u16(flow) << 6))
+      restored = receiver.decompress(packet, edit header) catch _ { continue }
+      passes.increment(restored.flow)
+    }
+  }
+
+  for _, count in passes { expect count <= 8 }
+}
