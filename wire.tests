@@ -1,3 +1,4 @@
+import random
 import ./link { Check }
 
 // The longest that a field can be: a patch that has the longest pattern, and then every bit.
@@ -32,8 +33,7 @@ test "no mistake changes the check by the same bits more often than by chance" (
   wrong.of_field[0] = Pattern { stride: mistake.stride, usual_bits: mistake.usual_bits }
   wrong.summarize(link, mistake.flow)
 
-  // Digests are as short as the check, so two can be equal. That leaves only the header to tell by.
-  if mistake.sequence == 0 and wrong.digest == right.digest { return }
+  if mistake == Mistake { sequence: 0, flow: 0, stride: 0, usual_bits: 0 } { return }
 
   var changes = Map<u32, Int>()
   for sequence in u16(0)..1024 {
@@ -42,4 +42,31 @@ test "no mistake changes the check by the same bits more often than by chance" (
   }
 
   for _, count in changes { expect count <= limit }
+}
+
+type Difference = window | flows | flow | stride
+
+// Returns the checks of 16 packets, for the nth of many contexts that differ in one way.
+fn checks_with(difference: Difference, n: Int, check: Check) -> List<u32> {
+  link = Link(
+    [64],
+    if difference is :window { n } else { 0 },
+    if difference is :flows { n } else { 1 << 32 },
+    check,
+  )
+  flow = if difference is :flow { n } else { 0 }
+  var patterns = Patterns(link, flow)
+  if difference is :stride { patterns.of_field[0] = Pattern { stride: u64(n) } }
+  patterns.summarize(link, flow)
+  List.filled_by(16, sequence => check_of(link, patterns, u16(sequence), "a header"))
+}
+
+// Among 1,000 of them, several share the check of any one packet.
+test "no two links, flows or patterns share the check of packet after packet" {
+  (difference, check) = (each(Difference.all), each(Check.crc8, Check.crc16))
+  var rng = random.new(1)
+  numbers = Set.of(
+    List.filled_by(1000, _ => rng.between(1, if difference is :window { 65_534 } else { 1 << 31 }))
+  )
+  expect Set.of(numbers.map(n => checks_with(difference, n, check))).size == numbers.size
 }
