@@ -128,12 +128,12 @@ pub type Link {
   pub readonly window: Int where 0 <= it <= max_window,
   pub readonly flows: Int where 1 <= it <= max_flows,
   pub readonly check: Check,
-  // The CRC of all of the above. Every check starts from it, so ends that disagree fail them.
+  // The CRC-32C of all of the above. Every check starts from it, so ends that disagree fail them.
   internal readonly fingerprint: u32,
 }
   claim 1 <= @fields.size <= 8 * @header_size <= max_header_bits
   claim every field in @fields { field.at + field.width <= 8 * @header_size }
-  claim @field_of_bit.size == 8 * @header_size and @check.fits(@fingerprint)
+  claim @field_of_bit.size == 8 * @header_size
   claim is_covered(@fields, @field_of_bit)
   claim @fingerprint == settings_crc(@fields, @window, @flows, @check)
 
@@ -198,7 +198,7 @@ spec fn settings_crc(fields: [Field], window: Int, flows: Int, check: Check) -> 
 
   widths = fields.map(field => u8(field.width))
   settings = widths + big_endian_bytes(window, 2) + big_endian_bytes(flows - 1, 4)
-  check.crc(u32(lsb.mask(8 * check.size)), settings)
+  Check.crc32.crc(0xffff_ffff, settings + [u8(check.size)])
 }
 
 fn fingerprint_of(fields: [Field], window: Int, flows: Int, check: Check) -> u32 {
@@ -206,13 +206,13 @@ fn fingerprint_of(fields: [Field], window: Int, flows: Int, check: Check) -> u32
   proved require 0 <= window <= max_window, 1 <= flows <= max_flows
 
   claim never panics
-  claim check.fits(result)
   claim result == settings_crc(fields, window, flows, check)
 
   var settings = fields.map(field => u8(field.width))
   settings.put_be16(u16(window))
   settings.put_be32(u32(flows - 1))
-  check.update(u32(lsb.mask(8 * check.size)), settings)
+  settings.push(u8(check.size))
+  Check.crc32.update(0xffff_ffff, settings)
 }
 
 fn field_of_each_bit(fields: [Field]) -> List<u32> {

@@ -1,6 +1,6 @@
 // What both ends know about how each field of a flow behaves.
 
-import ./link { Field, Link }
+import ./link { Check, Field, Link }
 import ./lsb { BitCount }
 
 // The field goes up by `stride` with each packet, and wraps at its width. So a stride can also
@@ -24,7 +24,8 @@ pub fn Pattern.guess(self, reference: u64, distance: u64) -> u64 {
 // for each packet.
 pub type Patterns {
   pub of_field: List<Pattern>,
-  // The CRC of the link's settings, the flow's number and the patterns.
+  // The CRC-32C of the link's settings, the flow's number and the patterns. Equal digests give
+  // equal seeds in every packet, so it has 32 bits even if the check has fewer.
   pub readonly digest: u32 = 0,
   moving_fields: List<Size>,
   moving_count: Size = 0,
@@ -47,16 +48,15 @@ pub spec fn digest_of(link: Link, flow: Int, patterns: [Pattern], count: Int) ->
   opaque
 
   decreases count
-  claim link.check.fits(result)
 
   if not (0 < count <= patterns.size) {
-    return link.check.crc(link.fingerprint, big_endian_bytes(max(flow, 0), 4))
+    return Check.crc32.crc(link.fingerprint, big_endian_bytes(max(flow, 0), 4))
   }
 
   index = count - 1
   before = digest_of(link, flow, patterns, index)
   if patterns[index].is_constant() { return before }
-  link.check.crc(before, digested_bytes(index, patterns[index]))
+  Check.crc32.crc(before, digested_bytes(index, patterns[index]))
 }
 
 spec fn digested_bytes(index: Int, pattern: Pattern) -> List<u8> {
@@ -109,7 +109,7 @@ pub fn Patterns.summarize(edit self, link: Link, flow: Int) {
   claim @is_summarized(link, flow)
 
   prove if 0 <= flow < 1 << 32 { u32(flow).be_bytes() == big_endian_bytes(flow, 4) }
-  @digest = link.check.update(link.fingerprint, u32(flow).be_bytes())
+  @digest = Check.crc32.update(link.fingerprint, u32(flow).be_bytes())
   @moving_count = 0
   for index, pattern in @of_field {
     invariant @moving_count <= index
@@ -127,7 +127,7 @@ pub fn Patterns.summarize(edit self, link: Link, flow: Int) {
     bytes.store_be64(0, (u64(index) << 8) | u64(pattern.usual_bits))
     bytes.store_be64(8, pattern.stride)
     prove (u64(index) << 8) | u64(pattern.usual_bits) == 256 * index + pattern.usual_bits
-    @digest = link.check.update(@digest, bytes)
+    @digest = Check.crc32.update(@digest, bytes)
   }
 }
 

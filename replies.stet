@@ -6,8 +6,8 @@
 //   check                   1, 2 or 4 bytes
 //
 // An acknowledgment repeats the check of the packet that it names, which covers the link's
-// settings, the flow number, the sequence, the patterns and the header. A request's check is a CRC
-// of the link's settings and the flow number.
+// settings, the flow number, the sequence, the patterns and the header. A request's check is the
+// chosen CRC of the flow number, which starts from the low bits of the settings' CRC-32C.
 
 import cursor
 import cursor/bits
@@ -41,7 +41,8 @@ pub spec fn reply_in(link: Link, bytes: [u8]) -> Reply? {
 pub fn Reply.request(link: Link, flow: Int) -> Reply {
   require 0 <= flow < link.flows
 
-  Reply { flow, sequence: none, check: link.check.update(link.fingerprint, u32(flow).be_bytes()) }
+  start = u32(link.fingerprint & lsb.mask(link.check.bits()))
+  Reply { flow, sequence: none, check: link.check.update(start, u32(flow).be_bytes()) }
 }
 
 // Returns the size in bytes of an acknowledgment, which is the longer kind.

@@ -28,7 +28,7 @@
 //
 // The check covers the context that the receiver is left with, and not the packet, so it catches a
 // wrong reference as well as damage. parity.stet works it out from the header and a seed. The seed
-// is SplitMix64's mix of a digest followed by the sequence. The digest is a CRC of the link's
+// is SplitMix64's mix of a digest followed by the sequence. The digest is the CRC-32C of the link's
 // settings, the flow number and the patterns.
 
 import splitmix

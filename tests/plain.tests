@@ -74,16 +74,20 @@ fn check_of(settings: Settings, context: Context) -> Bits {
 }
 
 fn digest_of(settings: Settings, context: Context) -> Int {
-  var covered = settings.widths.map(width => u8(width))
-  covered += bytes_of(bits_of(settings.window, 16) + bits_of(settings.flows - 1, 32))
-  covered += bytes_of(bits_of(context.flow, 32))
+  var covered = bytes_of(bits_of(context.flow, 32))
   for i, field in context.fields {
     if field.is_constant() { continue }
     covered += bytes_of(bits_of(i, 56) + bits_of(field.usual_bits, 8) + bits_of(field.stride, 64))
   }
 
-  (check_bits, polynomial) = crc_kind(settings)
-  crc_of((1 << check_bits) - 1, polynomial, covered)
+  crc_of(fingerprint_of(settings), 0x82f6_3b78, covered)
+}
+
+fn fingerprint_of(settings: Settings) -> Int {
+  var covered = settings.widths.map(width => u8(width))
+  covered += bytes_of(bits_of(settings.window, 16) + bits_of(settings.flows - 1, 32))
+  covered.push(u8(crc_kind(settings).0 / 8))
+  crc_of(0xffff_ffff, 0x82f6_3b78, covered)
 }
 
 // The check's size in bits, and its polynomial.
@@ -189,8 +193,10 @@ pub fn acknowledgment(settings: Settings, named: Context) -> List<u8> {
 }
 
 pub fn request(settings: Settings, flow: Int) -> List<u8> {
-  check = digest_of(settings, Context { flow, sequence: 0, fields: [] })
-  bytes_of(reply_opening(settings, 0, flow) + bits_of(check, crc_kind(settings).0))
+  (check_bits, polynomial) = crc_kind(settings)
+  start = Int(modulo(fingerprint_of(settings), check_bits))
+  check = crc_of(start, polynomial, bytes_of(bits_of(flow, 32)))
+  bytes_of(reply_opening(settings, 0, flow) + bits_of(check, check_bits))
 }
 
 fn reply_opening(settings: Settings, kind: Int, flow: Int) -> Bits {
