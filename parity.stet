@@ -79,12 +79,15 @@ inline fn add_word(edit sums: [u64; 32], check: Check, seed: u64, index: Size, w
   word & ~union
 }
 
+// How far SplitMix64's state moves in 1 to 32 draws.
+const steps = List.filled_by(32, i => splitmix.increment *% u64(i + 1))
+
 // Returns the mask that a word draws for a bit of the check. SplitMix64 can skip to any of its
 // numbers, so a word's are worked out side by side.
 inline fn drawn(check: Check, seed: u64, index: Size, bit: Int) -> u64 {
   require 0 <= bit < check.bits()
 
-  splitmix.mix(seed +% splitmix.increment *% u64.wrap(check.bits() * index + bit + 1))
+  splitmix.mix(seed +% splitmix.increment *% u64.wrap(check.bits() * index) +% steps[bit])
 }
 
 inline fn parity(word: u64) -> u64 { u64(word.count_ones() & 1) }
