@@ -51,7 +51,7 @@ A single refresh follows `refresh_every - 1` deltas in a row. Losses can keep ti
 
 **Size your frames by `link.max_compressed_size()`,** plus the payload. A packet can be longer than its header, since it may carry a pattern for each field. With one flow and the default check, forty bytes can take 106 as 32-bit fields, 160 as 8-bit fields and 565 as single bits.
 
-The check covers the header, and doesn't cover the payload or stop a forger. A header that's wrong, through damage or a long outage, passes it about once in 2^8, 2^16 or 2^32 tries, for `:crc8`, `:crc16` or `:crc32`, whatever your headers hold. If one does, each later packet is as likely to be refused as ever, until a refresh repairs the flow. A refresh that has one flipped bit in its header is always refused. Despite the names, a header's check isn't a CRC, but parities of bits that are picked anew for each packet. parity.stet describes it.
+The check covers the header, and doesn't cover the payload or stop a forger. A header that's wrong, through damage or a long outage, passes it about once in 2^8, 2^16 or 2^32 tries, for `:crc8`, `:crc16` or `:crc32`, whatever your headers hold. If one does, each later packet is as likely to be refused as ever, until a refresh repairs the flow. A refresh that has one flipped bit in its header is always refused. Despite the names, a header's check isn't a CRC, but parities of bits that are picked anew for each packet. parity.stet describes it, and [Limits](#limits) says which check to choose.
 
 ## Replies
 If the link has a way back, the receiver can settle the sender's doubts. There's nothing to set. You decide when to reply, carry the bytes back whole, and keep them apart from packets. replies.stet describes them.
@@ -98,6 +98,17 @@ You can give a flow's number to other traffic at any time, but the new traffic t
 |-|-:|-:|
 | Random bytes | 21.6 | 6.3 |
 | Another voice call | 4.7 | 6.3 |
+
+## Limits
+**Each delta after a long outage is another try at the check,** until a refresh arrives. So an outage is much likelier to deliver a wrong header than one try is, and more so at a wide window, where fewer deltas can be refused by their sequence. Of 100,000 outages that were longer than the window, this many delivered one or more, with the first example's header and the default interval. To repeat them, run `stet build bench/outages.stet -o tmp/outages && tmp/outages`.
+
+| Window | Replies | `:crc8` | `:crc16` | `:crc32` |
+|-:|-|-:|-:|-:|
+| 4 | None | 1,881 | 3 | 0 |
+| 62 | None | 20,644 | 91 | 0 |
+| 62 | A request at the first refusal, which arrives four packets later | 1,462 | 6 | 0 |
+
+**Choose `:crc32` for a wide window, or if a payload must never go to the wrong address.** `:crc16` suits a narrow window, or a receiver that requests refreshes, if a few wrong headers in 100,000 outages are bearable. Only choose `:crc8` if something else would catch a wrong header. A shorter `refresh_every` also leaves fewer tries. With `none` and no requests, they never stop.
 
 ## Size and speed
 These are for the demo's 40-byte header, over a million packets on one core. They include refreshes and the two-byte check, but not the replies, whose row isn't timed. To repeat them, run `stet build bench/main.stet -o tmp/bench && tmp/bench`.
