@@ -13,7 +13,7 @@ None.
 7. Contexts never grow. All memory is set aside when the two ends are made, and none to make or take a reply, or to start a flow afresh.
 8. Unless `refresh_every` is `none`, every outage ends. Whatever happened before, once a flow's packets arrive intact and in order, with no more lost in a row than the window allows, one of the next `(window + 1) × refresh_every + window` sent is restored, and so is each that arrives after it.
 9. `compress` never returns more than `link.max_compressed_size()` bytes.
-10. Replies never cost a header. Rules 1, 5 and 8 hold however the receiver's intact replies about this sender's packets are lost, repeated, reordered or delayed. The limit is that an acknowledgment of a packet from before the sender restarted, or from 65,536 or more packets ago, passes for a new one if its sequence, header and patterns are the same.
+10. An intact reply never costs a header, unless it acknowledges a header that was wrong, a packet from before either end restarted, or one from 65,536 or more packets ago. Rules 1, 5 and 8 hold however the others are lost, repeated, reordered or delayed. Rules 5 and 8 also hold with an acknowledgment from before the receiver restarted.
 11. A reply touches only its own flow, and a refused one touches none. Making one changes no context, and no bytes crash the sender.
 12. As surely as the check allows, a reply is refused if it's damaged, too short, too long or from a different link. So is an acknowledgment, unless it names one of the flow's last `window + 1` packets, with the header and patterns that this sender gave it.
 13. No reply is longer than `link.max_reply_size()`, which is 5 bytes with up to 128 flows and the default check.

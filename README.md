@@ -87,7 +87,7 @@ It prints sizes of 17, 6, 6, 7 and 3 bytes, and after the outage 20, 3 and 3.
 - **Acknowledge every few packets that a flow restores,** and soon after it starts or recovers. The sender then stops allowing for older packets, and ends any run of refreshes that the named packet is part of. A run that began later goes on. An acknowledgment is refused unless it names one of the flow's last `window + 1` packets, so the window has to be longer than the round trip.
 - **Request when a flow's packets are being refused,** or when the receiver restarts. Each request begins a new run, so wait a round trip before you ask again.
 
-Replies may be lost, repeated, reordered or delayed, with one limit. **An acknowledgment of a packet from before the sender restarted, or from 65,536 or more packets ago, can't be told from a new one if its sequence, header and patterns are the same.** Any other wrong reply passes its check about as often as a wrong header does. If a wrong acknowledgment is accepted, losses within the window can stall its flow until the next refresh.
+Replies may be lost, repeated, reordered or delayed, within the [limits](#limits) below. Above all, **an acknowledgment from before either end restarted, or from 65,536 or more packets ago, can cost headers.** Any other wrong reply passes its check about as often as a wrong header does. If a wrong acknowledgment is accepted, losses within the window can stall its flow until the next refresh.
 
 ## Reusing a flow's number
 You can give a flow's number to other traffic at any time, but the new traffic then pays for the habits of the old. After `sender.start_afresh(flow)`, the flow's packets have the kinds and sizes that an unused flow's would, given the same headers, and replies at the same points. So it begins with a run of refreshes. You can call it at any time, even during a run or an outage, and the receiver needn't be told. A late acknowledgment of the old traffic changes nothing.
@@ -110,6 +110,14 @@ You can give a flow's number to other traffic at any time, but the new traffic t
 
 **Choose `:crc32` for a wide window, or if a payload must never go to the wrong address.** `:crc16` suits a narrow window, or a receiver that requests refreshes, if a few wrong headers in 100,000 outages are bearable. Only choose `:crc8` if something else would catch a wrong header. A shorter `refresh_every` also leaves fewer tries. With `none` and no requests, they never stop.
 
+**A late or repeated refresh is delivered,** since it could be from a sender that restarted. Its flow's packets can then be refused until the next refresh. At the widest windows a repeated delta can be delivered too, since one that's at least `65,535 - window` packets late can pass for a new one. If your link can repeat or reorder packets, number its frames, and drop the old ones before you call `decompress`. Otherwise request a refresh when packets are refused, and keep the window below 65,535 less the most that a packet can be late.
+
+**An acknowledgment from before either end restarted, or from 65,536 or more packets ago, can cost headers.** The sender takes it for a new one if its sequence, header and patterns are those of a recent packet. It then counts on a context that the receiver may not have, and the flow's packets can be refused until the next refresh. So when either end restarts, drop the replies that are still on their way, and drop any that's that old. Have the receiver request a refresh when it restarts, and again whenever packets are being refused.
+
+**The payload isn't checked.** One that's damaged or cut short is delivered as it came. Put a checksum of your own over each whole packet, and drop those that fail it, which also keeps most damage away from the header's check.
+
+**Each repeat of a request begins a new run** of `window + 1` refreshes, so one that keeps being repeated can make every packet a refresh. Wait a round trip before you ask again, drop repeats on the way back, and acknowledge the first refresh that arrives, which ends its run.
+
 ## Size and speed
 These are for the demo's 40-byte header, over a million packets on one core. They include refreshes and the two-byte check, but not the replies, whose row isn't timed. To repeat them, run `stet build bench/main.stet -o tmp/bench && tmp/bench`.
 
@@ -128,7 +136,7 @@ These hold for every link, and for all headers, payloads and losses. Both ends h
 - **Every header comes back.** A packet that arrives intact and in order is restored bit for bit, with its flow and payload, if no more of its flow's packets were lost in a row than the window allows. That includes a flow's first packets, and those after the sender restarts or starts the flow afresh. It holds whatever other flows send or lose. A refused packet does no more harm than a lost one.
 - **A refresh repairs its flow,** however long the outage was. After `refresh(flow)` or `start_afresh(flow)`, one gets through any run of losses that the window allows. Unless `refresh_every` is `none`, at least one in every `refresh_every` packets of a flow is a refresh. So is each packet of the periodic runs described above, until one in its run is acknowledged.
 - **Every outage ends,** unless `refresh_every` is `none`. Whatever state the two ends are in, once a flow's packets arrive intact and in order, with no more lost in a row than the window allows, one of the next `(window + 1) × refresh_every + window` sent is restored, and so is each that arrives after it.
-- **Those three hold with replies too,** however the receiver's replies are lost, repeated, reordered or delayed, and whatever replies are refused.
+- **Those three hold with replies too,** however the receiver's replies are lost, repeated, reordered or delayed, and whatever replies are refused. That leaves out an acknowledgment that's wrong or from before a restart, as below.
 
 Three things can put a flow out of step. Its headers are then only promised from the next refresh that arrives, and the wait for that starts again.
 
@@ -164,6 +172,7 @@ The first four rules are claims in proved.stet, on functions that make a caller'
 - That the three CRCs, which check requests and go into the seed, give their published check values.
 - That the seed is well mixed, so that a wrong sequence, flow or pattern passes the check no more often than by chance, whatever the header's layout.
 - Which packets are refused: damaged ones, just as by a plain decoder, repeats, those that follow too many losses, and those from an end whose link differs.
+- That the packets and replies which [Limits](#limits) names are delivered or accepted, and that a request then repairs the flow.
 - That the learning finds good patterns, and finds a stride that a field seldom leaves, whatever its flow carried before.
 
-test/largest.stet runs the widest window, 70,000 flows and a header of 70,000 fields, with replies and without, and starts their flows afresh.
+test/largest.stet runs the widest window, 70,000 flows and a header of 70,000 fields, with replies and without, and starts their flows afresh. test/damaged_refresh.stet tries every way of damaging three bytes of an address, and follows each that passes.

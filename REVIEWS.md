@@ -1,4 +1,5 @@
 # Reviews
+The bug and question 5 below have since been fixed. The other questions were settled as limits, which README.md gives.
 
 ## 2027-01-07, of bd46831
 One bug was found. Everything below was seen from a program that imports the package, in an optimized build.

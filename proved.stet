@@ -20,7 +20,8 @@ pub type Event =
 
 // A packet of the watched flow that arrives is restored, with its flow and payload, if no more were
 // lost in a row than the window allows, or if it's a refresh. Other flows may lose any number.
-// None of the receiver's replies changes that, and nor does any that the sender refuses.
+// None of the receiver's replies changes that, and nor does any that the sender refuses. But only a
+// refresh is promised after the receiver restarts, or after a wrong acknowledgment is accepted.
 pub fn restores_every_header(
   link: Link,
   refresh_every: RefreshInterval?,
