@@ -23,25 +23,10 @@ pub simd fn check_of(check: Check, seed: u64, header: [u8]) -> u32 {
 
   var sums = [u64(0); 32], left_out = u64(0)
   for index in 0..header.size.ceil_div(8) {
-    invariant every bit in 0..check.bits() {
-      sums[bit] ^ (if bit == 0 { left_out } else { 0 }) == sum_of(check, seed, header, bit, index)
-    }
+    invariant has_sums(sums, left_out, check, seed, header, index)
 
-    spec (before, earlier) = (sums, left_out)
+    proof takes_word(sums, left_out, check, seed, header, index)
     left_out ^= add_word(edit sums, check, seed, index, packing.load_word(header, index))
-    prove every bit in 0..check.bits() {
-      sums[bit] ^ (if bit == 0 { left_out } else { 0 })
-        == sum_of(check, seed, header, bit, index + 1)
-    } by {
-      unfold sum_of(check, seed, header, bit, index + 1)
-      regroups(
-        before[bit],
-        earlier,
-        word_of(header, index),
-        drawn(check, seed, index, bit),
-        union_of(check, seed, index, check.bits()),
-      )
-    }
   }
 
   sums[0] ^= left_out
@@ -65,11 +50,6 @@ inline fn add_word(edit sums: [u64; 32], check: Check, seed: u64, index: Size, w
   var union = u64(0)
   for bit in 0..check.bits() {
     invariant union == union_of(check, seed, index, bit)
-    invariant every done in 0..bit {
-      sums[done] == (old sums)[done] ^ (word & drawn(check, seed, index, done))
-    }
-
-    invariant every later in bit..32 { sums[later] == (old sums)[later] }
 
     mask = drawn(check, seed, index, bit)
     sums[bit] ^= word & mask

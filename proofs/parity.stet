@@ -1,5 +1,40 @@
 part of parity
 
+// Whether those are the sums of the first `count` words, once `left_out` is added to the lowest.
+spec fn has_sums(
+  sums: [u64; 32],
+  left_out: u64,
+  check: Check,
+  seed: u64,
+  header: [u8],
+  count: Size,
+) -> Bool {
+  every bit in 0..check.bits() {
+    sums[bit] ^ (if bit == 0 { left_out } else { 0 }) == sum_of(check, seed, header, bit, count)
+  }
+}
+
+proof fn takes_word(
+  sums: [u64; 32],
+  left_out: u64,
+  check: Check,
+  seed: u64,
+  header: [u8],
+  index: Size,
+) {
+  require has_sums(sums, left_out, check, seed, header, index)
+
+  spec word = word_of(header, index)
+  spec union = union_of(check, seed, index, check.bits())
+  claim every bit in 0..check.bits() {
+    (sums[bit] ^ (word & drawn(check, seed, index, bit)))
+        ^ (if bit == 0 { left_out ^ (word & ~union) } else { 0 })
+      == sum_of(check, seed, header, bit, index + 1)
+  } by {
+    regroups(sums[bit], left_out, word, drawn(check, seed, index, bit), union)
+  }
+}
+
 // The bits that were left out can be added to the lowest sum at any time.
 proof fn regroups(sum: u64, left_out: u64, word: u64, mask: u64, union: u64) {
   claim (sum ^ (word & mask)) ^ (left_out ^ (word & ~union))
@@ -84,8 +119,6 @@ proof fn flips_sum(check: Check, seed: u64, a: [u8], b: [u8], at: Size, bit: Int
   if Size.of(count - 1) is some(index) {
     flips_sum(check, seed, a, b, at, bit, index)
     flips_word(a, b, at, index)
-    unfold sum_of(check, seed, a, bit, count)
-    unfold sum_of(check, seed, b, bit, count)
     carries_change(
       sum_of(check, seed, a, bit, index),
       word_of(a, index),
