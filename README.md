@@ -51,7 +51,7 @@ A single refresh follows `refresh_every - 1` deltas in a row. Losses can keep ti
 
 **Size your frames by `link.max_compressed_size()`,** plus the payload. A packet can be longer than its header, since it may carry a pattern for each field. With one flow and the default check, forty bytes can take 106 as 32-bit fields, 160 as 8-bit fields and 565 as single bits.
 
-The check covers the header, and doesn't cover the payload or stop a forger. A header that's wrong, through damage or a long outage, passes it about once in 2^8, 2^16 or 2^32 tries, for `:crc8`, `:crc16` or `:crc32`, whatever your headers hold. If one does, each later packet is as likely to be refused as ever, until a refresh repairs the flow. A refresh that has one flipped bit in its header is always refused. Despite the names, a header's check isn't a CRC, but parities of bits that are picked anew for each packet. parity.stet describes it, and [Limits](#limits) says which check to choose.
+The check covers the header, and doesn't cover the payload or stop a forger. A header that's wrong, through damage or a long outage, passes it about once in 2^8, 2^16 or 2^32 tries, for `:crc8`, `:crc16` or `:crc32`, whatever your headers hold. If one does, each later packet is as likely to be refused as ever, until a refresh repairs the flow. Only the same mistake at the same 16-bit sequence gets the same answer. A refresh that has one flipped bit in its header is always refused. Despite the names, a header's check isn't a CRC, but parities of bits that are picked anew for each packet. parity.stet describes it, and [Limits](#limits) says which check to choose.
 
 ## Replies
 If the link has a way back, the receiver can settle the sender's doubts. There's nothing to set. You decide when to reply, carry the bytes back whole, and keep them apart from packets. replies.stet describes them.
@@ -119,14 +119,14 @@ You can give a flow's number to other traffic at any time, but the new traffic t
 **Each repeat of a request begins a new run** of `window + 1` refreshes, so one that keeps being repeated can make every packet a refresh. Wait a round trip before you ask again, drop repeats on the way back, and acknowledge the first refresh that arrives, which ends its run.
 
 ## Size and speed
-These are for the demo's 40-byte header, over a million packets on one core. They include refreshes and the two-byte check, but not the replies, whose row isn't timed. To repeat them, run `stet build bench/main.stet -o tmp/bench && tmp/bench`.
+These are for the demo's 40-byte header, over a million packets on one core. They include refreshes and the two-byte check, but not the replies, whose row isn't timed. Each time is the best of 40 runs on a processor that has AVX-512, and without that each end takes about 35 ns more. A larger check takes longer. To repeat them, run `stet build bench/main.stet -o tmp/bench && tmp/bench`.
 
 | Traffic | Window | Bytes sent | To compress | To restore |
 |-|-:|-:|-:|-:|
-| A voice call | 4 | 4.9 | 130 ns | 75 ns |
-| A voice call | 62 | 7.2 | 260 ns | 85 ns |
+| A voice call | 4 | 4.9 | 210 ns | 130 ns |
+| A voice call | 62 | 7.2 | 350 ns | 140 ns |
 | A voice call, with every fourth packet acknowledged four packets later | 62 | 4.6 | | |
-| Random bytes | 4 | 43.4 | 800 ns | 150 ns |
+| Random bytes | 4 | 43.4 | 1,100 ns | 210 ns |
 
 With that header and a window of 4, a flow's contexts take about 3 KB for both ends together. The sender keeps `window + 2` headers and `window + 1` checks. While a field is off its stride, it's compared with each header back to the newest one acknowledged, so a wider window costs the sender memory and time.
 
