@@ -51,7 +51,7 @@ A single refresh follows `refresh_every - 1` deltas in a row. Losses can keep ti
 
 **Size your frames by `link.max_compressed_size()`,** plus the payload. A packet can be longer than its header, since it may carry a pattern for each field. With one flow and the default check, forty bytes can take 106 as 32-bit fields, 160 as 8-bit fields and 565 as single bits.
 
-The check covers the header, and doesn't cover the payload or stop a forger. A header that's wrong, through damage or a long outage, passes it about once in 2^8, 2^16 or 2^32 tries, for `:crc8`, `:crc16` or `:crc32`, whatever your headers hold. If one does, each later packet is as likely to be refused as ever, until a refresh repairs the flow. Only the same mistake at the same 16-bit sequence gets the same answer. A refresh that has one flipped bit in its header is always refused. Despite the names, a header's check isn't a CRC, but parities of bits that are picked anew for each packet. parity.stet describes it, and [Limits](#limits) says which check to choose.
+The check covers the header, and doesn't cover the payload or stop a forger. A header that's wrong, through damage or a long outage, passes it about once in 2^8, 2^16 or 2^32 tries, for `:crc8`, `:crc16` or `:crc32`, whatever your headers hold. If one does, each later packet is as likely to be refused as ever, until a refresh repairs the flow. Only the same mistake at the same 16-bit sequence gets the same answer. A refresh that has one flipped bit in its header is always refused, but two or more can pass by chance. Despite the names, a header's check isn't a CRC, but parities of bits that are picked anew for each packet. parity.stet describes it, and [Limits](#limits) says which check to choose.
 
 ## Replies
 If the link has a way back, the receiver can settle the sender's doubts. There's nothing to set. You decide when to reply, carry the bytes back whole, and keep them apart from packets. replies.stet describes them.
@@ -108,7 +108,7 @@ You can give a flow's number to other traffic at any time, but the new traffic t
 | 62 | None | 20,644 | 91 | 0 |
 | 62 | A request at the first refusal, which arrives four packets later | 1,462 | 6 | 0 |
 
-**Choose `:crc32` for a wide window, or if a payload must never go to the wrong address.** `:crc16` suits a narrow window, or a receiver that requests refreshes, if a few wrong headers in 100,000 outages are bearable. Only choose `:crc8` if something else would catch a wrong header. A shorter `refresh_every` also leaves fewer tries. With `none` and no requests, they never stop.
+**Choose `:crc32` for a wide window, or if a payload at the wrong address would do real harm.** `:crc16` suits a narrow window, or a receiver that requests refreshes, if you can bear a wrong header after a few outages in 100,000. Only choose `:crc8` if something else would catch a wrong header. A shorter `refresh_every` also leaves fewer tries. With `none` and no requests, they never stop.
 
 **A late or repeated refresh is delivered,** since it could be from a sender that restarted. Its flow's packets can then be refused until the next refresh. At the widest windows a repeated delta can be delivered too, since one that's at least `65,535 - window` packets late can pass for a new one. If your link can repeat or reorder packets, number its frames, and drop the old ones before you call `decompress`. Otherwise request a refresh when packets are refused, and keep the window below 65,535 less the most that a packet can be late.
 
@@ -172,7 +172,7 @@ The first four rules are claims in proved.stet, on functions that make a caller'
 - That the three CRCs, which check requests and go into the seed, give their published check values.
 - That the seed is well mixed, so that a wrong sequence, flow or pattern passes the check no more often than by chance, whatever the header's layout.
 - Which packets are refused: damaged ones, just as by a plain decoder, repeats, those that follow too many losses, and those from an end whose link differs.
-- That the packets and replies which [Limits](#limits) names are delivered or accepted, and that a request then repairs the flow.
+- Each of the [limits](#limits), on an example, and that a request repairs a flow that one has stalled. The rates for outages are measured.
 - That the learning finds good patterns, and finds a stride that a field seldom leaves, whatever its flow carried before.
 
 test/largest.stet runs the widest window, 70,000 flows and a header of 70,000 fields, with replies and without, and starts their flows afresh. test/damaged_refresh.stet tries every way of damaging three bytes of an address, and follows each that passes.
