@@ -175,3 +175,24 @@ test "a delta that patches a field twice is refused" {
   twice: List<u8> = [0b0_0_110_000, 0b000_110_00, 0b0000_0_000, 0, 0]
   expect receiver.decompress(twice, edit header) fails :malformed
 }
+
+fn text_of_failure<E: Shown>(call: fn() fails E) -> Text {
+  call() catch failure { return "{failure}" }
+  "it succeeded"
+}
+
+test "each failure is shown in words" {
+  link = Link([64, 32], window: 62, flows: 3)
+  var sender = Compressor(link), receiver = Decompressor(link), header = [u8(0); 12]
+  expect text_of_failure(() => { _ = sender.compress(3, header) }) == "the link has no flow 3"
+  expect text_of_failure(() => { _ = sender.compress(0, "short") })
+    == "the link's fields don't add up to a header of 5 bytes"
+  expect text_of_failure(() => { _ = receiver.acknowledge(1) })
+    == "flow 1 has restored no packet to acknowledge"
+  expect text_of_failure(() => { _ = receiver.decompress([], edit header) })
+    == "the packet ends inside its compressed header"
+  expect text_of_failure(() => { _ = sender.accept_reply([]) })
+    == "the reply has the wrong size, or names a flow that the link doesn't have"
+  expect text_of_failure(() => { _ = Link([64, 32], window: 65_535, flows: 3) })
+    == "the window has to be from 0 to 65534"
+}

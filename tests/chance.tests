@@ -1,9 +1,11 @@
 // A wrong header passes its check only by chance.
 
+import codec
 import crc
 import random
 import tersehead { Check, Compressor, Decompressor, Link }
 import ./checksums { with_crc }
+import ./traffic { beacon, beacon_widths }
 
 // One header is mistaken for another 1,024 times, in a delta and in an acknowledgment. Chance lets
 // about 4 of each pass the weakest check, and breaks each limit less than once in a billion runs.
@@ -134,4 +136,40 @@ test "a refresh whose flow number is damaged doesn't keep passing as another flo
   }
 
   for _, count in passes { expect count <= 8 }
+}
+
+// If two words drew the same masks, a flip in one would undo the same flip in the other.
+test "no second flipped bit hides the first, however far along the header it is" {
+  link = Link([4096], window: 0, check: :crc32)
+  var sender = Compressor(link), receiver = Decompressor(link), header = [u8(1); 512]
+  intact = copy sender.compress(0, [u8(0); 512])
+  expect intact.size == 519
+
+  // The header follows the packet's kind and its sequence.
+  for other in 1..4096 {
+    var packet = copy intact
+    for bit in [17, 17 + other] { packet[bit / 8] ^= u8(0x80) >> (bit % 8) }
+    expect receiver.decompress(packet, edit header) fails :failed_check(0)
+  }
+
+  _ = receiver.decompress(intact, edit header)
+  expect header == [u8(0); 512]
+}
+
+test "damage that passes by chance passes again in the same packet, but not in the next" {
+  link = Link(beacon_widths, window: 62)
+  var sender = Compressor(link), receiver = Decompressor(link), header = [u8(0); 12]
+  first = copy sender.compress(0, beacon(0))
+  damaged = codec.from_hex("8000b13377f8b7b7169b80000000006fa7") else panic("it's hex")
+  for _ in 0..2 {
+    header.fill(0)
+    _ = receiver.decompress(damaged, edit header)
+    expect codec.hex(header) == "6266eff16f6e2d3700000000"
+  }
+
+  second = copy sender.compress(0, beacon(1))
+  alike = List.filled_by(second.size, i => second[i] ^ first[i] ^ damaged[i])
+  expect receiver.decompress(alike, edit header) fails :failed_check(0)
+  _ = receiver.decompress(second, edit header)
+  expect header == beacon(1)
 }

@@ -27,3 +27,17 @@ test "there's no request for a flow that the link doesn't have" {
   expect receiver.request_refresh(3) fails :unknown_flow(3)
   expect receiver.request_refresh(-1) fails :unknown_flow(-1)
 }
+
+test "a request's check covers all of its flow's number" {
+  link = Link(beacon_widths, window: 62, flows: 300)
+  var sender = Compressor(link), receiver = Decompressor(link)
+  intact = copy receiver.request_refresh(0)
+  expect intact == [0x00, 0x00, 0x6d, 0x47]
+  for flow in 1..300 {
+    var request = copy intact
+    request.store_be16(0, u16(flow))
+    expect sender.accept_reply(request) fails :failed_check(flow)
+  }
+
+  expect sender.accept_reply(intact) == 0
+}

@@ -97,3 +97,17 @@ test "of 1,000 pairs of addresses, few are mistaken for each other" {
 
   expect fooled <= limit
 }
+
+test "an acknowledgment that's 65,536 packets old is accepted, and costs headers" {
+  var ends = Ends(Link([64], window: 62))
+  expect ends.deliver("beacon-7", 201) == ".".repeat(201)
+  held_back = copy ends.receiver.acknowledge(0)
+  expect ends.deliver("beacon-7", 65_528) == ".".repeat(65_528)
+  expect ends.deliver("harbor-2", 2) == ".."
+  ends.lose("beacon-7", 6)
+
+  var spared = copy ends
+  expect ends.sender.accept_reply(held_back) == 0
+  expect ends.deliver("beacon-7", 300) == "x".repeat(117) + ".".repeat(183)
+  expect spared.deliver("beacon-7", 300) == ".".repeat(300)
+}
