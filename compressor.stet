@@ -260,7 +260,7 @@ pub fn Compressor.accept_reply(edit self, bytes: [u8]) -> Int fails BadReply {
   reply.flow
 }
 
-fn Flow.begin_run(edit self, link: Link) { @refreshes_owed = link.references() }
+fn Flow.begin_run(edit self, link: Link) { @refreshes_owed = link.run_length() }
 
 // The receiver has restored the packet that `age` others have followed.
 fn Flow.note_acknowledged(edit self, link: Link, age: Size) {
@@ -270,12 +270,12 @@ fn Flow.note_acknowledged(edit self, link: Link, age: Size) {
   @refreshes_owed = still_owed(link, @refreshes_owed, @references)
 }
 
-// A refresh or a new pattern is sent `window + 1` times, and `owed` of those are left. None are
-// needed once every reference is a packet that had it.
+// `owed` packets are left of a run of refreshes, or of a new pattern's. None are needed once every
+// reference is a packet of that run.
 fn still_owed(link: Link, owed: Int, references: Size) -> Size {
-  require references <= link.references()
+  require references <= link.max_references()
 
-  if owed > link.references() - references { owed } else { 0 }
+  if owed > link.run_length() - references { owed } else { 0 }
 }
 
 fn Flow.new(link: Link, number: Int) -> Flow {
@@ -288,15 +288,15 @@ fn Flow.new(link: Link, number: Int) -> Flow {
   Flow {
     number,
     history: History(link),
-    checks: Checks(link.references()),
-    references: link.references(),
-    served: proof_only(link.references()),
-    earlier_patterns: proof_only(range_list(0, link.references()).map(_ => patterns.of_field)),
+    checks: Checks(link.max_references()),
+    references: link.max_references(),
+    served: proof_only(link.max_references()),
+    earlier_patterns: proof_only(range_list(0, link.max_references()).map(_ => patterns.of_field)),
     patterns,
     trackers: List.filled(link.fields.size, Tracker { learner: Learner() }),
     watched: List.filled(packing.word_count(link.header_size), u64(0)),
     patched: List.filled(link.fields.size, 0),
-    refreshes_owed: link.references(),
+    refreshes_owed: link.run_length(),
   }
 }
 
@@ -309,14 +309,14 @@ fn Flow.start_afresh(edit self, link: Link) {
   claim @is_sound(link) and @is_ready_for_replies(link)
   claim @is_fresh(link) and @has_same_packets(old self, link)
 
-  spec forgotten = range_list(0, min(@sent.count, link.references())).map(age => @packet(age))
+  spec forgotten = range_list(0, min(@sent.count, link.max_references())).map(age => @packet(age))
   @sent = proof_only(Packets { count: @sent.count, fresh: 0, forgotten })
   @is_started = false
   @fresh_checks = 0
-  @references = link.references()
-  @served = proof_only(link.references())
+  @references = link.max_references()
+  @served = proof_only(link.max_references())
   @patterns.clear(link, @number)
-  @earlier_patterns = proof_only(range_list(0, link.references()).map(_ => @patterns.of_field))
+  @earlier_patterns = proof_only(range_list(0, link.max_references()).map(_ => @patterns.of_field))
   @trackers.fill(Tracker { learner: Learner() })
   @watched.fill(0)
   @patch_count = 0
@@ -327,7 +327,7 @@ fn Flow.start_afresh(edit self, link: Link) {
 
 // Returns how many packets there are from the start of one run of refreshes to the next.
 fn cycle_length(link: Link, interval: RefreshInterval) -> i128 {
-  i128(link.references()) * interval
+  i128(link.run_length()) * interval
 }
 
 fn Flow.is_refresh_due(self, refresh_every: RefreshInterval?) -> Bool {
@@ -339,8 +339,8 @@ fn Flow.is_refresh_due(self, refresh_every: RefreshInterval?) -> Bool {
 }
 
 fn Flow.note_sent(edit self, link: Link, refresh_every: RefreshInterval?, is_refresh: Bool) {
-  @references = min(@references + 1, link.references())
-  @fresh_checks = min(@fresh_checks + 1, link.references())
+  @references = min(@references + 1, link.max_references())
+  @fresh_checks = min(@fresh_checks + 1, link.max_references())
   if @refreshes_owed > 0 { @refreshes_owed -= 1 }
   @deltas_in_a_row = if is_refresh { 0 } else { @deltas_in_a_row.saturating_add(1) }
   if refresh_every is some(interval) {
@@ -360,7 +360,7 @@ fn Flow.advance(edit self, link: Link, header: [u8]) {
   claim @is_sound(link) and @is_started and @served == @references
   claim @history.headers[0] == header and @sequence == old @sequence +% 1
   claim if old @is_started {
-    @history.headers[1..] == (old @history.headers)[..link.references()]
+    @history.headers[1..] == (old @history.headers)[..link.max_references()]
   }
 
   claim @earlier_patterns == [old @patterns.of_field] + (old @earlier_patterns)[..link.window]
@@ -451,7 +451,7 @@ fn Flow.track(edit self, link: Link, index: Size, step: u64) -> Bool {
   pattern = tracker.learner.observe(link, field, present, step, tracker.needed)
   if pattern != present {
     @patterns.of_field[index] = pattern
-    tracker.announcements_owed = link.references()
+    tracker.announcements_owed = link.run_length()
     tracker.needed = @history.bits_needed(field, pattern, @references)
   }
 

@@ -377,7 +377,7 @@ fn Draft.read_delta(edit self, edit reader: bits.Reader, link: Link, context: Co
   proof finds_any_distance(link, packet, context, last_sequence)
   low_sequence = packing.read(edit reader, link.sequence_bits())
   distance = (low_sequence -% u64(last_sequence)) & lsb.mask(link.sequence_bits())
-  if distance == 0 or distance > u64(link.references()) { fail Refused.out_of_window(flow) }
+  if distance == 0 or distance > u64(link.max_references()) { fail Refused.out_of_window(flow) }
 
   @sequence = last_sequence +% u16(distance)
   @words.copy_from(context.words)

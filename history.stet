@@ -61,7 +61,7 @@ pub spec fn is_fewest(count: Int, headers: [List<u8>], field: Field, pattern: Pa
 pub fn History.new(link: Link) -> History {
   claim result.suits(link)
 
-  slots = link.references() + 1
+  slots = link.max_references() + 1
   rows = List.filled(packing.word_count(link.header_size) * slots, u64(0))
   spec zeros = range_list(0, link.header_size).map(_ => u8(0))
   spec headers = range_list(0, slots).map(_ => zeros)

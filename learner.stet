@@ -88,7 +88,7 @@ pub fn Learner.is_settled(self, pattern: Pattern) -> Bool {
 
 // One jump is patched until it leaves the window, so a review has to be several times as long to
 // tell it from a habit.
-fn review_length(link: Link) -> Size { max(32, 8 * link.references()) }
+fn review_length(link: Link) -> Size { max(32, 8 * link.max_references()) }
 
 fn Review.add(edit self, link: Link, field: Field, pattern: Pattern, step: Int, needed: BitCount) {
   @packets += 1
@@ -112,7 +112,7 @@ fn Review.verdict(self, link: Link, field: Field, pattern: Pattern) -> Pattern {
   }
 
   // A change has to earn back, within one review, roughly what it costs to announce.
-  cost_of_change = link.references() * 2 * wire.patch_size(link, field, 0)
+  cost_of_change = link.run_length() * 2 * wire.patch_size(link, field, 0)
   cost_of_most = @packets * @most_needed
   if min(cost_of_most, @cost_of_patches) + cost_of_change >= @cost {
     return Pattern { ..pattern, stride }

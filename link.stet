@@ -259,11 +259,16 @@ fn split_into_fields(widths: [Int]) -> List<Field> {
   fields
 }
 
-// How many headers the receiver might hold: the last one, or the one before each possible loss.
-internal fn Link.references(self) -> Size { @window + 1 }
+// A reference is a packet that might be the last that the receiver restored. A flow has this many
+// unless an acknowledgment has ruled some out: its last packet, and one before each possible loss.
+internal fn Link.max_references(self) -> Size { @window + 1 }
+
+// A refresh or a new pattern is sent in this many packets in a row, so that one outlasts the
+// losses.
+internal fn Link.run_length(self) -> Size { @window + 1 }
 
 internal fn Link.flow_bits(self) -> BitCount { (@flows - 1).bit_width() }
 
-internal fn Link.sequence_bits(self) -> BitCount { @references().bit_width() }
+internal fn Link.sequence_bits(self) -> BitCount { @max_references().bit_width() }
 
 internal fn Link.index_bits(self) -> BitCount { (@fields.size - 1).bit_width() }

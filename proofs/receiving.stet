@@ -193,12 +193,12 @@ proof fn finds_any_distance(link: Link, packet: [u8], context: Context, last: u1
         and not message.is_refresh
         and context.can_restore(link, message) {
       1 + link.flow_bits() + count <= 8 * packet.size
-        and 1 <= distance <= link.references()
+        and 1 <= distance <= link.max_references()
         and distance == message.next.sequence -% last
     }
   } by {
     message.finds_opening(link, packet)
-    tells_distance(message.next.sequence, last, u64(link.references()))
+    tells_distance(message.next.sequence, last, u64(link.max_references()))
   }
 }
 

@@ -16,7 +16,7 @@ internal spec fn Compressor.is_safe(self, flow: Int, message: Message) -> Bool {
 }
 
 internal spec fn Compressor.sent(self, flow: Int, age: Int) -> Snapshot {
-  require 0 <= flow < @link.flows, 0 <= age <= @link.references()
+  require 0 <= flow < @link.flows, 0 <= age <= @link.max_references()
 
   @flows[flow].packet(age)
 }
@@ -118,7 +118,7 @@ spec fn Flow.follows(self, before: Flow, link: Link, interval: RefreshInterval?)
       or (not before.is_due(link, interval)
         and @deltas_in_a_row == min(before.deltas_in_a_row + 1, Int.max_value())))
     and (not before.is_started
-      or every age in 0..link.references() { @snapshot(age + 1) == before.snapshot(age) })
+      or every age in 0..link.max_references() { @snapshot(age + 1) == before.snapshot(age) })
 }
 
 // The flow has the check of each of its last `window + 1` packets, and owes no refreshes for a run

@@ -109,7 +109,7 @@ proof fn field_is_shortest(flow: Flow, link: Link, other: Message, index: Int) {
 
   owed = view.tracker.announcements_owed
   if owed > 0 {
-    serves_reference(flow, link, other, index, link.references() - owed + 1)
+    serves_reference(flow, link, other, index, link.run_length() - owed + 1)
   }
 }
 

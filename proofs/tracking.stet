@@ -12,14 +12,14 @@ spec fn Flow.is_sound(self, link: Link) -> Bool {
 spec fn Flow.suits(self, link: Link) -> Bool {
   0 <= @number < link.flows
     and @history.suits(link)
-    and 1 <= @served <= link.references()
-    and 1 <= @references <= min(@served + 1, link.references())
+    and 1 <= @served <= link.max_references()
+    and 1 <= @references <= min(@served + 1, link.max_references())
     and @patterns.suits(link)
     and @trackers.size == link.fields.size
     and @watched.size == packing.word_count(link.header_size)
     and @patch_count <= @patched.size
     and @patched.size == link.fields.size
-    and @earlier_patterns.size == link.references()
+    and @earlier_patterns.size == link.max_references()
     and every each in @earlier_patterns { each.size == link.fields.size }
 }
 
@@ -165,7 +165,7 @@ proof fn falls_due(before: Flow, after: Flow, link: Link) {
   require after.earlier_patterns
     == [before.patterns.of_field] + before.earlier_patterns[..link.window]
   require if before.is_started {
-    headers[1..] == before.history.headers[..link.references()]
+    headers[1..] == before.history.headers[..link.max_references()]
   } else {
     every header in headers { header == headers[0] }
   }
