@@ -3,7 +3,6 @@
 part proofs/sending, proofs/shortest, proofs/tracking
 
 import ./bitstring
-import ./checks { Checks }
 import ./format { Message, Patch, Snapshot, passed }
 import ./history { History }
 import ./learner { Learner }
@@ -12,6 +11,7 @@ import ./lsb { BitCount }
 import ./packing { Writer }
 import ./patterns { Pattern, Patterns }
 import ./replies { Reply, reply_in }
+import ./sent { RecentPackets, References }
 import ./wire
 
 pub type BadInput = unknown_flow(Int) | wrong_size(Size)
@@ -57,15 +57,10 @@ pub type Compressor {
 
 type Flow {
   number: Int,
-  is_started: Bool = false,
-  sequence: u16 = 0,
+  recent: RecentPackets,
+  references: References,
   history: History,
-  checks: Checks,
-  // How many of those are of packets since the flow was made, or last started afresh.
-  fresh_checks: Size = 0,
-  // The receiver might hold any of this many of the last packets, but none older.
-  references: Size,
-  // How many there were for the newest header.
+  // How many references there were for the newest header.
   served: ProofOnly<Size>,
   patterns: Patterns,
   // The patterns that each reference has, newest first.
@@ -160,7 +155,8 @@ fn Compressor.write_packet(edit self, flow: Int, header: [u8]) fails BadInput {
   edit context = @flows.get(flow) else fail :unknown_flow(flow)
 
   context.advance(@link, header)
-  check = wire.check_of(@link, context.patterns, context.sequence, header)
+  check = wire.check_of(@link, context.patterns, context.recent.next_sequence(), header)
+  context.recent.push(check)
   var is_refresh = context.is_refresh_due(@refresh_every)
   if is_refresh {
     context.write_refresh(edit @packet, @link, check)
@@ -180,7 +176,6 @@ fn Compressor.write_packet(edit self, flow: Int, header: [u8]) fails BadInput {
     proof shorter_form_is_shortest(context, @link, is_refresh)
   }
 
-  context.checks.push(check)
   context.note_sent(@link, @refresh_every, is_refresh)
   proof {
     is_safe_for_all(context, @link, is_refresh)
@@ -225,7 +220,7 @@ pub fn Compressor.start_afresh(edit self, flow: Int) fails BadInput {
   }
 
   edit context = @flows.get(flow) else fail :unknown_flow(flow)
-  if context.is_started { context.start_afresh(@link) }
+  if context.references.is_started() { context.start_afresh(@link) }
 }
 
 // Takes a reply that the receiver made, and returns its flow.
@@ -248,8 +243,8 @@ pub fn Compressor.accept_reply(edit self, bytes: [u8]) -> Int fails BadReply {
   reply = Reply.read(@link, bytes) else fail :malformed
   edit context = @flows[reply.flow]
   if reply.sequence is some(sequence) {
-    age = Int(context.sequence -% sequence)
-    check = context.checks.get(age) else fail :out_of_window(reply.flow)
+    age = context.recent.age_of(sequence)
+    check = context.recent.check(age) else fail :out_of_window(reply.flow)
     if reply.check != check { fail :failed_check(reply.flow) }
     context.note_acknowledged(@link, age)
   } else {
@@ -264,18 +259,8 @@ fn Flow.begin_run(edit self, link: Link) { @refreshes_owed = link.run_length() }
 
 // The receiver has restored the packet that `age` others have followed.
 fn Flow.note_acknowledged(edit self, link: Link, age: Size) {
-  // One from before a fresh start would narrow the references, and so change what's learned.
-  if age >= @fresh_checks { return }
-  @references = min(@references, age + 1)
-  @refreshes_owed = still_owed(link, @refreshes_owed, @references)
-}
-
-// `owed` packets are left of a run of refreshes, or of a new pattern's. None are needed once every
-// reference is a packet of that run.
-fn still_owed(link: Link, owed: Int, references: Size) -> Size {
-  require references <= link.max_references()
-
-  if owed > link.run_length() - references { owed } else { 0 }
+  @references.note_acknowledged(age)
+  @refreshes_owed = @references.still_owed(link, @refreshes_owed)
 }
 
 fn Flow.new(link: Link, number: Int) -> Flow {
@@ -287,9 +272,9 @@ fn Flow.new(link: Link, number: Int) -> Flow {
   patterns = Patterns(link, number)
   Flow {
     number,
+    recent: RecentPackets(link),
+    references: References(link),
     history: History(link),
-    checks: Checks(link.max_references()),
-    references: link.max_references(),
     served: proof_only(link.max_references()),
     earlier_patterns: proof_only(range_list(0, link.max_references()).map(_ => patterns.of_field)),
     patterns,
@@ -311,9 +296,7 @@ fn Flow.start_afresh(edit self, link: Link) {
 
   spec forgotten = range_list(0, min(@sent.count, link.max_references())).map(age => @packet(age))
   @sent = proof_only(Packets { count: @sent.count, fresh: 0, forgotten })
-  @is_started = false
-  @fresh_checks = 0
-  @references = link.max_references()
+  @references = References(link)
   @served = proof_only(link.max_references())
   @patterns.clear(link, @number)
   @earlier_patterns = proof_only(range_list(0, link.max_references()).map(_ => @patterns.of_field))
@@ -335,12 +318,11 @@ fn Flow.is_refresh_due(self, refresh_every: RefreshInterval?) -> Bool {
   interval = refresh_every else return false
 
   // A periodic run lasts for as long as the receiver might hold a packet from before it.
-  @deltas_in_a_row >= interval - 1 or @phase < @references
+  @deltas_in_a_row >= interval - 1 or @phase < @references.count
 }
 
 fn Flow.note_sent(edit self, link: Link, refresh_every: RefreshInterval?, is_refresh: Bool) {
-  @references = min(@references + 1, link.max_references())
-  @fresh_checks = min(@fresh_checks + 1, link.max_references())
+  @references.note_sent(link)
   if @refreshes_owed > 0 { @refreshes_owed -= 1 }
   @deltas_in_a_row = if is_refresh { 0 } else { @deltas_in_a_row.saturating_add(1) }
   if refresh_every is some(interval) {
@@ -357,19 +339,17 @@ fn Flow.advance(edit self, link: Link, header: [u8]) {
 
   claim never panics
   claim terminates
-  claim @is_sound(link) and @is_started and @served == @references
-  claim @history.headers[0] == header and @sequence == old @sequence +% 1
-  claim if old @is_started {
+  claim @is_current(link) and @served == @references.count
+  claim @history.headers[0] == header
+  claim if @references.is_started() {
     @history.headers[1..] == (old @history.headers)[..link.max_references()]
   }
 
   claim @earlier_patterns == [old @patterns.of_field] + (old @earlier_patterns)[..link.window]
 
-  @sequence +%= 1
-  if @is_started { @history.push(header) } else { @history.fill(header) }
+  if @references.is_started() { @history.push(header) } else { @history.fill(header) }
   @earlier_patterns = proof_only([@patterns.of_field] + @earlier_patterns[..link.window])
-  @served = proof_only(@references)
-  @is_started = true
+  @served = proof_only(@references.count)
   @patch_count = 0
   proof falls_due(old self, self, link)
   if @track_fields(link) { @patterns.summarize(link, @number) }
@@ -377,7 +357,7 @@ fn Flow.advance(edit self, link: Link, header: [u8]) {
 
 // Tracks each field that's watched or has changed. Returns whether any has a new pattern.
 fn Flow.track_fields(edit self, link: Link) -> Bool {
-  proved require @is_tracked(link, 0), @served == @references
+  proved require @is_tracked(link, 0), @served == @references.count
 
   claim never panics
   claim @is_tracked(link, link.fields.size)
@@ -423,7 +403,7 @@ fn Flow.track_fields(edit self, link: Link) -> Bool {
 
 // Works out what one field needs. Returns whether it has a new pattern.
 fn Flow.track(edit self, link: Link, index: Size, step: u64) -> Bool {
-  proved require index < link.fields.size, @is_tracked(link, index), @served == @references
+  proved require index < link.fields.size, @is_tracked(link, index), @served == @references.count
   proved require step == history.step_of(@history.headers, link.fields[index])
 
   claim never panics
@@ -441,18 +421,18 @@ fn Flow.track(edit self, link: Link, index: Size, step: u64) -> Bool {
   field = link.fields[index]
   present = @patterns.of_field[index]
   edit tracker = @trackers[index]
-  tracker.announcements_owed = still_owed(link, tracker.announcements_owed - 1, @references)
+  tracker.announcements_owed = @references.still_owed(link, tracker.announcements_owed - 1)
 
   // If every reference led to the last value, one more stride leads from them all to this one.
   if tracker.needed > 0 or step != present.stride {
-    tracker.needed = @history.bits_needed(field, present, @references)
+    tracker.needed = @history.bits_needed(field, present, @references.count)
   }
 
   pattern = tracker.learner.observe(link, field, present, step, tracker.needed)
   if pattern != present {
     @patterns.of_field[index] = pattern
     tracker.announcements_owed = link.run_length()
-    tracker.needed = @history.bits_needed(field, pattern, @references)
+    tracker.needed = @history.bits_needed(field, pattern, @references.count)
   }
 
   tracker.is_patched = tracker.announcements_owed > 0
@@ -472,7 +452,7 @@ fn Flow.track(edit self, link: Link, index: Size, step: u64) -> Bool {
 
 fn Flow.write_refresh(self, edit writer: Writer, link: Link, check: u32) {
   spec message = @message(true)
-  proved require @is_sound(link), @is_started, check == message.next.check(link)
+  proved require @is_current(link), check == message.next.check(link)
   proved require wire.is_enough(link, writer.capacity())
 
   claim never panics
@@ -488,7 +468,7 @@ fn Flow.write_refresh(self, edit writer: Writer, link: Link, check: u32) {
   writer.clear()
   writer.put_flag(true)
   writer.put(u64(@number), link.flow_bits())
-  writer.put(@sequence, 16)
+  writer.put(@recent.sequence, 16)
   spec opened = writer
   for index, field in link.fields {
     invariant writer.appended(opened, message.parts(link, :values, index))
@@ -522,13 +502,13 @@ fn Flow.write_refresh(self, edit writer: Writer, link: Link, check: u32) {
   proof message.skips_unlisted(link, :patterns, @patterns.moving(), @patterns.moving().size)
   wire.put_list_end(edit writer)
   prove writer.written() == message.body(link)
-  wire.put_ending(edit writer, link, @sequence, check)
+  wire.put_ending(edit writer, link, @recent.sequence, check)
 }
 
 fn Flow.write_delta(self, edit writer: Writer, link: Link, check: u32) {
   spec message = @message(false)
   spec patched = @patched[..@patch_count]
-  proved require @is_sound(link), @is_started, check == message.next.check(link)
+  proved require @is_current(link), check == message.next.check(link)
   proved require wire.is_enough(link, writer.capacity())
 
   claim never panics
@@ -544,7 +524,7 @@ fn Flow.write_delta(self, edit writer: Writer, link: Link, check: u32) {
   writer.clear()
   writer.put_flag(false)
   writer.put(u64(@number), link.flow_bits())
-  writer.put(@sequence, link.sequence_bits())
+  writer.put(@recent.sequence, link.sequence_bits())
   spec opened = writer
   for i, index in @patched[..@patch_count] {
     invariant passed(patched, i) <= link.fields.size
@@ -591,5 +571,5 @@ fn Flow.write_delta(self, edit writer: Writer, link: Link, check: u32) {
 
   proof message.skips_unlisted(link, :usual_bits, @patterns.moving(), @patterns.moving().size)
   prove writer.written() == message.body(link)
-  wire.put_ending(edit writer, link, @sequence, check)
+  wire.put_ending(edit writer, link, @recent.sequence, check)
 }

@@ -30,7 +30,7 @@ internal spec fn Compressor.refreshes_owed(self, flow: Int) -> Int {
 internal spec fn Compressor.references(self, flow: Int) -> Int {
   require 0 <= flow < @link.flows
 
-  @flows[flow].references
+  @flows[flow].references.count
 }
 
 internal spec fn Compressor.deltas_in_a_row(self, flow: Int) -> Int {
@@ -79,7 +79,7 @@ spec fn Flow.is_safe(self, link: Link, message: Message) -> Bool {
 spec fn Flow.is_due(self, link: Link, interval: RefreshInterval?) -> Bool {
   @refreshes_owed > 0
     or (interval is some(most) and @deltas_in_a_row + 1 >= most)
-    or (interval is not none and phase_of(@sent.fresh, link, interval) < @references)
+    or (interval is not none and phase_of(@sent.fresh, link, interval) < @references.count)
 }
 
 // Returns how far a packet's number is past the last one at which a run of refreshes starts.
@@ -108,16 +108,16 @@ internal proof fn phase_advances(number: Int, link: Link, interval: RefreshInter
 spec fn Flow.follows(self, before: Flow, link: Link, interval: RefreshInterval?) -> Bool {
   require @suits(link), before.suits(link)
 
-  @is_started
+  @references.is_started()
     and @sent.count == before.sent.count + 1
     and @sent.fresh == before.sent.fresh + 1
-    and @served == before.references
-    and @references == min(before.references + 1, link.window + 1)
+    and @served == before.references.count
+    and @references.count == min(before.references.count + 1, link.window + 1)
     and @refreshes_owed == max(before.refreshes_owed - 1, 0)
     and (@deltas_in_a_row == 0
       or (not before.is_due(link, interval)
         and @deltas_in_a_row == min(before.deltas_in_a_row + 1, Int.max_value())))
-    and (not before.is_started
+    and (not before.references.is_started()
       or every age in 0..link.max_references() { @snapshot(age + 1) == before.snapshot(age) })
 }
 
@@ -126,20 +126,19 @@ spec fn Flow.follows(self, before: Flow, link: Link, interval: RefreshInterval?)
 spec fn Flow.is_ready_for_replies(self, link: Link) -> Bool {
   @suits(link)
     and 0 <= @sent.fresh <= @sent.count
-    and @is_started == (@sent.fresh > 0)
-    and (@is_started or @is_fresh(link))
-    and @fresh_checks == min(@sent.fresh, link.window + 1)
+    and (@sent.fresh > 0 or @is_fresh(link))
+    and @references.fresh == min(@sent.fresh, link.window + 1)
     and @sent.forgotten.size == min(@sent.count - @sent.fresh, link.window + 1)
     and (every back, one in @sent.forgotten {
       one.flow == @number and one.sequence == (@sent.count - @sent.fresh - back) % 65_536
     })
-    and @sequence == @sent.count % 65_536
+    and @recent.sequence == @sent.count % 65_536
     and @refreshes_owed <= link.window + 1
-    and (@refreshes_owed == 0 or @refreshes_owed + @references > link.window + 1)
-    and (@references <= @sent.fresh or @refreshes_owed + @sent.fresh > link.window)
-    and @checks.capacity() == link.window + 1
+    and (@refreshes_owed == 0 or @refreshes_owed + @references.count > link.window + 1)
+    and (@references.count <= @sent.fresh or @refreshes_owed + @sent.fresh > link.window)
+    and @recent.capacity() == link.window + 1
     and every age in 0..link.window + 1 {
-      @checks.get(age) == if age < @sent.count { @packet(age).check(link) } else { none }
+      @recent.check(age) == if age < @sent.count { @packet(age).check(link) } else { none }
     }
 }
 
@@ -160,9 +159,13 @@ spec fn Flow.has_heeded(self, before: Flow, link: Link, reply: Reply) -> Bool {
   run = link.window + 1
   sequence = reply.sequence else return identical(self, Flow { ..before, refreshes_owed: run })
   age = (before.sent.count - sequence).floor_mod(65_536)
-  if age + 1 >= before.references or age >= before.sent.fresh { return identical(self, before) }
+  if age + 1 >= before.references.count or age >= before.sent.fresh {
+    return identical(self, before)
+  }
+
   owed = if age < run - before.refreshes_owed { 0 } else { before.refreshes_owed }
-  identical(self, Flow { ..before, references: age + 1, refreshes_owed: owed })
+  references = References { ..before.references, count: age + 1 }
+  identical(self, Flow { ..before, references, refreshes_owed: owed })
 }
 
 // Returns what the packet for the newest header says, in either form.
@@ -191,7 +194,7 @@ spec fn Flow.snapshot(self, age: Int) -> Snapshot {
 
   Snapshot {
     flow: @number,
-    sequence: @sequence -% u16.wrap(age),
+    sequence: @recent.sequence -% u16.wrap(age),
     header: @history.headers[age],
     patterns: if age == 0 { @patterns.of_field } else { @earlier_patterns[age - 1] },
   }
@@ -207,7 +210,7 @@ spec fn Tracker.patch(self) -> Patch? {
 
 // The flow's lists of fields leave out no part of its packet.
 proof fn lists_its_parts(flow: Flow, link: Link, is_refresh: Bool) {
-  require flow.is_sound(link), flow.is_started
+  require flow.is_current(link)
 
   spec message = flow.message(is_refresh)
   spec moving = flow.patterns.moving()
@@ -233,7 +236,7 @@ proof fn lists_its_parts(flow: Flow, link: Link, is_refresh: Bool) {
 }
 
 proof fn is_safe_for_all(flow: Flow, link: Link, is_refresh: Bool) {
-  require flow.is_sound(link), flow.is_started
+  require flow.is_current(link)
 
   spec message = flow.message(is_refresh)
   claim message.suits(link) and flow.is_safe(link, message)

@@ -24,7 +24,7 @@ proof fn shorter_form_is_shortest(flow: Flow, link: Link, is_refresh: Bool) {
   spec refresh = flow.message(true)
   spec delta = flow.message(false)
 
-  require flow.is_sound(link), flow.is_started, refresh.suits(link), delta.suits(link)
+  require flow.is_current(link), refresh.suits(link), delta.suits(link)
   require is_refresh == (refresh.bits(link).size <= delta.bits(link).size)
 
   claim flow.is_shortest(link, flow.message(is_refresh))
@@ -70,8 +70,7 @@ spec fn field_size(link: Link, message: Message, index: Int) -> Int {
 }
 
 spec fn Flow.is_rival_delta(self, link: Link, other: Message) -> Bool {
-  @is_sound(link)
-    and @is_started
+  @is_current(link)
     and @message(false).suits(link)
     and other.suits(link)
     and not other.is_refresh

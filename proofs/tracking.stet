@@ -6,14 +6,19 @@ part of compressor
 spec fn Flow.is_sound(self, link: Link) -> Bool {
   @suits(link)
     and @patterns.is_summarized(link, @number)
-    and if @is_started { @is_tracked(link, link.fields.size) } else { @is_blank() }
+    and if @references.is_started() { @is_tracked(link, link.fields.size) } else { @is_blank() }
+}
+
+// Every field has been brought up to the newest header.
+spec fn Flow.is_current(self, link: Link) -> Bool {
+  @is_tracked(link, link.fields.size) and @patterns.is_summarized(link, @number)
 }
 
 spec fn Flow.suits(self, link: Link) -> Bool {
   0 <= @number < link.flows
     and @history.suits(link)
     and 1 <= @served <= link.max_references()
-    and 1 <= @references <= min(@served + 1, link.max_references())
+    and 1 <= @references.count <= min(@served + 1, link.max_references())
     and @patterns.suits(link)
     and @trackers.size == link.fields.size
     and @watched.size == packing.word_count(link.header_size)
@@ -32,12 +37,10 @@ spec fn Flow.is_blank(self) -> Bool {
 
 // The flow has learned nothing, and is at the start of its first run and of its cycle.
 spec fn Flow.is_fresh(self, link: Link) -> Bool {
-  not @is_started
-    and @is_blank()
-    and @references == link.window + 1
+  @is_blank()
+    and @references == References { count: link.window + 1, fresh: 0 }
     and @refreshes_owed == link.window + 1
     and @patch_count == 0
-    and @fresh_checks == 0
     and @deltas_in_a_row == 0
     and @phase == 0
 }
@@ -159,12 +162,12 @@ proof fn falls_due(before: Flow, after: Flow, link: Link) {
   spec headers = after.history.headers
 
   require before.is_sound(link), after.suits(link), after.patch_count == 0
-  require after.served == before.references
+  require after.served == before.references.count
   require after.trackers == before.trackers, after.watched == before.watched
   require after.patterns.of_field == before.patterns.of_field
   require after.earlier_patterns
     == [before.patterns.of_field] + before.earlier_patterns[..link.window]
-  require if before.is_started {
+  require if before.references.is_started() {
     headers[1..] == before.history.headers[..link.max_references()]
   } else {
     every header in headers { header == headers[0] }
@@ -172,14 +175,14 @@ proof fn falls_due(before: Flow, after: Flow, link: Link) {
 
   claim after.is_tracked(link, 0)
 
-  if not before.is_started {
+  if not before.references.is_started() {
     prove every bit in 0..64 * after.watched.size { not packing.word_bit(after.watched, bit) }
   }
 
   prove every index in 0..link.fields.size { after.view(link, index).is_due(link) } by {
     view = after.view(link, index)
     unfold view.is_due(link)
-    if before.is_started {
+    if before.references.is_started() {
       history.stride_carries_on(
         before.view(link, index).headers,
         view.headers,
