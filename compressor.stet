@@ -11,6 +11,7 @@ import ./lsb { BitCount }
 import ./packing { Writer }
 import ./patterns { Pattern, Patterns }
 import ./replies { Reply, reply_in }
+import ./schedule { RefreshInterval, Schedule }
 import ./sent { RecentPackets, References }
 import ./wire
 
@@ -38,8 +39,6 @@ BadReply is Shown {
   }
 }
 
-pub type RefreshInterval = Int where it >= 1
-
 pub type Compressor {
   pub readonly link: Link,
   refresh_every: RefreshInterval?,
@@ -50,7 +49,7 @@ pub type Compressor {
   claim @flows.size == @link.flows
   claim every number, flow in @flows { flow.number == number and flow.is_sound(@link) }
   claim every flow in @flows {
-    flow.phase == phase_of(flow.sent.fresh, @link, @refresh_every)
+    flow.schedule.phase == phase_of(flow.sent.fresh, @link, @refresh_every)
   }
   claim every flow in @flows { flow.is_ready_for_replies(@link) }
   claim wire.is_enough(@link, @packet.capacity()) and @alternative.capacity() == @packet.capacity()
@@ -59,6 +58,7 @@ type Flow {
   number: Int,
   recent: RecentPackets,
   references: References,
+  schedule: Schedule,
   history: History,
   // How many references there were for the newest header.
   served: ProofOnly<Size>,
@@ -72,12 +72,6 @@ type Flow {
   // The first `patch_count` of these are the fields that a delta of the newest header patches.
   patched: List<Size>,
   patch_count: Size = 0,
-  // While this is above 0, the receiver may have no context.
-  refreshes_owed: Size,
-  // This is only compared with the interval, so it can stop at the largest one.
-  deltas_in_a_row: Int where it >= 0 = 0,
-  // The next packet's number, modulo `cycle_length`, which can be too long for an Int.
-  phase: i128 = 0,
   sent: ProofOnly<Packets> = proof_only(Packets { count: 0, fresh: 0, forgotten: [] }),
 }
 
@@ -157,7 +151,7 @@ fn Compressor.write_packet(edit self, flow: Int, header: [u8]) fails BadInput {
   context.advance(@link, header)
   check = wire.check_of(@link, context.patterns, context.recent.next_sequence(), header)
   context.recent.push(check)
-  var is_refresh = context.is_refresh_due(@refresh_every)
+  var is_refresh = context.schedule.is_refresh_due(@refresh_every, context.references)
   if is_refresh {
     context.write_refresh(edit @packet, @link, check)
   } else {
@@ -191,12 +185,12 @@ pub fn Compressor.refresh(edit self, flow: Int) fails BadInput {
   claim never panics
   claim fails == not (0 <= flow < @flows.size)
   claim every number, context in old @flows {
-    owed = if number == flow { @link.window + 1 } else { context.refreshes_owed }
-    identical(@flows[number], Flow { ..context, refreshes_owed: owed })
+    owed = if number == flow { @link.window + 1 } else { context.schedule.refreshes_owed }
+    identical(@flows[number], context.owing(owed))
   }
 
   edit context = @flows.get(flow) else fail :unknown_flow(flow)
-  context.begin_run(@link)
+  context.schedule.begin_run(@link)
 }
 
 // Makes a flow forget what it has learned, so that its packets have the kinds and sizes that an
@@ -249,18 +243,16 @@ pub fn Compressor.accept_reply(edit self, bytes: [u8]) -> Int fails BadReply {
     context.note_acknowledged(@link, age)
   } else {
     if reply != Reply.request(@link, reply.flow) { fail :failed_check(reply.flow) }
-    context.begin_run(@link)
+    context.schedule.begin_run(@link)
   }
 
   reply.flow
 }
 
-fn Flow.begin_run(edit self, link: Link) { @refreshes_owed = link.run_length() }
-
 // The receiver has restored the packet that `age` others have followed.
 fn Flow.note_acknowledged(edit self, link: Link, age: Size) {
   @references.note_acknowledged(age)
-  @refreshes_owed = @references.still_owed(link, @refreshes_owed)
+  @schedule.note_acknowledged(link, @references)
 }
 
 fn Flow.new(link: Link, number: Int) -> Flow {
@@ -274,6 +266,7 @@ fn Flow.new(link: Link, number: Int) -> Flow {
     number,
     recent: RecentPackets(link),
     references: References(link),
+    schedule: Schedule(link),
     history: History(link),
     served: proof_only(link.max_references()),
     earlier_patterns: proof_only(range_list(0, link.max_references()).map(_ => patterns.of_field)),
@@ -281,7 +274,6 @@ fn Flow.new(link: Link, number: Int) -> Flow {
     trackers: List.filled(link.fields.size, Tracker { learner: Learner() }),
     watched: List.filled(packing.word_count(link.header_size), u64(0)),
     patched: List.filled(link.fields.size, 0),
-    refreshes_owed: link.run_length(),
   }
 }
 
@@ -297,38 +289,18 @@ fn Flow.start_afresh(edit self, link: Link) {
   spec forgotten = range_list(0, min(@sent.count, link.max_references())).map(age => @packet(age))
   @sent = proof_only(Packets { count: @sent.count, fresh: 0, forgotten })
   @references = References(link)
+  @schedule = Schedule(link)
   @served = proof_only(link.max_references())
   @patterns.clear(link, @number)
   @earlier_patterns = proof_only(range_list(0, link.max_references()).map(_ => @patterns.of_field))
   @trackers.fill(Tracker { learner: Learner() })
   @watched.fill(0)
   @patch_count = 0
-  @deltas_in_a_row = 0
-  @phase = 0
-  @begin_run(link)
-}
-
-// Returns how many packets there are from the start of one run of refreshes to the next.
-fn cycle_length(link: Link, interval: RefreshInterval) -> i128 {
-  i128(link.run_length()) * interval
-}
-
-fn Flow.is_refresh_due(self, refresh_every: RefreshInterval?) -> Bool {
-  if @refreshes_owed > 0 { return true }
-  interval = refresh_every else return false
-
-  // A periodic run lasts for as long as the receiver might hold a packet from before it.
-  @deltas_in_a_row >= interval - 1 or @phase < @references.count
 }
 
 fn Flow.note_sent(edit self, link: Link, refresh_every: RefreshInterval?, is_refresh: Bool) {
   @references.note_sent(link)
-  if @refreshes_owed > 0 { @refreshes_owed -= 1 }
-  @deltas_in_a_row = if is_refresh { 0 } else { @deltas_in_a_row.saturating_add(1) }
-  if refresh_every is some(interval) {
-    @phase = if @phase < cycle_length(link, interval) - 1 { @phase + 1 } else { 0 }
-  }
-
+  @schedule.note_sent(link, refresh_every, is_refresh)
   proof phase_advances(@sent.fresh, link, refresh_every)
   @sent = proof_only(Packets { ..@sent, count: @sent.count + 1, fresh: @sent.fresh + 1 })
 }

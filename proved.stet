@@ -1,10 +1,11 @@
 // The promises that take both ends, proved for every link and every run of events. Nothing here is
 // for callers. It makes the calls that they would, and returns whether each promise was kept.
 
-import ./compressor { Compressor, RefreshInterval }
+import ./compressor { Compressor }
 import ./decompressor { Decompressor }
 import ./format { Message }
 import ./link { Link }
+import ./schedule { RefreshInterval }
 import ./way_back { WayBack, age_named }
 
 pub data Send { flow: Int, header: List<u8>, payload: List<u8>, is_lost: Bool }

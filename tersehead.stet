@@ -5,6 +5,7 @@ pub module
 import ./compressor
 import ./decompressor
 import ./link
+import ./schedule
 import ./wire
 
 pub type Link = link.Link
@@ -12,7 +13,7 @@ pub type Check = link.Check
 pub type BadLink = link.BadLink
 
 pub type Compressor = compressor.Compressor
-pub type RefreshInterval = compressor.RefreshInterval
+pub type RefreshInterval = schedule.RefreshInterval
 pub type BadInput = compressor.BadInput
 pub type BadReply = compressor.BadReply
 

@@ -24,7 +24,7 @@ internal spec fn Compressor.sent(self, flow: Int, age: Int) -> Snapshot {
 internal spec fn Compressor.refreshes_owed(self, flow: Int) -> Int {
   require 0 <= flow < @link.flows
 
-  @flows[flow].refreshes_owed
+  @flows[flow].schedule.refreshes_owed
 }
 
 internal spec fn Compressor.references(self, flow: Int) -> Int {
@@ -36,7 +36,7 @@ internal spec fn Compressor.references(self, flow: Int) -> Int {
 internal spec fn Compressor.deltas_in_a_row(self, flow: Int) -> Int {
   require 0 <= flow < @link.flows
 
-  @flows[flow].deltas_in_a_row
+  @flows[flow].schedule.deltas_in_a_row
 }
 
 internal spec fn Compressor.packets_sent(self, flow: Int) -> Int {
@@ -77,8 +77,8 @@ spec fn Flow.is_safe(self, link: Link, message: Message) -> Bool {
 
 // Whether the next packet has to be a refresh.
 spec fn Flow.is_due(self, link: Link, interval: RefreshInterval?) -> Bool {
-  @refreshes_owed > 0
-    or (interval is some(most) and @deltas_in_a_row + 1 >= most)
+  @schedule.refreshes_owed > 0
+    or (interval is some(most) and @schedule.deltas_in_a_row + 1 >= most)
     or (interval is not none and phase_of(@sent.fresh, link, interval) < @references.count)
 }
 
@@ -113,10 +113,10 @@ spec fn Flow.follows(self, before: Flow, link: Link, interval: RefreshInterval?)
     and @sent.fresh == before.sent.fresh + 1
     and @served == before.references.count
     and @references.count == min(before.references.count + 1, link.window + 1)
-    and @refreshes_owed == max(before.refreshes_owed - 1, 0)
-    and (@deltas_in_a_row == 0
+    and @schedule.refreshes_owed == max(before.schedule.refreshes_owed - 1, 0)
+    and (@schedule.deltas_in_a_row == 0
       or (not before.is_due(link, interval)
-        and @deltas_in_a_row == min(before.deltas_in_a_row + 1, Int.max_value())))
+        and @schedule.deltas_in_a_row == min(before.schedule.deltas_in_a_row + 1, Int.max_value())))
     and (not before.references.is_started()
       or every age in 0..link.max_references() { @snapshot(age + 1) == before.snapshot(age) })
 }
@@ -133,9 +133,10 @@ spec fn Flow.is_ready_for_replies(self, link: Link) -> Bool {
       one.flow == @number and one.sequence == (@sent.count - @sent.fresh - back) % 65_536
     })
     and @recent.sequence == @sent.count % 65_536
-    and @refreshes_owed <= link.window + 1
-    and (@refreshes_owed == 0 or @refreshes_owed + @references.count > link.window + 1)
-    and (@references.count <= @sent.fresh or @refreshes_owed + @sent.fresh > link.window)
+    and @schedule.refreshes_owed <= link.window + 1
+    and (@schedule.refreshes_owed == 0
+      or @schedule.refreshes_owed + @references.count > link.window + 1)
+    and (@references.count <= @sent.fresh or @schedule.refreshes_owed + @sent.fresh > link.window)
     and @recent.capacity() == link.window + 1
     and every age in 0..link.window + 1 {
       @recent.check(age) == if age < @sent.count { @packet(age).check(link) } else { none }
@@ -157,15 +158,20 @@ internal spec fn Compressor.recognizes(self, reply: Reply) -> Bool {
 // Whether this is the flow `before`, once it has accepted the reply.
 spec fn Flow.has_heeded(self, before: Flow, link: Link, reply: Reply) -> Bool {
   run = link.window + 1
-  sequence = reply.sequence else return identical(self, Flow { ..before, refreshes_owed: run })
+  sequence = reply.sequence else return identical(self, before.owing(run))
   age = (before.sent.count - sequence).floor_mod(65_536)
   if age + 1 >= before.references.count or age >= before.sent.fresh {
     return identical(self, before)
   }
 
-  owed = if age < run - before.refreshes_owed { 0 } else { before.refreshes_owed }
+  owed = if age < run - before.schedule.refreshes_owed { 0 } else { before.schedule.refreshes_owed }
   references = References { ..before.references, count: age + 1 }
-  identical(self, Flow { ..before, references, refreshes_owed: owed })
+  identical(self, Flow { ..before.owing(owed), references })
+}
+
+// Returns the same flow, but for the refreshes that it owes.
+spec fn Flow.owing(self, refreshes_owed: Size) -> Flow {
+  Flow { ..self, schedule: Schedule { ..@schedule, refreshes_owed } }
 }
 
 // Returns what the packet for the newest header says, in either form.

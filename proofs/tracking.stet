@@ -39,10 +39,8 @@ spec fn Flow.is_blank(self) -> Bool {
 spec fn Flow.is_fresh(self, link: Link) -> Bool {
   @is_blank()
     and @references == References { count: link.window + 1, fresh: 0 }
-    and @refreshes_owed == link.window + 1
+    and @schedule == Schedule { refreshes_owed: link.window + 1, deltas_in_a_row: 0, phase: 0 }
     and @patch_count == 0
-    and @deltas_in_a_row == 0
-    and @phase == 0
 }
 
 // The first `done` fields have been brought up to the newest header, and the rest are one behind.
