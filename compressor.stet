@@ -1,18 +1,16 @@
 // The sending end of a link.
 
-part proofs/sending, proofs/shortest, proofs/tracking
+part proofs/sending, proofs/shortest
 
 import ./bitstring
 import ./format { Message, Patch, Snapshot, passed }
-import ./history { History }
-import ./learner { Learner }
-import ./link { Field, Link, bits_before }
-import ./lsb { BitCount }
+import ./history
+import ./link { Link }
 import ./packing { Writer }
-import ./patterns { Pattern, Patterns }
 import ./replies { Reply, reply_in }
 import ./schedule { RefreshInterval, Schedule }
 import ./sent { RecentPackets, References }
+import ./tracking { Tracker, Tracking }
 import ./wire
 
 pub type BadInput = unknown_flow(Int) | wrong_size(Size)
@@ -56,22 +54,10 @@ pub type Compressor {
 
 type Flow {
   number: Int,
-  recent: RecentPackets,
-  references: References,
+  fields: Tracking,
   schedule: Schedule,
-  history: History,
-  // How many references there were for the newest header.
-  served: ProofOnly<Size>,
-  patterns: Patterns,
-  // The patterns that each reference has, newest first.
-  earlier_patterns: ProofOnly<List<List<Pattern>>>,
-  trackers: List<Tracker>,
-  // A mask over the header. It leaves out the settled constants, which are most fields, so that
-  // they cost nothing until they change.
-  watched: List<u64>,
-  // The first `patch_count` of these are the fields that a delta of the newest header patches.
-  patched: List<Size>,
-  patch_count: Size = 0,
+  references: References,
+  recent: RecentPackets,
   sent: ProofOnly<Packets> = proof_only(Packets { count: 0, fresh: 0, forgotten: [] }),
 }
 
@@ -80,17 +66,6 @@ spec data Packets {
   count: Int,
   fresh: Int,                 // How many were sent since the flow was made, or last started afresh.
   forgotten: List<Snapshot>,  // Up to `window + 1` from before those, newest first.
-}
-
-type Tracker {
-  learner: Learner,
-  // While this is above 0, some reference has another pattern, so the packet has to carry this one.
-  announcements_owed: Size = 0,
-  // The fewest low bits that are safe for the newest header, and whether they go in a patch.
-  needed: BitCount = 0,
-  is_patched: Bool = false,
-  // Every reference gives the field's exact value, and will for as long as it keeps to its stride.
-  is_settled: Bool = true,
 }
 
 // At least one in every `refresh_every` packets of a flow is a refresh, so that it can recover from
@@ -148,8 +123,8 @@ fn Compressor.write_packet(edit self, flow: Int, header: [u8]) fails BadInput {
   if header.size != @link.header_size { fail :wrong_size(header.size) }
   edit context = @flows.get(flow) else fail :unknown_flow(flow)
 
-  context.advance(@link, header)
-  check = wire.check_of(@link, context.patterns, context.recent.next_sequence(), header)
+  context.fields.advance(@link, flow, context.references, header)
+  check = wire.check_of(@link, context.fields.patterns, context.recent.next_sequence(), header)
   context.recent.push(check)
   var is_refresh = context.schedule.is_refresh_due(@refresh_every, context.references)
   if is_refresh {
@@ -261,24 +236,17 @@ fn Flow.new(link: Link, number: Int) -> Flow {
   claim result.number == number and result.is_fresh(link) and result.sent.count == 0
   claim result.is_sound(link) and result.is_ready_for_replies(link)
 
-  patterns = Patterns(link, number)
   Flow {
     number,
-    recent: RecentPackets(link),
-    references: References(link),
+    fields: Tracking(link, number),
     schedule: Schedule(link),
-    history: History(link),
-    served: proof_only(link.max_references()),
-    earlier_patterns: proof_only(range_list(0, link.max_references()).map(_ => patterns.of_field)),
-    patterns,
-    trackers: List.filled(link.fields.size, Tracker { learner: Learner() }),
-    watched: List.filled(packing.word_count(link.header_size), u64(0)),
-    patched: List.filled(link.fields.size, 0),
+    references: References(link),
+    recent: RecentPackets(link),
   }
 }
 
-// The sequence carries on, or a late acknowledgment of an old packet could pass for one of a new
-// packet that was lost. The history is left for the next header to fill.
+// The recent packets carry on, with their sequence, or a late acknowledgment of an old packet could
+// pass for one of a new packet that was lost.
 fn Flow.start_afresh(edit self, link: Link) {
   proved require @is_ready_for_replies(link)
 
@@ -288,14 +256,9 @@ fn Flow.start_afresh(edit self, link: Link) {
 
   spec forgotten = range_list(0, min(@sent.count, link.max_references())).map(age => @packet(age))
   @sent = proof_only(Packets { count: @sent.count, fresh: 0, forgotten })
-  @references = References(link)
+  @fields.clear(link, @number)
   @schedule = Schedule(link)
-  @served = proof_only(link.max_references())
-  @patterns.clear(link, @number)
-  @earlier_patterns = proof_only(range_list(0, link.max_references()).map(_ => @patterns.of_field))
-  @trackers.fill(Tracker { learner: Learner() })
-  @watched.fill(0)
-  @patch_count = 0
+  @references = References(link)
 }
 
 fn Flow.note_sent(edit self, link: Link, refresh_every: RefreshInterval?, is_refresh: Bool) {
@@ -303,123 +266,6 @@ fn Flow.note_sent(edit self, link: Link, refresh_every: RefreshInterval?, is_ref
   @schedule.note_sent(link, refresh_every, is_refresh)
   proof phase_advances(@sent.fresh, link, refresh_every)
   @sent = proof_only(Packets { ..@sent, count: @sent.count + 1, fresh: @sent.fresh + 1 })
-}
-
-// Takes in the next header, and works out what each field needs.
-fn Flow.advance(edit self, link: Link, header: [u8]) {
-  proved require @is_sound(link), header.size == link.header_size
-
-  claim never panics
-  claim terminates
-  claim @is_current(link) and @served == @references.count
-  claim @history.headers[0] == header
-  claim if @references.is_started() {
-    @history.headers[1..] == (old @history.headers)[..link.max_references()]
-  }
-
-  claim @earlier_patterns == [old @patterns.of_field] + (old @earlier_patterns)[..link.window]
-
-  if @references.is_started() { @history.push(header) } else { @history.fill(header) }
-  @earlier_patterns = proof_only([@patterns.of_field] + @earlier_patterns[..link.window])
-  @served = proof_only(@references.count)
-  @patch_count = 0
-  proof falls_due(old self, self, link)
-  if @track_fields(link) { @patterns.summarize(link, @number) }
-}
-
-// Tracks each field that's watched or has changed. Returns whether any has a new pattern.
-fn Flow.track_fields(edit self, link: Link) -> Bool {
-  proved require @is_tracked(link, 0), @served == @references.count
-
-  claim never panics
-  claim @is_tracked(link, link.fields.size)
-  claim result or @patterns.of_field == old @patterns.of_field
-
-  var has_new_pattern = false, next_bit = 0
-  spec var done = 0
-  for word in 0..@watched.size - 1 {
-    invariant @is_tracked(link, done) and next_bit == bits_before(link.fields, done)
-    invariant every bit in next_bit..64 * word { not @is_pending(bit) }
-
-    pending = @watched[word] | @history.changes(word)
-    proof pending_word(self, link, word)
-    while next_bit < 64 * (word + 1) {
-      decreases max(64 * (word + 1) - next_bit, 0)
-      invariant @is_tracked(link, done) and next_bit == bits_before(link.fields, done)
-      invariant every bit in next_bit..64 * (word + 1) {
-        @is_pending(bit) == has_bit(pending, 64 * word + 63 - bit)
-      }
-
-      // The fields that are done include one that began in the word before.
-      left = pending & (u64.max_value() >> max(next_bit - 64 * word, 0))
-      proof first_pending(pending, word, next_bit)
-      if left == 0 { break }
-      proof skips_to(self, link, done, 64 * word + left.leading_zeros())
-      index = link.field_of_bit[64 * word + left.leading_zeros()]
-      field = link.fields[index]
-      next_bit = field.at + field.width
-      spec done = index + 1
-      step = @history.step(field)
-      if @trackers[index].is_settled and step == @patterns.of_field[index].stride {
-        proof skips_quiet(self, link, index, index + 1)
-        continue
-      }
-
-      if @track(link, index, step) { has_new_pattern = true }
-    }
-  }
-
-  proof skips_the_rest(self, link, done)
-  has_new_pattern
-}
-
-// Works out what one field needs. Returns whether it has a new pattern.
-fn Flow.track(edit self, link: Link, index: Size, step: u64) -> Bool {
-  proved require index < link.fields.size, @is_tracked(link, index), @served == @references.count
-  proved require step == history.step_of(@history.headers, link.fields[index])
-
-  claim never panics
-  claim @is_tracked(link, index + 1) by {
-    unfold @view(link, index).is_current(link)
-    tracks_one(old self, self, link, index)
-  }
-
-  claim result or @patterns.of_field == old @patterns.of_field
-  claim every bit in link.fields[index].end()..64 * @watched.size {
-    packing.word_bit(@watched, bit) == packing.word_bit(old @watched, bit)
-  }
-
-  proof unfold @view(link, index).is_due(link)
-  field = link.fields[index]
-  present = @patterns.of_field[index]
-  edit tracker = @trackers[index]
-  tracker.announcements_owed = @references.still_owed(link, tracker.announcements_owed - 1)
-
-  // If every reference led to the last value, one more stride leads from them all to this one.
-  if tracker.needed > 0 or step != present.stride {
-    tracker.needed = @history.bits_needed(field, present, @references.count)
-  }
-
-  pattern = tracker.learner.observe(link, field, present, step, tracker.needed)
-  if pattern != present {
-    @patterns.of_field[index] = pattern
-    tracker.announcements_owed = link.run_length()
-    tracker.needed = @history.bits_needed(field, pattern, @references.count)
-  }
-
-  tracker.is_patched = tracker.announcements_owed > 0
-    or wire.takes_patch(link, field, pattern.usual_bits, tracker.needed)
-  spec listed = @patched[..@patch_count]
-  if tracker.is_patched {
-    @patched[@patch_count] = index
-    @patch_count += 1
-    prove @patched[..@patch_count] == listed + [index]
-  }
-
-  tracker.is_settled = not tracker.is_patched and tracker.learner.is_settled(pattern)
-  is_watched = not (tracker.is_settled and pattern.is_constant())
-  packing.set(edit @watched, field.at, field.width, if is_watched { u64.max_value() } else { 0 })
-  pattern != present
 }
 
 fn Flow.write_refresh(self, edit writer: Writer, link: Link, check: u32) {
@@ -450,28 +296,33 @@ fn Flow.write_refresh(self, edit writer: Writer, link: Link, check: u32) {
       unfold message.part(link, :values, index)
     }
 
-    writer.put(@history.value(field), field.width)
+    writer.put(@fields.history.value(field), field.width)
   }
 
   spec before_list = writer
-  for i, index in @patterns.moving() {
-    invariant passed(@patterns.moving(), i) <= link.fields.size
+  for i, index in @fields.patterns.moving() {
+    invariant passed(@fields.patterns.moving(), i) <= link.fields.size
     invariant writer.appended(
       before_list,
-      message.parts(link, :patterns, passed(@patterns.moving(), i)),
+      message.parts(link, :patterns, passed(@fields.patterns.moving(), i)),
     )
 
     proof {
-      message.skips_unlisted(link, :patterns, @patterns.moving(), i)
+      message.skips_unlisted(link, :patterns, @fields.patterns.moving(), i)
       message.adds_part(link, :patterns, index)
       unfold message.part(link, :patterns, index)
     }
 
     wire.put_item(edit writer, link, index)
-    wire.put_pattern(edit writer, link.fields[index], @patterns.of_field[index])
+    wire.put_pattern(edit writer, link.fields[index], @fields.patterns.of_field[index])
   }
 
-  proof message.skips_unlisted(link, :patterns, @patterns.moving(), @patterns.moving().size)
+  proof message.skips_unlisted(
+    link,
+    :patterns,
+    @fields.patterns.moving(),
+    @fields.patterns.moving().size,
+  )
   wire.put_list_end(edit writer)
   prove writer.written() == message.body(link)
   wire.put_ending(edit writer, link, @recent.sequence, check)
@@ -479,7 +330,7 @@ fn Flow.write_refresh(self, edit writer: Writer, link: Link, check: u32) {
 
 fn Flow.write_delta(self, edit writer: Writer, link: Link, check: u32) {
   spec message = @message(false)
-  spec patched = @patched[..@patch_count]
+  spec patched = @fields.patched()
   proved require @is_current(link), check == message.next.check(link)
   proved require wire.is_enough(link, writer.capacity())
 
@@ -498,7 +349,7 @@ fn Flow.write_delta(self, edit writer: Writer, link: Link, check: u32) {
   writer.put(u64(@number), link.flow_bits())
   writer.put(@recent.sequence, link.sequence_bits())
   spec opened = writer
-  for i, index in @patched[..@patch_count] {
+  for i, index in @fields.patched() {
     invariant passed(patched, i) <= link.fields.size
     invariant writer.appended(opened, message.parts(link, :patches, passed(patched, i)))
 
@@ -509,39 +360,47 @@ fn Flow.write_delta(self, edit writer: Writer, link: Link, check: u32) {
     }
 
     field = link.fields[index]
-    tracker = @trackers[index]
+    tracker = @fields.trackers[index]
     has_pattern = tracker.announcements_owed > 0
     wire.put_item(edit writer, link, index)
     writer.put_flag(has_pattern)
     if has_pattern {
-      wire.put_pattern(edit writer, field, @patterns.of_field[index])
+      wire.put_pattern(edit writer, field, @fields.patterns.of_field[index])
     }
 
     wire.put_count(edit writer, field, tracker.needed)
-    writer.put(@history.value(field), tracker.needed)
+    writer.put(@fields.history.value(field), tracker.needed)
   }
 
   proof message.skips_unlisted(link, :patches, patched, patched.size)
   wire.put_list_end(edit writer)
   spec after_list = writer
-  for i, index in @patterns.moving() {
-    invariant passed(@patterns.moving(), i) <= link.fields.size
+  for i, index in @fields.patterns.moving() {
+    invariant passed(@fields.patterns.moving(), i) <= link.fields.size
     invariant writer.appended(
       after_list,
-      message.parts(link, :usual_bits, passed(@patterns.moving(), i)),
+      message.parts(link, :usual_bits, passed(@fields.patterns.moving(), i)),
     )
 
     proof {
-      message.skips_unlisted(link, :usual_bits, @patterns.moving(), i)
+      message.skips_unlisted(link, :usual_bits, @fields.patterns.moving(), i)
       message.adds_part(link, :usual_bits, index)
       unfold message.part(link, :usual_bits, index)
     }
 
-    if @trackers[index].is_patched { continue }
-    writer.put(@history.value(link.fields[index]), @patterns.of_field[index].usual_bits)
+    if @fields.trackers[index].is_patched { continue }
+    writer.put(
+      @fields.history.value(link.fields[index]),
+      @fields.patterns.of_field[index].usual_bits,
+    )
   }
 
-  proof message.skips_unlisted(link, :usual_bits, @patterns.moving(), @patterns.moving().size)
+  proof message.skips_unlisted(
+    link,
+    :usual_bits,
+    @fields.patterns.moving(),
+    @fields.patterns.moving().size,
+  )
   prove writer.written() == message.body(link)
   wire.put_ending(edit writer, link, @recent.sequence, check)
 }

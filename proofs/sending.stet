@@ -69,10 +69,29 @@ internal spec fn Compressor.has_same_context(self, before: Compressor, flow: Int
   identical(@flows.get(flow), before.flows.get(flow))
 }
 
+// What holds of a flow between packets.
+spec fn Flow.is_sound(self, link: Link) -> Bool {
+  @suits(link) and @fields.is_sound(link, @number, @references)
+}
+
+spec fn Flow.suits(self, link: Link) -> Bool { 0 <= @number < link.flows and @fields.suits(link) }
+
+// The flow is ready to write a packet for its newest header.
+spec fn Flow.is_current(self, link: Link) -> Bool {
+  @suits(link) and @fields.is_current(link, @number)
+}
+
+// The flow has learned nothing, and is at the start of its first run and of its cycle.
+spec fn Flow.is_fresh(self, link: Link) -> Bool {
+  @fields.is_blank(link, @number)
+    and @references == References { count: link.window + 1, fresh: 0 }
+    and @schedule == Schedule { refreshes_owed: link.window + 1, deltas_in_a_row: 0, phase: 0 }
+}
+
 spec fn Flow.is_safe(self, link: Link, message: Message) -> Bool {
   require @suits(link), message.suits(link)
 
-  every age in 1..@served + 1 { message.is_safe_for(link, @snapshot(age)) }
+  every age in 1..@fields.served + 1 { message.is_safe_for(link, @snapshot(age)) }
 }
 
 // Whether the next packet has to be a refresh.
@@ -111,7 +130,7 @@ spec fn Flow.follows(self, before: Flow, link: Link, interval: RefreshInterval?)
   @references.is_started()
     and @sent.count == before.sent.count + 1
     and @sent.fresh == before.sent.fresh + 1
-    and @served == before.references.count
+    and @fields.served == before.references.count
     and @references.count == min(before.references.count + 1, link.window + 1)
     and @schedule.refreshes_owed == max(before.schedule.refreshes_owed - 1, 0)
     and (@schedule.deltas_in_a_row == 0
@@ -176,12 +195,16 @@ spec fn Flow.owing(self, refreshes_owed: Size) -> Flow {
 
 // Returns what the packet for the newest header says, in either form.
 spec fn Flow.message(self, is_refresh: Bool) -> Message {
-  Message { next: @snapshot(0), is_refresh, patches: @trackers.map(tracker => tracker.patch()) }
+  Message {
+    next: @snapshot(0),
+    is_refresh,
+    patches: @fields.trackers.map(tracker => patch_of(tracker)),
+  }
 }
 
 // Returns what the packet that was sent `age` packets ago left a receiver with.
 spec fn Flow.packet(self, age: Int) -> Snapshot {
-  require 0 <= age < @history.headers.size, age <= @earlier_patterns.size
+  require 0 <= age < @fields.history.headers.size, age <= @fields.earlier_patterns.size
 
   if age < @sent.fresh { return @snapshot(age) }
   @sent.forgotten.get(age - @sent.fresh) else @snapshot(age)
@@ -196,19 +219,19 @@ spec fn Flow.has_same_packets(self, before: Flow, link: Link) -> Bool {
 
 // Returns what the flow's history has for that packet, which is only right if it's a fresh one.
 spec fn Flow.snapshot(self, age: Int) -> Snapshot {
-  require 0 <= age < @history.headers.size, age <= @earlier_patterns.size
+  require 0 <= age < @fields.history.headers.size, age <= @fields.earlier_patterns.size
 
   Snapshot {
     flow: @number,
     sequence: @recent.sequence -% u16.wrap(age),
-    header: @history.headers[age],
-    patterns: if age == 0 { @patterns.of_field } else { @earlier_patterns[age - 1] },
+    header: @fields.history.headers[age],
+    patterns: if age == 0 { @fields.patterns.of_field } else { @fields.earlier_patterns[age - 1] },
   }
 }
 
-spec fn Tracker.patch(self) -> Patch? {
-  if @is_patched {
-    Patch { has_pattern: @announcements_owed > 0, count: @needed }
+spec fn patch_of(tracker: Tracker) -> Patch? {
+  if tracker.is_patched {
+    Patch { has_pattern: tracker.announcements_owed > 0, count: tracker.needed }
   } else {
     none
   }
@@ -219,14 +242,16 @@ proof fn lists_its_parts(flow: Flow, link: Link, is_refresh: Bool) {
   require flow.is_current(link)
 
   spec message = flow.message(is_refresh)
-  spec moving = flow.patterns.moving()
-  spec patched = flow.patched[..flow.patch_count]
+  spec moving = flow.fields.patterns.moving()
+  spec patched = flow.fields.patched()
   claim message.suits(link)
   claim every section: format.Section { message.parts(link, section, 0).is_empty() }
 
   claim message.is_listed(link, :patterns, moving) and message.is_listed(link, :usual_bits, moving)
   claim message.is_listed(link, :patches, patched)
-  claim every index in patched { index < link.fields.size and flow.trackers[index].is_patched }
+  claim every index in patched {
+    index < link.fields.size and flow.fields.trackers[index].is_patched
+  }
 
   prove every index, field in link.fields {
     message.next.patterns[index].fits(field) and message.count(index) <= field.width
@@ -248,14 +273,16 @@ proof fn is_safe_for_all(flow: Flow, link: Link, is_refresh: Bool) {
   claim message.suits(link) and flow.is_safe(link, message)
 
   lists_its_parts(flow, link, is_refresh)
-  prove every age in 1..flow.served + 1 { message.is_safe_for(link, flow.snapshot(age)) } by {
+  prove every age in 1..flow.fields.served + 1 {
+    message.is_safe_for(link, flow.snapshot(age))
+  } by {
     reference = flow.snapshot(age)
     values = reference.values(link)
     prove message.next.sequence -% reference.sequence == age
     prove every index in 0..link.fields.size {
       message.is_safe_at(link, index, values[index], reference.patterns[index], u64(age))
     } by {
-      view = flow.view(link, index)
+      view = flow.fields.view(link, index)
       unfold view.is_current(link)
       unfold history.needed_from(view.headers, age, view.field, view.pattern)
     }

@@ -98,7 +98,7 @@ proof fn field_is_shortest(flow: Flow, link: Link, other: Message, index: Int) {
   spec delta = flow.message(false)
   claim field_size(link, delta, index) <= field_size(link, other, index)
 
-  view = flow.view(link, index)
+  view = flow.fields.view(link, index)
   unfold view.is_current(link)
   prove every age in 1..view.headers.size {
     history.needed_from(view.headers, age, view.field, view.pattern) <= other.count(index)
@@ -113,11 +113,13 @@ proof fn field_is_shortest(flow: Flow, link: Link, other: Message, index: Int) {
 }
 
 proof fn serves_reference(flow: Flow, link: Link, other: Message, index: Int, age: Int) {
-  require flow.is_rival_delta(link, other), 0 <= index < link.fields.size, 1 <= age <= flow.served
+  require flow.is_rival_delta(link, other),
+    0 <= index < link.fields.size,
+    1 <= age <= flow.fields.served
 
-  spec view = flow.view(link, index)
+  spec view = flow.fields.view(link, index)
   claim history.needed_from(view.headers, age, view.field, view.pattern) <= other.count(index)
-  claim flow.earlier_patterns[age - 1][index] == view.pattern
+  claim flow.fields.earlier_patterns[age - 1][index] == view.pattern
     or (other.patches[index] is some(patch) and patch.has_pattern)
 
   reference = flow.snapshot(age)

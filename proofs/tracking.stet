@@ -1,53 +1,66 @@
 // Why the sender always knows what each field needs, though it skips most of them.
 
-part of compressor
+part of tracking
 
-// What holds of a flow between packets.
-spec fn Flow.is_sound(self, link: Link) -> Bool {
-  @suits(link)
-    and @patterns.is_summarized(link, @number)
-    and if @references.is_started() { @is_tracked(link, link.fields.size) } else { @is_blank() }
+// What holds between packets.
+pub spec fn Tracking.is_sound(self, link: Link, flow: Int, references: References) -> Bool {
+  1 <= references.count <= link.max_references()
+    and if references.is_started() {
+      @is_current(link, flow) and references.count <= @served + 1
+    } else {
+      @is_blank(link, flow)
+    }
 }
 
 // Every field has been brought up to the newest header.
-spec fn Flow.is_current(self, link: Link) -> Bool {
-  @is_tracked(link, link.fields.size) and @patterns.is_summarized(link, @number)
+pub spec fn Tracking.is_current(self, link: Link, flow: Int) -> Bool {
+  @is_tracked(link, link.fields.size) and @patterns.is_summarized(link, flow)
 }
 
-spec fn Flow.suits(self, link: Link) -> Bool {
-  0 <= @number < link.flows
-    and @history.suits(link)
+pub spec fn Tracking.suits(self, link: Link) -> Bool {
+  @history.suits(link)
     and 1 <= @served <= link.max_references()
-    and 1 <= @references.count <= min(@served + 1, link.max_references())
     and @patterns.suits(link)
     and @trackers.size == link.fields.size
     and @watched.size == packing.word_count(link.header_size)
-    and @patch_count <= @patched.size
-    and @patched.size == link.fields.size
+    and @patch_count <= @patched_fields.size
+    and @patched_fields.size == link.fields.size
     and @earlier_patterns.size == link.max_references()
     and every each in @earlier_patterns { each.size == link.fields.size }
 }
 
-spec fn Flow.is_blank(self) -> Bool {
-  (every tracker in @trackers { tracker == Tracker { learner: Learner() } })
+// Nothing has been learned.
+pub spec fn Tracking.is_blank(self, link: Link, flow: Int) -> Bool {
+  @suits(link)
+    and @patterns.is_summarized(link, flow)
+    and @patch_count == 0
+    and (every tracker in @trackers { tracker == Tracker {} })
     and (every pattern in @patterns.of_field { pattern.is_constant() })
-    and (every each in @earlier_patterns { each == @patterns.of_field })
     and every word in @watched { word == 0 }
 }
 
-// The flow has learned nothing, and is at the start of its first run and of its cycle.
-spec fn Flow.is_fresh(self, link: Link) -> Bool {
-  @is_blank()
-    and @references == References { count: link.window + 1, fresh: 0 }
-    and @schedule == Schedule { refreshes_owed: link.window + 1, deltas_in_a_row: 0, phase: 0 }
-    and @patch_count == 0
+// Returns `earlier_patterns` as the next header finds them. A first header fills them, as it does
+// the history.
+pub spec fn Tracking.next_earlier_patterns(
+  self,
+  link: Link,
+  references: References,
+) -> List<List<Pattern>> {
+  require @earlier_patterns.size == link.max_references()
+
+  if not references.is_started() { return for_each_reference(link, @patterns.of_field) }
+  [@patterns.of_field] + @earlier_patterns[..link.window]
+}
+
+spec fn for_each_reference(link: Link, of_field: [Pattern]) -> List<List<Pattern>> {
+  range_list(0, link.max_references()).map(_ => of_field)
 }
 
 // The first `done` fields have been brought up to the newest header, and the rest are one behind.
-spec fn Flow.is_tracked(self, link: Link, done: Int) -> Bool {
+spec fn Tracking.is_tracked(self, link: Link, done: Int) -> Bool {
   @suits(link)
     and @patch_count <= done <= link.fields.size
-    and lists_patched(@patched[..@patch_count], @trackers, done)
+    and lists_patched(@patched(), @trackers, done)
     and is_watching(@watched, link, @trackers, @patterns.of_field)
     and every index in 0..link.fields.size {
       if index < done {
@@ -80,13 +93,13 @@ spec fn needs_watching(trackers: [Tracker], of_field: [Pattern], index: Int) -> 
     and not (trackers[index].is_settled and of_field[index].is_constant())
 }
 
-spec fn Flow.is_pending(self, bit: Int) -> Bool {
+spec fn Tracking.is_pending(self, bit: Int) -> Bool {
   packing.word_bit(@watched, bit)
     or bitstring.is_set(@history.headers[0], bit) != bitstring.is_set(@history.headers[1], bit)
 }
 
 // All that a flow knows of one field.
-spec data View {
+pub spec data View {
   index: Int,
   field: Field,
   tracker: Tracker,
@@ -95,7 +108,7 @@ spec data View {
   earlier_patterns: List<List<Pattern>>,
 }
 
-spec fn Flow.view(self, link: Link, index: Int) -> View {
+pub spec fn Tracking.view(self, link: Link, index: Int) -> View {
   require @suits(link), 0 <= index < link.fields.size
 
   View {
@@ -108,7 +121,7 @@ spec fn Flow.view(self, link: Link, index: Int) -> View {
   }
 }
 
-spec fn View.is_current(self, link: Link) -> Bool {
+pub spec fn View.is_current(self, link: Link) -> Bool {
   opaque
 
   @is_consistent(link)
@@ -156,16 +169,21 @@ spec fn View.owes(self, owed: Int) -> Bool {
 }
 
 // A new header leaves every field one behind.
-proof fn falls_due(before: Flow, after: Flow, link: Link) {
+proof fn falls_due(
+  before: Tracking,
+  after: Tracking,
+  link: Link,
+  flow: Int,
+  references: References,
+) {
   spec headers = after.history.headers
 
-  require before.is_sound(link), after.suits(link), after.patch_count == 0
-  require after.served == before.references.count
+  require before.is_sound(link, flow, references), after.suits(link), after.patch_count == 0
+  require after.served == references.count
   require after.trackers == before.trackers, after.watched == before.watched
   require after.patterns.of_field == before.patterns.of_field
-  require after.earlier_patterns
-    == [before.patterns.of_field] + before.earlier_patterns[..link.window]
-  require if before.references.is_started() {
+  require after.earlier_patterns == before.next_earlier_patterns(link, references)
+  require if references.is_started() {
     headers[1..] == before.history.headers[..link.max_references()]
   } else {
     every header in headers { header == headers[0] }
@@ -173,14 +191,14 @@ proof fn falls_due(before: Flow, after: Flow, link: Link) {
 
   claim after.is_tracked(link, 0)
 
-  if not before.references.is_started() {
+  if not references.is_started() {
     prove every bit in 0..64 * after.watched.size { not packing.word_bit(after.watched, bit) }
   }
 
   prove every index in 0..link.fields.size { after.view(link, index).is_due(link) } by {
     view = after.view(link, index)
     unfold view.is_due(link)
-    if before.references.is_started() {
+    if references.is_started() {
       history.stride_carries_on(
         before.view(link, index).headers,
         view.headers,
@@ -193,7 +211,7 @@ proof fn falls_due(before: Flow, after: Flow, link: Link) {
   }
 }
 
-proof fn tracks_one(before: Flow, after: Flow, link: Link, index: Int) {
+proof fn tracks_one(before: Tracking, after: Tracking, link: Link, index: Int) {
   require 0 <= index < link.fields.size, before.is_tracked(link, index), after.suits(link)
   require after.history.headers == before.history.headers, after.served == before.served
   require after.earlier_patterns == before.earlier_patterns
@@ -204,9 +222,8 @@ proof fn tracks_one(before: Flow, after: Flow, link: Link, index: Int) {
   }
 
   require after.view(link, index).is_current(link)
-  require after.patched[..after.patch_count]
-    == before.patched[..before.patch_count]
-      + if after.trackers[index].is_patched { [index] } else { [] }
+  require after.patched()
+    == before.patched() + if after.trackers[index].is_patched { [index] } else { [] }
   require every bit in 0..64 * after.watched.size {
     packing.word_bit(after.watched, bit)
       == if link.fields[index].at <= bit < link.fields[index].end() {
@@ -220,16 +237,16 @@ proof fn tracks_one(before: Flow, after: Flow, link: Link, index: Int) {
 
   unfold is_watching(before.watched, link, before.trackers, before.patterns.of_field)
   link.has_bits(index)
-  prove lists_patched(after.patched[..after.patch_count], after.trackers, index + 1)
+  prove lists_patched(after.patched(), after.trackers, index + 1)
 }
 
-proof fn pending_word(flow: Flow, link: Link, word: Int) {
-  require flow.suits(link), 0 <= word < flow.watched.size
+proof fn pending_word(fields: Tracking, link: Link, word: Int) {
+  require fields.suits(link), 0 <= word < fields.watched.size
 
-  spec headers = flow.history.headers
+  spec headers = fields.history.headers
   spec changes = packing.word_of(headers[0], word) ^ packing.word_of(headers[1], word)
   claim every bit in 64 * word..64 * (word + 1) {
-    flow.is_pending(bit) == has_bit(flow.watched[word] | changes, 64 * word + 63 - bit)
+    fields.is_pending(bit) == has_bit(fields.watched[word] | changes, 64 * word + 63 - bit)
   } by {
     bitstring.number_has_bits(headers[0], 64 * word, 64)
     bitstring.number_has_bits(headers[1], 64 * word, 64)
@@ -266,67 +283,74 @@ proof fn leading_bit(pending: u64, from: Int, k: Int) {
 }
 
 // A settled field that keeps to its stride is already up to date.
-proof fn skips_quiet(flow: Flow, link: Link, done: Int, next: Int) {
-  require flow.is_tracked(link, done), done <= next <= link.fields.size
+proof fn skips_quiet(fields: Tracking, link: Link, done: Int, next: Int) {
+  require fields.is_tracked(link, done), done <= next <= link.fields.size
   require every index in done..next {
-    flow.trackers[index].is_settled and flow.view(link, index).keeps_stride()
+    fields.trackers[index].is_settled and fields.view(link, index).keeps_stride()
   }
 
-  claim flow.is_tracked(link, next)
+  claim fields.is_tracked(link, next)
 }
 
 // A field with no pending bit is a settled constant that hasn't changed.
-proof fn is_quiet(flow: Flow, link: Link, index: Int) {
-  require flow.suits(link), 0 <= index < link.fields.size
-  require is_watching(flow.watched, link, flow.trackers, flow.patterns.of_field)
-  require every bit in link.fields[index].at..link.fields[index].end() { not flow.is_pending(bit) }
+proof fn is_quiet(fields: Tracking, link: Link, index: Int) {
+  require fields.suits(link), 0 <= index < link.fields.size
+  require is_watching(fields.watched, link, fields.trackers, fields.patterns.of_field)
+  require every bit in link.fields[index].at..link.fields[index].end() {
+    not fields.is_pending(bit)
+  }
 
-  claim flow.trackers[index].is_settled and flow.view(link, index).keeps_stride()
+  claim fields.trackers[index].is_settled and fields.view(link, index).keeps_stride()
 
   field = link.fields[index]
   link.has_bits(index)
-  unfold is_watching(flow.watched, link, flow.trackers, flow.patterns.of_field)
-  prove not flow.is_pending(field.at)
-  bitstring.same_numbers(flow.history.headers[0], flow.history.headers[1], field.at, field.width)
+  unfold is_watching(fields.watched, link, fields.trackers, fields.patterns.of_field)
+  prove not fields.is_pending(field.at)
+  bitstring.same_numbers(
+    fields.history.headers[0],
+    fields.history.headers[1],
+    field.at,
+    field.width,
+  )
 }
 
 // The fields before the first pending bit can be skipped.
-proof fn skips_to(flow: Flow, link: Link, done: Int, found: Int) {
-  require flow.is_tracked(link, done),
-    bits_before(link.fields, done) <= found < 64 * flow.watched.size
-  require flow.is_pending(found)
-  require every bit in bits_before(link.fields, done)..found { not flow.is_pending(bit) }
+proof fn skips_to(fields: Tracking, link: Link, done: Int, found: Int) {
+  require fields.is_tracked(link, done),
+    bits_before(link.fields, done) <= found < 64 * fields.watched.size
+  require fields.is_pending(found)
+  require every bit in bits_before(link.fields, done)..found { not fields.is_pending(bit) }
 
   claim found < 8 * link.header_size
 
   spec next = link.field_of_bit[found]
   claim done <= next < link.fields.size and found < link.fields[next].end()
-  claim flow.is_tracked(link, next)
+  claim fields.is_tracked(link, next)
 
   link.has_field_at(found)
   link.is_split_at(done)
   link.is_split_at(next)
   prove every index in done..next {
-    flow.trackers[index].is_settled and flow.view(link, index).keeps_stride()
+    fields.trackers[index].is_settled and fields.view(link, index).keeps_stride()
   } by {
-    is_quiet(flow, link, index)
+    is_quiet(fields, link, index)
   }
 
-  skips_quiet(flow, link, done, next)
+  skips_quiet(fields, link, done, next)
 }
 
-proof fn skips_the_rest(flow: Flow, link: Link, done: Int) {
-  require flow.is_tracked(link, done)
+proof fn skips_the_rest(fields: Tracking, link: Link, done: Int) {
+  require fields.is_tracked(link, done)
   require every bit in bits_before(link.fields, done)..8 * link.header_size {
-    not flow.is_pending(bit)
+    not fields.is_pending(bit)
   }
 
-  claim flow.is_tracked(link, link.fields.size)
+  claim fields.is_tracked(link, link.fields.size)
 
   link.is_split_at(done)
   prove every index in done..link.fields.size {
-    flow.trackers[index].is_settled and flow.view(link, index).keeps_stride()
+    fields.trackers[index].is_settled and fields.view(link, index).keeps_stride()
   } by {
-    is_quiet(flow, link, index)
+    is_quiet(fields, link, index)
   }
 }
