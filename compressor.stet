@@ -123,7 +123,7 @@ fn Compressor.write_packet(edit self, flow: Int, header: [u8]) fails BadInput {
   if header.size != @link.header_size { fail :wrong_size(header.size) }
   edit context = @flows.get(flow) else fail :unknown_flow(flow)
 
-  context.fields.advance(@link, flow, context.references, header)
+  context.fields.advance(@link, context.number, context.references, header)
   check = wire.check_of(@link, context.fields.patterns, context.recent.next_sequence(), header)
   context.recent.push(check)
   var is_refresh = context.schedule.is_refresh_due(@refresh_every, context.references)
@@ -145,7 +145,9 @@ fn Compressor.write_packet(edit self, flow: Int, header: [u8]) fails BadInput {
     proof shorter_form_is_shortest(context, @link, is_refresh)
   }
 
+  prove context.schedule.phase == phase_of(context.sent.fresh, @link, @refresh_every)
   context.note_sent(@link, @refresh_every, is_refresh)
+  prove (context.schedule.deltas_in_a_row == 0) == is_refresh
   proof {
     is_safe_for_all(context, @link, is_refresh)
     context.message(is_refresh).is_whole_bytes(@link)

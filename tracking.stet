@@ -39,6 +39,8 @@ pub data Tracker {
 }
 
 pub fn Tracking.new(link: Link, flow: Int) -> Tracking {
+  proved require 0 <= flow < link.flows
+
   claim result.is_blank(link, flow)
 
   patterns = Patterns(link, flow)
@@ -56,7 +58,7 @@ pub fn Tracking.new(link: Link, flow: Int) -> Tracking {
 // Forgets all that was learned, in the same memory. The history is left for the next header to
 // fill.
 pub fn Tracking.clear(edit self, link: Link, flow: Int) {
-  proved require @suits(link)
+  proved require 0 <= flow < link.flows, @suits(link)
 
   claim never panics
   claim @is_blank(link, flow)
@@ -72,7 +74,8 @@ pub fn Tracking.patched(self) -> [Size] { @patched_fields[..@patch_count] }
 
 // Takes in the next header, and works out what each field needs.
 pub fn Tracking.advance(edit self, link: Link, flow: Int, references: References, header: [u8]) {
-  proved require @is_sound(link, flow, references), header.size == link.header_size
+  proved require 0 <= flow < link.flows, header.size == link.header_size
+  proved require @is_sound(link, flow, references)
 
   claim never panics
   claim terminates

@@ -60,7 +60,7 @@ spec fn for_each_reference(link: Link, of_field: [Pattern]) -> List<List<Pattern
 spec fn Tracking.is_tracked(self, link: Link, done: Int) -> Bool {
   @suits(link)
     and @patch_count <= done <= link.fields.size
-    and lists_patched(@patched(), @trackers, done)
+    and lists_patched(@patched_fields[..@patch_count], @trackers, done)
     and is_watching(@watched, link, @trackers, @patterns.of_field)
     and every index in 0..link.fields.size {
       if index < done {
