@@ -3,6 +3,7 @@
 part proofs/sending, proofs/shortest
 
 import ./bitstring
+import ./checks
 import ./format { Message, Patch, Snapshot, passed }
 import ./history
 import ./link { Link }
@@ -124,7 +125,12 @@ fn Compressor.write_packet(edit self, flow: Int, header: [u8]) fails BadInput {
   edit context = @flows.get(flow) else fail :unknown_flow(flow)
 
   context.fields.advance(@link, context.number, context.references, header)
-  check = wire.check_of(@link, context.fields.patterns, context.recent.next_sequence(), header)
+  check = checks.header_check(
+    @link,
+    context.fields.patterns.digest,
+    context.recent.next_sequence(),
+    header,
+  )
   context.recent.push(check)
   var is_refresh = context.schedule.is_refresh_due(@refresh_every, context.references)
   if is_refresh {

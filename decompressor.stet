@@ -5,6 +5,7 @@ part proofs/receiving
 import cursor
 import cursor/bits
 import ./bitstring
+import ./checks
 import ./format { Message, Snapshot, passed }
 import ./history { value_of }
 import ./link { Field, Link }
@@ -135,7 +136,7 @@ pub fn Decompressor.decompress(edit self, packet: [u8], edit header: [u8]) -> Re
   size = reader.position / 8
   restored = @draft.bytes[..header.size]
   patterns = if @draft.has_patterns { @draft.patterns } else { @contexts[flow].patterns }
-  check = wire.check_of(@link, patterns, @draft.sequence, restored)
+  check = checks.header_check(@link, patterns.digest, @draft.sequence, restored)
   prove every message: Message {
     if message.is_in(@link, packet) and (old self).can_restore(message) {
       restored == message.next.header and check == wire.sent_check(@link, packet[..size])

@@ -4,6 +4,7 @@
 part proofs/format, proofs/positions
 
 import ./bitstring { bits_of, has_bits, number }
+import ./checks
 import ./history { value_of }
 import ./link { Field, Link, bits_before }
 import ./lsb { BitCount }
@@ -196,6 +197,6 @@ pub spec fn ending_bits(link: Link, size: Int, sequence: u16, check: u32) -> Lis
 }
 
 pub spec fn Snapshot.check(self, link: Link) -> u32 {
-  digest = patterns.digest_of(link, @flow, @patterns, @patterns.size)
-  parity.defined(link.check, wire.seed_of(digest, @sequence), @header)
+  digest = checks.digest_of(link, @flow, @patterns, @patterns.size)
+  parity.defined(link.check, checks.seed_of(digest, @sequence), @header)
 }

@@ -2,70 +2,19 @@
 
 part proofs/link
 
-import crc
+import ./checks { Check }
 import ./lsb { BitCount, Width }
 import ./replies
 import ./wire
 
-// The size of the check in each packet. A wrong header passes one of n bits about once in 2^n
-// tries. parity.stet describes a header's check, and only a request's is the CRC of that name.
-pub table Check | size: Size {
-  crc8          | 1
-  crc16         | 2
-  crc32         | 4
-}
-
-const crc8 = crc.Crc.of(0xe0)          // ROHC's polynomial
-const crc16 = crc.Crc.of(0x8408)       // HDLC's
-const crc32 = crc.Crc.of(0x82f6_3b78)  // iSCSI's
-
-internal fn Check.bits(self) -> Int { 8 * @size }
-
-internal fn Check.update(self, register: u32, bytes: [u8]) -> u32 {
-  claim never panics
-  claim terminates
-  claim result == @crc(register, bytes)
-
-  match self {
-    :crc8 => crc8.update_raw(register, bytes)
-    :crc16 => crc16.update_raw(register, bytes)
-    :crc32 => crc32.update_raw(register, bytes)
-  }
-}
-
-// The CRC as it's defined, a bit at a time.
-internal spec fn Check.crc(self, register: u32, bytes: [u8]) -> u32 {
-  opaque
-
-  claim if @fits(register) { @fits(result) } by { crc_fits(self, register, bytes, bytes.size) }
-
-  crc.Crc.register_after(register, @polynomial(), bytes, bytes.size)
-}
-
-spec fn Check.polynomial(self) -> u32 {
-  match self {
-    :crc8 => 0xe0
-    :crc16 => 0x8408
-    :crc32 => 0x82f6_3b78
-  }
-}
-
-internal spec fn Check.fits(self, register: u32) -> Bool {
-  match self {
-    :crc8 => register <= 0xff
-    :crc16 => register <= 0xffff
-    :crc32 => true
-  }
-}
-
 // A sequence number has 16 bits, and has to tell a repeat from each distance up to window + 1.
-const max_window = 65_534
+internal const max_window = 65_534
 
 // A check covers the flow's number as 32 bits.
-const max_flows = 1 << 32
+internal const max_flows = 1 << 32
 
 // A field's index is kept in 32 bits, and a field can be a single bit.
-const max_header_bits = 1 << 32
+internal const max_header_bits = 1 << 32
 
 pub type BadLink =
   | no_fields
@@ -128,14 +77,13 @@ pub type Link {
   pub readonly window: Int where 0 <= it <= max_window,
   pub readonly flows: Int where 1 <= it <= max_flows,
   pub readonly check: Check,
-  // The CRC-32C of all of the above. Every check starts from it, so ends that disagree fail them.
-  internal readonly fingerprint: u32,
+  internal readonly fingerprint: u32,  // Stands for all of the above in every check.
 }
   claim 1 <= @fields.size <= 8 * @header_size <= max_header_bits
   claim every field in @fields { field.at + field.width <= 8 * @header_size }
   claim @field_of_bit.size == 8 * @header_size
   claim is_covered(@fields, @field_of_bit)
-  claim @fingerprint == settings_crc(@fields, @window, @flows, @check)
+  claim @fingerprint == checks.defined_fingerprint(@fields, @window, @flows, @check)
 
 spec fn is_covered(fields: [Field], field_of_bit: [u32]) -> Bool {
   opaque
@@ -169,7 +117,7 @@ pub fn Link.new(widths: [Int], window: Int, flows: Int = 1, check: Check = :crc1
   if not (1 <= flows <= max_flows) { fail :bad_flow_count }
 
   fields = split_into_fields(widths)
-  fingerprint = fingerprint_of(fields, window, flows, check)
+  fingerprint = checks.fingerprint_of(fields, window, flows, check)
   field_of_bit = field_of_each_bit(fields)
   Link { fields, field_of_bit, header_size: widths.sum() / 8, window, flows, check, fingerprint }
 }
@@ -189,30 +137,6 @@ pub fn Link.max_reply_size(self) -> Size {
   claim if @flows <= 128 and @check is :crc16 { result == 5 }
 
   replies.max_size(self)
-}
-
-spec fn settings_crc(fields: [Field], window: Int, flows: Int, check: Check) -> u32 {
-  opaque
-
-  require window >= 0, flows >= 1
-
-  widths = fields.map(field => u8(field.width))
-  settings = widths + big_endian_bytes(window, 2) + big_endian_bytes(flows - 1, 4)
-  Check.crc32.crc(0xffff_ffff, settings + [u8(check.size)])
-}
-
-fn fingerprint_of(fields: [Field], window: Int, flows: Int, check: Check) -> u32 {
-  proved require fields.size <= max_header_bits
-  proved require 0 <= window <= max_window, 1 <= flows <= max_flows
-
-  claim never panics
-  claim result == settings_crc(fields, window, flows, check)
-
-  var settings = fields.map(field => u8(field.width))
-  settings.put_be16(u16(window))
-  settings.put_be32(u32(flows - 1))
-  settings.push(u8(check.size))
-  Check.crc32.update(0xffff_ffff, settings)
 }
 
 fn field_of_each_bit(fields: [Field]) -> List<u32> {

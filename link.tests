@@ -19,17 +19,3 @@ test "numbers take no more bits than they need" {
   expect [1, 2, 4, 5, 1 << 32].map(flows => Link([8], 0, flows).flow_bits()) == [0, 1, 2, 3, 32]
   expect [0, 2, 3, 6, 65_534].map(window => Link([8], window).sequence_bits()) == [1, 2, 3, 3, 16]
 }
-
-test "the CRCs give their published check values" {
-  expect Check.crc8.update(0xff, "123456789") == 0xd0
-  expect Check.crc16.update(0xffff, "123456789") == 0x6f91
-  expect ~Check.crc32.update(0xffff_ffff, "123456789") == 0xe306_9283
-}
-
-test "every bit of the window and of the number of flows is in the fingerprint" {
-  base = Link([8], window: 0, flows: 1, check: :crc32).fingerprint
-  for bit in 0..16 { expect Link([8], 1 << bit, 1, :crc32).fingerprint != base }
-  for bit in 0..32 {
-    expect Link([8], 0, (1 << bit) + 1, :crc32).fingerprint != base
-  }
-}

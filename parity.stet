@@ -1,7 +1,7 @@
-// Works out a header's check. Each bit of the check is the parity of a random half of the header's
-// bits, and the seed picks the halves. So whatever bits of a header are wrong, each parity has an
-// even chance of showing it, and the next seed gives it a new chance. With a CRC, some errors would
-// pass under every seed.
+// The last step of a header's check, after those in checks.stet. Each bit of the check is the
+// parity of a random half of the header's bits, and the seed picks the halves. So whatever bits of
+// a header are wrong, each parity has an even chance of showing it, and the next seed gives it a
+// new chance. With a CRC, some errors would pass under every seed.
 //
 // The halves are drawn from SplitMix64, which starts at the seed. The header is read as big-endian
 // words of 64 bits, and the last is padded with zeros. Each word in turn draws a mask for each bit
@@ -12,11 +12,11 @@ part proofs/parity
 
 import splitmix
 import ./bitstring { is_set }
-import ./link { Check }
+import ./checks { Check }
 import ./lsb
 import ./packing { word_of }
 
-pub simd fn check_of(check: Check, seed: u64, header: [u8]) -> u32 {
+pub simd fn seeded(check: Check, seed: u64, header: [u8]) -> u32 {
   claim never panics
   claim terminates
   claim result == defined(check, seed, header)

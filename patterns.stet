@@ -1,6 +1,7 @@
 // What both ends know about how each field of a flow behaves.
 
-import ./link { Check, Field, Link }
+import ./checks { digest_of }
+import ./link { Field, Link }
 import ./lsb { BitCount }
 
 // The field goes up by `stride` with each packet, and wraps at its width. So a stride can also
@@ -24,9 +25,7 @@ pub fn Pattern.guess(self, reference: u64, distance: u64) -> u64 {
 // for each packet.
 pub type Patterns {
   pub of_field: List<Pattern>,
-  // The CRC-32C of the link's settings, the flow's number and the patterns. Equal digests give
-  // equal seeds in every packet, so it has 32 bits even if the check has fewer.
-  pub readonly digest: u32 = 0,
+  pub readonly digest: u32 = 0,  // Stands for the link, the flow and the patterns in a check.
   moving_fields: List<Size>,
   moving_count: Size = 0,
 }
@@ -41,28 +40,6 @@ pub fn Patterns.suits(self, link: Link) -> Bool {
 pub spec fn Patterns.is_summarized(self, link: Link, flow: Int) -> Bool {
   @digest == digest_of(link, flow, @of_field, @of_field.size)
     and lists_moving(@moving(), @of_field, @of_field.size)
-}
-
-// Returns the digest of the first `count` patterns.
-pub spec fn digest_of(link: Link, flow: Int, patterns: [Pattern], count: Int) -> u32 {
-  opaque
-
-  decreases count
-
-  if not (0 < count <= patterns.size) {
-    return Check.crc32.crc(link.fingerprint, big_endian_bytes(max(flow, 0), 4))
-  }
-
-  index = count - 1
-  before = digest_of(link, flow, patterns, index)
-  if patterns[index].is_constant() { return before }
-  Check.crc32.crc(before, digested_bytes(index, patterns[index]))
-}
-
-spec fn digested_bytes(index: Int, pattern: Pattern) -> List<u8> {
-  require index >= 0
-
-  big_endian_bytes(256 * index + pattern.usual_bits, 8) + big_endian_bytes(pattern.stride, 8)
 }
 
 pub spec fn lists_moving(indexes: [Size], patterns: [Pattern], count: Int) -> Bool {
@@ -108,8 +85,7 @@ pub fn Patterns.summarize(edit self, link: Link, flow: Int) {
 
   claim @is_summarized(link, flow)
 
-  prove if 0 <= flow < 1 << 32 { u32(flow).be_bytes() == big_endian_bytes(flow, 4) }
-  @digest = Check.crc32.update(link.fingerprint, u32(flow).be_bytes())
+  @digest = checks.start_digest(link, flow)
   @moving_count = 0
   for index, pattern in @of_field {
     invariant @moving_count <= index
@@ -122,12 +98,7 @@ pub fn Patterns.summarize(edit self, link: Link, flow: Int) {
     @moving_fields[@moving_count] = index
     @moving_count += 1
     prove @moving_fields[..@moving_count] == listed + [index]
-
-    var bytes = [u8(0); 16]
-    bytes.store_be64(0, (u64(index) << 8) | u64(pattern.usual_bits))
-    bytes.store_be64(8, pattern.stride)
-    prove (u64(index) << 8) | u64(pattern.usual_bits) == 256 * index + pattern.usual_bits
-    @digest = Check.crc32.update(@digest, bytes)
+    @digest = checks.add_to_digest(@digest, index, pattern)
   }
 }
 

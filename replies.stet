@@ -3,15 +3,12 @@
 //   is an acknowledgment    1 bit. Otherwise it's a request for refreshes
 //   flow number             as many bits as the link's last flow needs, and then up to a whole byte
 //   sequence                16 bits, only in an acknowledgment. It's that of the packet it names
-//   check                   1, 2 or 4 bytes
-//
-// An acknowledgment repeats the check of the packet that it names, which covers the link's
-// settings, the flow number, the sequence, the patterns and the header. A request's check is the
-// chosen CRC of the flow number, which starts from the low bits of the settings' CRC-32C.
+//   check                   1, 2 or 4 bytes, which checks.stet describes
 
 import cursor
 import cursor/bits
 import ./bitstring { bits_of, has_bits, number }
+import ./checks
 import ./link { Link }
 import ./lsb { BitCount }
 import ./packing { Writer, flag_bits }
@@ -41,8 +38,7 @@ pub spec fn reply_in(link: Link, bytes: [u8]) -> Reply? {
 pub fn Reply.request(link: Link, flow: Int) -> Reply {
   require 0 <= flow < link.flows
 
-  start = u32(link.fingerprint & lsb.mask(link.check.bits()))
-  Reply { flow, sequence: none, check: link.check.update(start, u32(flow).be_bytes()) }
+  Reply { flow, sequence: none, check: checks.request_check(link, flow) }
 }
 
 // Returns the size in bytes of an acknowledgment, which is the longer kind.

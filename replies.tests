@@ -1,4 +1,4 @@
-import ./link { Check }
+import ./checks { Check }
 
 fn bytes_of(reply: Reply, link: Link) -> List<u8> {
   var writer = Writer(max_size(link))

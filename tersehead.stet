@@ -2,6 +2,7 @@
 
 pub module
 
+import ./checks
 import ./compressor
 import ./decompressor
 import ./link
@@ -9,7 +10,7 @@ import ./schedule
 import ./wire
 
 pub type Link = link.Link
-pub type Check = link.Check
+pub type Check = checks.Check
 pub type BadLink = link.BadLink
 
 pub type Compressor = compressor.Compressor

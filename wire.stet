@@ -4,7 +4,7 @@
 //   flow number     as many bits as the link's last flow needs
 //   a refresh or a delta
 //   padding         up to a whole byte: the bits of the sequence above its low ones, as a free check
-//   check           1, 2 or 4 bytes
+//   check           1, 2 or 4 bytes, which checks.stet describes
 //
 // A refresh needs no context:
 //
@@ -25,21 +25,14 @@
 //
 // A pattern is a count, that many bits of its stride in two's complement, and then its usual bits
 // as another count.
-//
-// The check covers the context that the receiver is left with, and not the packet, so it catches a
-// wrong reference as well as damage. parity.stet works it out from the header and a seed. The seed
-// is SplitMix64's mix of a digest followed by the sequence. The digest is the CRC-32C of the link's
-// settings, the flow number and the patterns.
 
-import splitmix
 import cursor/bits
 import ./bitstring { has_bits, number }
 import ./format { Message, has_number }
 import ./link { Field, Link }
 import ./lsb { BitCount }
 import ./packing { Writer, has_read, source }
-import ./parity
-import ./patterns { Pattern, Patterns }
+import ./patterns { Pattern }
 
 // The number is the flow that the packet names, which damage may have changed.
 pub type Refused = truncated | malformed | no_context(Int) | out_of_window(Int) | failed_check(Int)
@@ -218,16 +211,6 @@ pub fn read_pattern(edit reader: bits.Reader, field: Field) -> Pattern {
   stride = lsb.restore(packing.read(edit reader, stride_bits), stride_bits, 0, field.width)
   Pattern { stride, usual_bits: read_count(edit reader, field) }
 }
-
-pub fn check_of(link: Link, patterns: Patterns, sequence: u16, header: [u8]) -> u32 {
-  claim result == parity.defined(link.check, seed_of(patterns.digest, sequence), header)
-
-  parity.check_of(link.check, seed_of(patterns.digest, sequence), header)
-}
-
-// Each packet has a new seed, so a wrong header that passes one's check has no better chance at the
-// next one's.
-pub fn seed_of(digest: u32, sequence: u16) -> u64 { splitmix.mix((u64(digest) << 16) | sequence) }
 
 pub fn put_ending(edit writer: Writer, link: Link, sequence: u16, check: u32) {
   spec ending = format.ending_bits(link, old writer.position, sequence, check)

@@ -24,28 +24,3 @@ internal proof fn Link.has_bits(self, index: Int) {
     (owner == index) == (@fields[index].at <= bit < @fields[index].end())
   }
 }
-
-proof fn crc_fits(check: Check, register: u32, bytes: [u8], count: Int) {
-  require count <= bytes.size
-  decreases count
-
-  claim if check.fits(register) {
-    check.fits(crc.Crc.register_after(register, check.polynomial(), bytes, count))
-  }
-
-  if count > 0 {
-    crc_fits(check, register, bytes, count - 1)
-    before = crc.Crc.register_after(register, check.polynomial(), bytes, count - 1)
-    shift_fits(check, before ^ u32(bytes[count - 1]), 8)
-  }
-}
-
-proof fn shift_fits(check: Check, register: u32, count: Int) {
-  decreases count
-
-  claim if check.fits(register) {
-    check.fits(crc.Crc.shift_bits(register, check.polynomial(), count))
-  }
-
-  if count > 0 { shift_fits(check, register, count - 1) }
-}
