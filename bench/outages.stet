@@ -2,13 +2,14 @@
 
 import random
 import tersehead { Check, Compressor, Decompressor, Link, Refused }
+import ../demo/beacon { beacon, beacon_widths }
 
 const outages = 100_000
 
 fn main() {
   for (window, requests) in [(4, false), (62, false), (62, true)] {
     for check in Check.all {
-      count = fooled_outages(Link([64, 32], window, check: check), requests)
+      count = fooled_outages(Link(beacon_widths, window, check: check), requests)
       how = if requests { "with requests" } else { "no replies" }
       Console.print(
         "window {window}, {how}, {check}: {count.with_commas()} of {outages.with_commas()}"
@@ -57,6 +58,3 @@ fn fooled_outages(link: Link, requests: Bool) -> Int {
 
   fooled
 }
-
-// The README's header: a 64-bit address and a 32-bit clock.
-fn beacon(i: Int) -> List<u8> { concat(["beacon-7", u32.wrap(160 * i).be_bytes()]) }

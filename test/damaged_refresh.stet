@@ -2,13 +2,12 @@
 // test. A few pass the check by chance, and the packets after those mustn't follow them.
 
 import tersehead { Compressor, Decompressor, Link }
+import ../demo/beacon { beacon, beacon_widths }
 
 fn main() {
-  expect_repairs(Link([64, 32], window: 62), damaged_bytes: 3, most_wrong: 2)
-  expect_repairs(Link([64, 32], window: 62, check: :crc8), damaged_bytes: 2, most_wrong: 8)
+  expect_repairs(Link(beacon_widths, window: 62), damaged_bytes: 3, most_wrong: 2)
+  expect_repairs(Link(beacon_widths, window: 62, check: :crc8), damaged_bytes: 2, most_wrong: 8)
 }
-
-fn beacon(i: Int) -> List<u8> { concat(["beacon-7", u32(160 * i).be_bytes()]) }
 
 fn expect_repairs(link: Link, damaged_bytes: Int, most_wrong: Int) {
   passed = damaged_packets_that_pass(link, damaged_bytes)

@@ -2,8 +2,9 @@
 
 import random
 import tersehead { Compressor, Decompressor, Link, RefreshInterval }
-import ./ends { Ends, numbers }
-import ./traffic { Settings, Source, beacon, beacon_widths }
+import /demo/beacon { beacon, beacon_widths }
+import ./helpers/ends { Ends, numbers }
+import ./helpers/traffic { Settings, Source }
 
 // The new call begins with that header of the beacon, and its packets are numbered from 0.
 fn start_call(edit ends: Ends, first_header: Int) {

@@ -4,8 +4,8 @@ import codec
 import crc
 import random
 import tersehead { Check, Compressor, Decompressor, Link }
-import ./checksums { with_crc }
-import ./traffic { beacon, beacon_widths }
+import /demo/beacon { beacon, beacon_widths }
+import ./helpers/checksums { with_crc }
 
 // One header is mistaken for another 1,024 times, in a delta and in an acknowledgment. Chance lets
 // about 4 of each pass the weakest check, and breaks each limit less than once in a billion runs.

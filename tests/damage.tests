@@ -1,7 +1,8 @@
 import random
 import tersehead { Check, Compressor, Decompressor, Link }
-import ./plain { Context }
-import ./traffic { Settings, Source, beacon, beacon_widths, damaged }
+import /demo/beacon { beacon, beacon_widths }
+import ./helpers/plain { Context }
+import ./helpers/traffic { Settings, Source, damaged }
 
 // The weakest check lets some damage through, so this also covers contexts that no sender made.
 test "on a bad link, just what the plain decoder accepts is delivered" (seed: u32) {

@@ -2,7 +2,7 @@
 
 import codec
 import tersehead { Check, Compressor, Decompressor, Link }
-import ./traffic { beacon, beacon_widths }
+import /demo/beacon { beacon, beacon_widths }
 
 // Returns packet 0, its acknowledgment, packet 1 and a request, in hex.
 fn first_exchange(check: Check) -> List<Text> {

@@ -2,8 +2,8 @@
 
 import random
 import tersehead { Compressor, Link }
-import ./plain
-import ./traffic { Settings, Source }
+import ./helpers/plain
+import ./helpers/traffic { Settings, Source }
 
 test "a field that was random takes up a stride, though it skips a step now and then" {
   var sender = Compressor(Link([32, 32], window: 2), refresh_every: none), rng = random.new(1)

@@ -1,7 +1,7 @@
 // The limits that README.md gives, and what it says that a caller can do about them.
 
 import tersehead { Compressor, Decompressor, Link }
-import ./ends { Ends, numbers }
+import ./helpers/ends { Ends, numbers }
 
 test "a repeated refresh is delivered and stalls its flow, until a request repairs it" {
   var ends = Ends(window: 4), header = [u8(0); 12]

@@ -1,6 +1,6 @@
 import random
 import tersehead { Compressor, Decompressor, Link }
-import ./traffic { Settings, Source }
+import ./helpers/traffic { Settings, Source }
 
 fn restored_by(edit receiver: Decompressor, packet: [u8]) -> List<u8> {
   var header = List.filled(receiver.link.header_size, u8(0))

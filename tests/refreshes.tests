@@ -1,7 +1,7 @@
 // Which of a flow's packets are refreshes.
 
 import tersehead { Compressor, Link, RefreshInterval }
-import ./traffic { beacon, beacon_widths }
+import /demo/beacon { beacon, beacon_widths }
 
 // Sends the beacon's headers from `start` up to `end` as flow 0, and returns which were refreshes.
 fn refreshes_among(edit sender: Compressor, start: Int, end: Int) -> List<Int> {

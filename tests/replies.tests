@@ -1,8 +1,8 @@
 // The beacon, on a link that has a way back.
 
 import tersehead { Compressor, Decompressor, Link }
-import ./ends { Ends, numbers }
-import ./traffic { beacon, beacon_widths }
+import /demo/beacon { beacon, beacon_widths }
+import ./helpers/ends { Ends, numbers }
 
 test "an acknowledgment ends a flow's first run, and no other flow's" {
   var ends = Ends(flows: 2), silent = Ends(flows: 2)

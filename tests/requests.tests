@@ -2,7 +2,8 @@
 
 import random
 import tersehead { Compressor, Decompressor, Link }
-import ./traffic { Settings, Source, beacon_widths }
+import /demo/beacon { beacon_widths }
+import ./helpers/traffic { Settings, Source }
 
 test "a request needs no context, and does just what `refresh` does" (seed: u32) {
   var rng = random.new(seed)

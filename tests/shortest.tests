@@ -1,7 +1,7 @@
 import random
 import tersehead { Compressor }
-import ./plain { Context }
-import ./traffic { Settings, Source }
+import ./helpers/plain { Context }
+import ./helpers/traffic { Settings, Source }
 
 test "each packet is the shortest that's safe, byte for byte" (seed: u32) {
   set_time_limit(120s)

@@ -2,8 +2,9 @@
 
 import random
 import tersehead { Compressor, Link }
-import ./plain
-import ./traffic { Settings, Source, beacon_widths }
+import /demo/beacon { beacon_widths }
+import ./helpers/plain
+import ./helpers/traffic { Settings, Source }
 
 // Returns header i of a flow that starts from zeros, and flips each field's top bit every time.
 fn flipping(settings: Settings, i: Int) -> List<u8> {

@@ -2,11 +2,11 @@
 
 import random
 import tersehead { Check, Compressor, Decompressor, Link }
-import ./checksums { with_crc }
+import ./helpers/checksums { with_crc }
 
-fn beacon() -> List<u8> { with_crc("beacon-7", :crc16) }
+fn old_header() -> List<u8> { with_crc("beacon-7", :crc16) }
 
-fn harbor() -> List<u8> { with_crc("harbor-2", :crc16) }
+fn new_header() -> List<u8> { with_crc("harbor-2", :crc16) }
 
 type Ends { sender: Compressor, receiver: Decompressor }
 
@@ -48,38 +48,38 @@ fn after_restart(link: Link, before: [u8], after: [u8]) -> Text {
 }
 
 test "a new address whose first run is lost is refused until its next refresh" {
-  expect after_restart(Link([64, 16], window: 4), beacon(), harbor())
+  expect after_restart(Link([64, 16], window: 4), old_header(), new_header())
     == "x".repeat(127) + ".".repeat(168)
 }
 
 test "an acknowledgment of the old address doesn't end the new one's run" {
   var ends = Ends(Link([64, 16], window: 62))
-  expect ends.deliver(beacon(), 3) == "..."
+  expect ends.deliver(old_header(), 3) == "..."
   stale = copy ends.receiver.acknowledge(0)
   ends.restart_sender()
-  ends.lose(harbor(), 3)
+  ends.lose(new_header(), 3)
   expect ends.sender.accept_reply(stale) fails :failed_check(0)
-  expect ends.deliver(harbor(), 297) == ".".repeat(297)
+  expect ends.deliver(new_header(), 297) == ".".repeat(297)
 }
 
 test "after a repeat of the old address's refresh, the new one is refused until its next" {
   var ends = Ends(Link([64, 16], window: 62)), header = [u8(0); 10]
-  first = copy ends.sender.compress(0, beacon())
+  first = copy ends.sender.compress(0, old_header())
   _ = ends.receiver.decompress(first, edit header)
   _ = ends.sender.accept_reply(ends.receiver.acknowledge(0))
-  expect ends.deliver(harbor(), 1) == "."
+  expect ends.deliver(new_header(), 1) == "."
   _ = ends.sender.accept_reply(ends.receiver.acknowledge(0))
 
   _ = ends.receiver.decompress(first, edit header)
-  expect ends.deliver(harbor(), 300) == "x".repeat(127) + ".".repeat(173)
+  expect ends.deliver(new_header(), 300) == "x".repeat(127) + ".".repeat(173)
 }
 
 test "after a fresh start and a whole lap of losses, the new address waits for a refresh" {
   var ends = Ends(Link([64, 16], window: 4))
-  expect ends.deliver(beacon(), 20) == ".".repeat(20)
+  expect ends.deliver(old_header(), 20) == ".".repeat(20)
   ends.sender.start_afresh(0)
-  ends.lose(harbor(), 65_536)
-  expect ends.deliver(harbor(), 300) == "x".repeat(4) + ".".repeat(296)
+  ends.lose(new_header(), 65_536)
+  expect ends.deliver(new_header(), 300) == "x".repeat(4) + ".".repeat(296)
 }
 
 // Each outage gives the check about 10 tries, so chance fools the weakest in about 40 of them.

@@ -2,8 +2,8 @@
 
 import random
 import tersehead { Compressor, Decompressor, RefreshInterval }
-import ./plain
-import ./traffic { Settings, Source, damaged }
+import ./helpers/plain
+import ./helpers/traffic { Settings, Source, damaged }
 
 // Picks a reply to arrive. Recent ones are likelier, since the others are mostly refused.
 fn any_of(replies: [List<u8>], edit rng: random.Rng) -> List<u8>? {

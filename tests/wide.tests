@@ -2,8 +2,8 @@
 
 import random
 import tersehead { Check, Compressor, Decompressor, Link }
-import ./plain { Context }
-import ./traffic { Settings, Source }
+import ./helpers/plain { Context }
+import ./helpers/traffic { Settings, Source }
 
 // Both sides of each size at which the sequence takes another bit, and some in between.
 const windows: List<Int> = [0, 1, 2, 3, 4, 5, 6, 7, 14, 15, 30, 31, 254, 255, 300]

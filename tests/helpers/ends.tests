@@ -1,7 +1,7 @@
 // Sends the beacon across a link, for tests that say which packets are lost and which are answered.
 
 import tersehead { Compressor, Decompressor, Link, RefreshInterval }
-import ./traffic { beacon, beacon_widths }
+import /demo/beacon { beacon, beacon_widths }
 
 // Both ends, and every packet that flow 0 has sent.
 pub data Ends {

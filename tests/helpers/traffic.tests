@@ -74,8 +74,3 @@ pub fn damaged(packet: [u8], edit rng: random.Rng) -> List<u8> {
 
   bytes
 }
-
-// The README's example: a 64-bit address and a 32-bit clock.
-pub const beacon_widths: List<Int> = [64, 32]
-
-pub fn beacon(i: Int) -> List<u8> { concat(["beacon-7", u32(160 * i).be_bytes()]) }
