@@ -7,6 +7,7 @@ import ./format { Message }
 import ./link { Link }
 import ./schedule { RefreshInterval }
 import ./way_back { WayBack, age_named }
+import ./wire
 
 pub data Send { flow: Int, header: List<u8>, payload: List<u8>, is_lost: Bool }
 
@@ -329,7 +330,7 @@ fn restores(edit receiver: Decompressor, packet: [u8], edit header: [u8], send: 
   header == send.header and restored.flow == send.flow and restored.payload == send.payload
 }
 
-fn is_refresh(packet: [u8]) -> Bool { packet[0] >= 0x80 }
+fn is_refresh(packet: [u8]) -> Bool { wire.marks_refresh(packet[0]) }
 
 // The references go back past the losses. The receiver holds what the last packet that arrived
 // left, or a refresh is sure to reach it.

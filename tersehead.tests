@@ -1,4 +1,5 @@
 import random
+import ./tests/helpers/packets { is_refresh }
 
 test "a header comes back with its flow and its payload" {
   link = Link([4, 12, 16], window: 2, flows: 3, check: each(Check.all))
@@ -106,8 +107,6 @@ test "a delta is refused without a context, twice, or after too many losses" {
   expect receiver.decompress(packets[5], edit header) fails :out_of_window(0)
   expect receiver.decompress(packets[4], edit header) succeeds
 }
-
-fn is_refresh(packet: [u8]) -> Bool { packet[0] >= 0x80 }
 
 test "refreshes come at the start, at the interval, and when they're asked for" {
   var sender = Compressor(Link([32, 32], window: 1), refresh_every: 5), forms = ""

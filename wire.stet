@@ -49,6 +49,9 @@ Refused is Shown {
   }
 }
 
+// Whether a packet that starts with that byte is a refresh.
+pub fn marks_refresh(first_byte: u8) -> Bool { first_byte >= 0x80 }
+
 // Returns the most bytes that either form can take, even a delta that's too long to be sent.
 pub fn max_size(link: Link) -> Size {
   claim never panics

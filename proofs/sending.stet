@@ -300,7 +300,7 @@ internal proof fn Compressor.has_written(self, flow: Int, payload: [u8]) {
   spec packet = @packet.bytes() + payload
   claim message.is_in(@link, packet) and 8 * @packet.bytes().size == message.bits(@link).size
   claim bitstring.number(packet, 1, @link.flow_bits()) == flow
-  claim (packet[0] >= 0x80) == message.is_refresh
+  claim wire.marks_refresh(packet[0]) == message.is_refresh
 
   packing.bytes_are_written(@packet, payload)
   message.finds_opening(@link, packet)

@@ -2,6 +2,7 @@
 
 import random
 import tersehead { Compressor, Decompressor, Link }
+import ../tests/helpers/packets { is_refresh }
 
 fn main() {
   widest_window()
@@ -99,9 +100,9 @@ fn replies_for_each(link: Link) {
   for flow in 0..link.flows {
     deliver(edit receiver, sender.compress(flow, header), flow, header)
     _ = sender.accept_reply(receiver.acknowledge(flow))
-    if sender.compress(flow, header)[0] >= 0x80 { panic("an acknowledgment didn't end its run") }
+    if is_refresh(sender.compress(flow, header)) { panic("an acknowledgment didn't end its run") }
     _ = sender.accept_reply(receiver.request_refresh(flow))
-    if sender.compress(flow, header)[0] < 0x80 { panic("a request didn't begin a run") }
+    if not is_refresh(sender.compress(flow, header)) { panic("a request didn't begin a run") }
   }
 }
 

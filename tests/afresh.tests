@@ -5,6 +5,7 @@ import tersehead { Compressor, Decompressor, Link, RefreshInterval }
 import /demo/beacon { beacon, beacon_widths }
 import ./helpers/ends { Ends, numbers }
 import ./helpers/traffic { Settings, Source }
+import ./helpers/packets { is_acknowledgment }
 
 // The new call begins with that header of the beacon, and its packets are numbered from 0.
 fn start_call(edit ends: Ends, first_header: Int) {
@@ -164,7 +165,7 @@ test "each call is sent as on an unused flow, though the last is still acknowled
     }
 
     expect reused.refreshes() == unused.refreshes() and reused.sizes() == unused.sizes()
-    late += replies.map(pair => pair.0).filter(reply => reply[0] >= 0x80)
+    late += replies.map(pair => pair.0).filter(reply => is_acknowledgment(reply))
     start_call(edit reused, 0)
   }
 }

@@ -6,6 +6,7 @@ import random
 import tersehead { Check, Compressor, Decompressor, Link }
 import /demo/beacon { beacon, beacon_widths }
 import ./helpers/checksums { with_crc }
+import ./helpers/packets { receive }
 
 // One header is mistaken for another 1,024 times, in a delta and in an acknowledgment. Chance lets
 // about 4 of each pass the weakest check, and breaks each limit less than once in a billion runs.
@@ -16,7 +17,8 @@ fn expect_chance(link: Link, held: [u8], sent: [u8]) {
   for _ in 0..1024 {
     _ = receiver.decompress(earlier.compress(0, held), edit header)
     if is_accepted(edit sender, receiver.acknowledge(0)) { acknowledgments += 1 }
-    if is_delivered(receiver, sender.compress(0, sent)) { deltas += 1 }
+    var trial = copy receiver
+    if receive(edit trial, sender.compress(0, sent), sent) is not :refused { deltas += 1 }
   }
 
   limit = match link.check {
@@ -30,12 +32,6 @@ fn expect_chance(link: Link, held: [u8], sent: [u8]) {
 
 fn is_accepted(edit sender: Compressor, reply: [u8]) -> Bool {
   _ = sender.accept_reply(reply) catch _ { return false }
-  true
-}
-
-fn is_delivered(take receiver: Decompressor, packet: [u8]) -> Bool {
-  var header = List.filled(receiver.link.header_size, u8(0))
-  _ = receiver.decompress(packet, edit header) catch _ { return false }
   true
 }
 

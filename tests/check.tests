@@ -1,6 +1,7 @@
 // How often a wrong header passes its check.
 
 import tersehead { Compressor, Decompressor, Link }
+import ./helpers/packets { receive }
 
 // Returns the widths of a 40-byte header that has a 32-bit number at byte `at`.
 fn widths_around(at: Int) -> List<Int> { [8 * at, 32, 8 * (36 - at)].filter(width => width > 0) }
@@ -11,12 +12,6 @@ fn header_with(number: Int, at: Int) -> [u8; 40] {
   header
 }
 
-fn is_fooled(edit receiver: Decompressor, packet: [u8], sent: [u8]) -> Bool {
-  var header = [u8(0); 40]
-  _ = receiver.decompress(packet, edit header) catch _ { return false }
-  header != sent
-}
-
 // These deltas have 6 bits of the sequence, so 64 packets later, only the check can refuse one.
 test "after an outage, a counter's wrong value doesn't pass its check" {
   link = Link(widths_around(14), window: 4)
@@ -25,7 +20,7 @@ test "after an outage, a counter's wrong value doesn't pass its check" {
     sent = header_with(1448 * i, at: 14)
     packet = sender.compress(0, sent)
     if 10 <= i % 128 < 15 { continue }
-    if is_fooled(edit receiver, packet, sent) { wrong += 1 }
+    if receive(edit receiver, packet, sent) is :wrong { wrong += 1 }
   }
 
   expect wrong == 0
@@ -41,7 +36,7 @@ test "wherever a counter is, about one outage in 256 fools the weakest check" {
       sent = header_with(i << shift, at)
       packet = sender.compress(0, sent)
       if i % 4 is 1 | 2 { continue }
-      if is_fooled(edit receiver, packet, sent) { wrong += 1 }
+      if receive(edit receiver, packet, sent) is :wrong { wrong += 1 }
     }
 
     expect wrong <= 10
@@ -57,7 +52,7 @@ fn wrong_after_swaps(link: Link, at: Int, gap: Int, rounds: Int) -> Int {
   for _ in 0..rounds {
     var packet = copy sender.compress(0, header_with(0, at)), trial = copy receiver
     packet[0] ^= 0x40
-    if is_fooled(edit trial, packet, header_with(0, at)) { wrong += 1 }
+    if receive(edit trial, packet, header_with(0, at)) is :wrong { wrong += 1 }
     _ = receiver.decompress(sender.compress(1, header_with(gap, at)), edit header)
   }
 

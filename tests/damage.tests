@@ -3,6 +3,7 @@ import tersehead { Check, Compressor, Decompressor, Link }
 import /demo/beacon { beacon, beacon_widths }
 import ./helpers/plain { Context }
 import ./helpers/traffic { Settings, Source, damaged }
+import ./helpers/packets { is_refresh }
 
 // The weakest check lets some damage through, so this also covers contexts that no sender made.
 test "on a bad link, just what the plain decoder accepts is delivered" (seed: u32) {
@@ -69,7 +70,7 @@ test "a refresh that has one flipped bit in its header is always refused" {
   var sender = Compressor(link), receiver = Decompressor(link), header = [u8(0); 12]
   for i in 0..63 {
     packet = sender.compress(0, beacon(i))
-    expect packet[0] >= 0x80
+    expect is_refresh(packet)
 
     // The header follows the packet's kind and its sequence.
     for bit in 17..17 + 96 {

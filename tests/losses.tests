@@ -1,12 +1,7 @@
 import random
 import tersehead { Compressor, Decompressor, Link }
 import ./helpers/traffic { Settings, Source }
-
-fn restored_by(edit receiver: Decompressor, packet: [u8]) -> List<u8> {
-  var header = List.filled(receiver.link.header_size, u8(0))
-  _ = receiver.decompress(packet, edit header)
-  header
-}
+import ./helpers/packets { receive }
 
 // If each packet takes every possible receiver to a good state, no pattern of losses can matter.
 test "every receiver that the window allows restores each header" (seed: u32) {
@@ -22,7 +17,7 @@ test "every receiver that the window allows restores each header" (seed: u32) {
     header = source.next(edit rng)
     packet = copy sender.compress(0, header)
     var advanced = copy receivers
-    for edit receiver in advanced { expect restored_by(edit receiver, packet) == header }
+    for edit receiver in advanced { expect receive(edit receiver, packet, header) == :restored }
     receivers.insert(0, advanced[rng.below(advanced.size)])
     receivers.truncate(settings.window + 1)
   }
@@ -40,10 +35,7 @@ test "a flow's packets are the same whatever other flows send or lose" (seed: u3
     packet = copy sender.compress(flow, header)
     if flow != 1 {
       // The other flows lose far more than the window allows.
-      if rng.chance(0.3) {
-        _ = restored_by(edit receiver, packet) catch _ { [] }
-      }
-
+      if rng.chance(0.3) { _ = receive(edit receiver, packet, header) }
       continue
     }
 
@@ -54,7 +46,7 @@ test "a flow's packets are the same whatever other flows send or lose" (seed: u3
       0
     }
 
-    if lost_in_a_row == 0 { expect restored_by(edit receiver, packet) == header }
+    if lost_in_a_row == 0 { expect receive(edit receiver, packet, header) == :restored }
   }
 }
 
@@ -65,7 +57,9 @@ fn survives_full_windows(window: Int, packets: Int) -> Bool {
   for i in 0..packets {
     header = u64(3 * i + 1000 * (i / 700)).be_bytes()
     packet = copy sender.compress(0, header)
-    if i % (window + 1) == window and restored_by(edit receiver, packet) != header { return false }
+    if i % (window + 1) == window and receive(edit receiver, packet, header) != :restored {
+      return false
+    }
   }
 
   true

@@ -4,6 +4,7 @@ import random
 import tersehead { Compressor, Decompressor, Link }
 import /demo/beacon { beacon, beacon_widths }
 import ./helpers/traffic { Settings, Source }
+import ./helpers/packets { is_refresh, receive }
 
 test "an outage ends, though every other packet is lost after it" {
   link = Link(beacon_widths, window: 4)
@@ -38,16 +39,8 @@ test "an outage ends in time, though every refresh is lost that the window allow
   for count in 1..=longest_wait + 30 {
     sent = source.next(edit rng)
     packet = sender.compress(0, sent)
-    lost = if packet[0] >= 0x80 and lost < settings.window { lost + 1 } else { 0 }
-    if lost == 0 {
-      is_alive = {
-        _ = receiver.decompress(packet, edit header)
-        header == sent
-      } catch _ {
-        false
-      }
-    }
-
+    lost = if is_refresh(packet) and lost < settings.window { lost + 1 } else { 0 }
+    if lost == 0 { is_alive = receive(edit receiver, packet, sent) is :restored }
     if count >= longest_wait { expect is_alive }
   }
 }

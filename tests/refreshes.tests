@@ -2,12 +2,13 @@
 
 import tersehead { Compressor, Link, RefreshInterval }
 import /demo/beacon { beacon, beacon_widths }
+import ./helpers/packets { is_refresh }
 
 // Sends the beacon's headers from `start` up to `end` as flow 0, and returns which were refreshes.
 fn refreshes_among(edit sender: Compressor, start: Int, end: Int) -> List<Int> {
   var refreshes = List<Int>()
   for i in start..end {
-    if sender.compress(0, beacon(i))[0] >= 0x80 { refreshes.push(i) }
+    if is_refresh(sender.compress(0, beacon(i))) { refreshes.push(i) }
   }
 
   refreshes

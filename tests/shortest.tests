@@ -2,6 +2,7 @@ import random
 import tersehead { Compressor }
 import ./helpers/plain { Context }
 import ./helpers/traffic { Settings, Source }
+import ./helpers/packets { is_refresh }
 
 test "each packet is the shortest that's safe, byte for byte" (seed: u32) {
   set_time_limit(120s)
@@ -46,6 +47,6 @@ test "a packet is a refresh when one is due, and otherwise the shortest" (seed: 
     }
 
     past.push(next)
-    forms.push(packet[0] >= 0x80)
+    forms.push(is_refresh(packet))
   }
 }

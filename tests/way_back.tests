@@ -4,17 +4,12 @@ import random
 import tersehead { Compressor, Decompressor, RefreshInterval }
 import ./helpers/plain
 import ./helpers/traffic { Settings, Source, damaged }
+import ./helpers/packets { is_refresh, receive }
 
 // Picks a reply to arrive. Recent ones are likelier, since the others are mostly refused.
 fn any_of(replies: [List<u8>], edit rng: random.Rng) -> List<u8>? {
   recent = replies.last_items(1 << rng.below(6))
   if recent.is_empty() { none } else { recent[rng.below(recent.size)] }
-}
-
-fn restores(edit receiver: Decompressor, packet: [u8], sent: [u8]) -> Bool {
-  var header = List.filled(sent.size, u8(0))
-  _ = receiver.decompress(packet, edit header) catch _ { return false }
-  header == sent
 }
 
 // Compares the bytes with every reply that has to be accepted, and returns the flow if they're one.
@@ -59,9 +54,9 @@ test "replies, refusals and packets are the plain version's, byte for byte" (see
     expect packet == flows[flow].packet(settings, interval, next)
     expect next.sequence == flows[flow].past.size + 1
     flows[flow].past.push(next)
-    flows[flow].forms.push(packet[0] >= 0x80)
+    flows[flow].forms.push(is_refresh(packet))
 
-    expect restores(edit receiver, packet, header)
+    expect receive(edit receiver, packet, header) == :restored
     if rng.chance(0.05) {
       replies.push(receiver.request_refresh(flow))
       expect replies.last() == plain.request(settings, flow)
@@ -103,7 +98,7 @@ test "no reply costs a header, though whole windows are lost" (seed: u32) {
       continue
     }
 
-    expect restores(edit receiver, packet, header)
+    expect receive(edit receiver, packet, header) == :restored
     replies.push(receiver.acknowledge(flow))
     if rng.chance(0.02) { replies.push(receiver.request_refresh(flow)) }
     to_lose[flow] = [0, 0, 0, rng.between(0, settings.window), settings.window][rng.below(5)]
@@ -118,7 +113,7 @@ test "an outage ends in time, though replies from before it keep arriving" (seed
   var source = Source(settings.widths, edit rng), replies = List<List<u8>>()
   for _ in 0..rng.below(60) {
     header = source.next(edit rng)
-    expect restores(edit receiver, sender.compress(0, header), header)
+    expect receive(edit receiver, sender.compress(0, header), header) == :restored
     replies.push(receiver.acknowledge(0))
   }
 
@@ -134,8 +129,11 @@ test "an outage ends in time, though replies from before it keep arriving" (seed
 
     header = source.next(edit rng)
     packet = sender.compress(0, header)
-    lost = if packet[0] >= 0x80 and lost < settings.window { lost + 1 } else { 0 }
-    if lost == 0 { is_alive = restores(edit receiver, packet, header) }
+    lost = if is_refresh(packet) and lost < settings.window { lost + 1 } else { 0 }
+    if lost == 0 {
+      is_alive = receive(edit receiver, packet, header) is :restored
+    }
+
     if is_alive { replies.push(receiver.acknowledge(0)) }
     if count >= longest_wait { expect is_alive }
   }

@@ -4,15 +4,10 @@ import random
 import tersehead { Check, Compressor, Decompressor, Link }
 import ./helpers/plain { Context }
 import ./helpers/traffic { Settings, Source }
+import ./helpers/packets { Outcome, is_refresh, receive }
 
 // Both sides of each size at which the sequence takes another bit, and some in between.
 const windows: List<Int> = [0, 1, 2, 3, 4, 5, 6, 7, 14, 15, 30, 31, 254, 255, 300]
-
-fn restores(edit receiver: Decompressor, packet: [u8], sent: [u8]) -> Bool {
-  var header = List.filled(sent.size, u8(0))
-  _ = receiver.decompress(packet, edit header) catch _ { return false }
-  header == sent
-}
 
 test "a stride can change just as a run of losses begins" {
   window = each(windows)
@@ -22,7 +17,7 @@ test "a stride can change just as a run of losses begins" {
   for _ in 0..2 * window + 9 {
     counter += 3
     header = counter.be_bytes()
-    expect restores(edit receiver, sender.compress(0, header), header)
+    expect receive(edit receiver, sender.compress(0, header), header) == :restored
   }
 
   // Each packet is tried on a receiver that has lost all those since the change.
@@ -30,7 +25,8 @@ test "a stride can change just as a run of losses begins" {
     counter += 1000
     header = counter.be_bytes()
     var trial = copy receiver
-    expect restores(edit trial, sender.compress(0, header), header) == (lost <= window)
+    expected: Outcome = if lost <= window { :restored } else { :refused }
+    expect receive(edit trial, sender.compress(0, header), header) == expected
   }
 }
 
@@ -42,7 +38,8 @@ test "a request for a refresh gets one more than the window, and any of them rep
   sender.refresh(0)
   for i in 0..window + 4 {
     var receiver = Decompressor(link)
-    expect restores(edit receiver, sender.compress(0, "constant"), "constant") == (i <= window)
+    expected: Outcome = if i <= window { :restored } else { :refused }
+    expect receive(edit receiver, sender.compress(0, "constant"), "constant") == expected
   }
 }
 
@@ -50,7 +47,7 @@ test "at least one packet in every interval is a refresh, and no more are needed
   interval = each(1, 2, 128, 257, 1000)
   var sender = Compressor(Link([32, 32], window: 0), refresh_every: interval)
   for i in 0..=2 * interval {
-    expect (sender.compress(0, "constant")[0] >= 0x80) == (i % interval == 0)
+    expect is_refresh(sender.compress(0, "constant")) == (i % interval == 0)
   }
 }
 
@@ -61,10 +58,10 @@ test "a packet that's damaged into another flow's is refused" {
   for bit in 1..=10 {
     var damaged = copy packet
     damaged[bit / 8] ^= u8(0x80) >> (bit % 8)
-    expect not restores(edit receiver, damaged, "constant")
+    expect receive(edit receiver, damaged, "constant") == :refused
   }
 
-  expect restores(edit receiver, packet, "constant")
+  expect receive(edit receiver, packet, "constant") == :restored
 }
 
 test "ends that disagree about the flows or the window deliver nothing" {
@@ -74,7 +71,7 @@ test "ends that disagree about the flows or the window deliver nothing" {
   other = each(701, 704, 716, 956)
   (window, flows) = each((other, 700), (700, other))
   var receiver = Decompressor(Link([32, 32], window, flows, check: :crc32))
-  expect not restores(edit receiver, packet, "constant")
+  expect receive(edit receiver, packet, "constant") == :refused
 }
 
 test "on a wide link, each packet is the plain encoder's, and survives full windows" (seed: u32) {
@@ -100,7 +97,7 @@ test "on a wide link, each packet is the plain encoder's, and survives full wind
     expect next.flow == flow and plain.header_of(settings, next) == header
     expect packet == plain.shortest(settings, past, next)
     if i % (settings.window + 1) == settings.window {
-      expect restores(edit receiver, packet, header)
+      expect receive(edit receiver, packet, header) == :restored
     }
 
     past.push(next)

@@ -2,6 +2,7 @@
 
 import tersehead { Compressor, Decompressor, Link, RefreshInterval }
 import /demo/beacon { beacon, beacon_widths }
+import ./packets { is_refresh }
 
 // Both ends, and every packet that flow 0 has sent.
 pub data Ends {
@@ -41,7 +42,7 @@ pub fn Ends.request(edit self) -> List<u8> { @receiver.request_refresh(0) }
 pub fn Ends.accept(edit self, reply: [u8]) { expect @sender.accept_reply(reply) == 0 }
 
 pub fn Ends.refreshes(self) -> List<Int> {
-  numbers(0, @packets.size).filter(n => @packets[n][0] >= 0x80)
+  numbers(0, @packets.size).filter(n => is_refresh(@packets[n]))
 }
 
 pub fn Ends.sizes(self) -> List<Size> { @packets.map(packet => packet.size) }
