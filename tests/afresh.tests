@@ -1,29 +1,20 @@
 // A flow is started afresh, as its number goes to a new call.
 
 import random
-import tersehead { Compressor, Decompressor, Link, RefreshInterval }
+import tersehead { Compressor, Link, RefreshInterval }
 import /demo/beacon { beacon, beacon_widths }
 import ./helpers/ends { Ends, numbers }
 import ./helpers/traffic { Settings, Source }
 import ./helpers/packets { is_acknowledgment }
 
-// The new call begins with that header of the beacon, and its packets are numbered from 0.
-fn start_call(edit ends: Ends, first_header: Int) {
-  ends.sender.start_afresh(0)
-  ends.packets.clear()
-  ends.skipped = first_header
-}
-
 test "a flow that carried noise learns the beacon at once" {
-  var ends = Ends(), rng = random.new(1), header = [u8(0); 12]
+  var ends = Ends(), rng = random.new(1)
   for _ in 0..1000 {
-    noise = rng.bytes(12)
-    _ = ends.receiver.decompress(ends.sender.compress(0, noise), edit header)
-    expect header == noise
-    expect ends.sender.accept_reply(ends.receiver.acknowledge(0)) == 0
+    expect ends.deliver(rng.bytes(12)) == :restored
+    ends.accept(ends.acknowledgment())
   }
 
-  start_call(edit ends, 0)
+  ends.start_call(0)
   for n in 0..300 { ends.accept(ends.acknowledgment_of(n)) }
   expect ends.refreshes() == [0] and ends.sizes() == [17, 6, 6, 7] + List.filled(296, 3)
 }
@@ -31,7 +22,7 @@ test "a flow that carried noise learns the beacon at once" {
 test "a flow begins with a whole run, whatever came before and however often it's started afresh" {
   var ends = Ends()
   ends.deliver_until(each(200, 10, 0))
-  for _ in 0..each(1, 2) { start_call(edit ends, 1000) }
+  for _ in 0..each(1, 2) { ends.start_call(1000) }
   ends.lose_until(each(0, 62))
   ends.deliver_until(300)
   expect ends.refreshes() == numbers(0, 63)
@@ -42,7 +33,7 @@ test "starting an unused flow afresh changes no byte, and nor does a second call
   var ends = Ends()
   if each(false, true) {
     ends.deliver_until(200)
-    start_call(edit ends, 1000)
+    ends.start_call(1000)
   }
 
   var twin = copy ends
@@ -55,7 +46,7 @@ test "starting an unused flow afresh changes no byte, and nor does a second call
 test "periodic runs are counted from the fresh start" {
   var ends = Ends(window: 2, refresh_every: 10)
   ends.deliver_until(17)
-  start_call(edit ends, 1000)
+  ends.start_call(1000)
   ends.deliver_until(70)
   expect ends.refreshes() == [0, 1, 2, 12, 22, 30, 31, 32, 42, 52, 60, 61, 62]
 }
@@ -64,8 +55,8 @@ test "starting afresh ends an outage" {
   var ends = Ends()
   ends.deliver_until(100)
   ends.lose_until(200)
-  expect ends.deliver_until(201) fails _
-  start_call(edit ends, 1000)
+  ends.refuse_until(201)
+  ends.start_call(1000)
   ends.deliver_until(300)
 }
 
@@ -89,7 +80,7 @@ test "starting a flow afresh changes no other, and a call that fails changes non
 test "a late acknowledgment doesn't end the new run, even if the new headers are the old ones" {
   var ends = Ends()
   late = ends.acknowledgment_of(2)
-  start_call(edit ends, 0)
+  ends.start_call(0)
   ends.lose_until(each(0, 1, 3, 62))
   ends.accept(late)
   ends.lose_until(62)
@@ -102,7 +93,7 @@ test "a late acknowledgment doesn't end the new run, even if the new headers are
 test "a flow can be started afresh as its sequence wraps" {
   var ends = Ends()
   late = ends.acknowledgment_of(65_533)
-  start_call(edit ends, 0)
+  ends.start_call(0)
   for n in 0..10 {
     ends.accept(late)
     ends.accept(ends.acknowledgment_of(n))
@@ -111,28 +102,17 @@ test "a flow can be started afresh as its sequence wraps" {
   expect ends.sizes() == [17, 6, 6, 7, 3, 3, 3, 3, 3, 3]
 }
 
-// Delivers a header, and returns its packet's acknowledgment.
-fn deliver(edit ends: Ends, header: [u8]) -> List<u8> {
-  var restored = List.filled(header.size, u8(0))
-  packet = copy ends.sender.compress(0, header)
-  _ = ends.receiver.decompress(packet, edit restored)
-  expect restored == header
-  ends.packets.push(packet)
-  ends.receiver.acknowledge(0)
-}
-
 // With fewer references, the clock would need fewer bits at first, and get fewer usual bits.
 test "a late acknowledgment has no say in what the flow learns" {
   var reused = Ends(), unused = Ends(), rng = random.new(1)
   late = reused.acknowledgment_of(9)
-  start_call(edit reused, 0)
+  reused.start_call(0)
   arrival = each(0, 1, 3)
   for i in 0..1000 {
     if i == arrival { reused.accept(late) }
     jitter = if i < 10 { 0 } else { rng.below(8) }
     header = concat(["beacon-7", u32(20 * i + jitter).be_bytes()])
-    _ = deliver(edit reused, header)
-    _ = deliver(edit unused, header)
+    expect reused.deliver(header) == :restored and unused.deliver(header) == :restored
   }
 
   expect reused.sizes() == unused.sizes()
@@ -142,8 +122,7 @@ test "each call is sent as on an unused flow, though the last is still acknowled
   var rng = random.new(seed)
   settings = Settings { ..Settings.random(edit rng), window: rng.below(1 << rng.below(6)) }
   interval: RefreshInterval? = if rng.chance(0.3) { none } else { rng.between(1, 30) }
-  link = settings.link()
-  blank = Ends { sender: Compressor(link, interval), receiver: Decompressor(link) }
+  blank = Ends.on(settings.link(), interval)
   var reused = copy blank, late = List<List<u8>>()
   for _ in 0..5 {
     var unused = copy blank, source = Source(settings.widths, edit rng)
@@ -154,7 +133,8 @@ test "each call is sent as on an unused flow, though the last is still acknowled
       }
 
       header = source.next(edit rng)
-      replies.push((deliver(edit reused, header), deliver(edit unused, header)))
+      expect reused.deliver(header) == :restored and unused.deliver(header) == :restored
+      replies.push((reused.acknowledgment(), unused.acknowledgment()))
       if rng.chance(0.01) { replies.push((reused.request(), unused.request())) }
       if rng.chance(0.1) {
         recent = replies.last_items(settings.window + 1)
@@ -166,6 +146,6 @@ test "each call is sent as on an unused flow, though the last is still acknowled
 
     expect reused.refreshes() == unused.refreshes() and reused.sizes() == unused.sizes()
     late += replies.map(pair => pair.0).filter(reply => is_acknowledgment(reply))
-    start_call(edit reused, 0)
+    reused.start_call(0)
   }
 }

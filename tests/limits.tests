@@ -7,7 +7,7 @@ test "a repeated refresh is delivered and stalls its flow, until a request repai
   var ends = Ends(window: 4), header = [u8(0); 12]
   ends.deliver_until(70)
   expect ends.receiver.decompress(ends.packets[0], edit header) succeeds
-  for end in 71..200 { expect ends.deliver_until(end) fails _ }
+  ends.refuse_until(199)
   ends.accept(ends.request())
   ends.deliver_until(300)
 }
@@ -32,15 +32,15 @@ test "an acknowledgment from before either end restarted costs headers, until a 
   var ends = Ends()
   stale = ends.acknowledgment_of(0)
   if each(true, false) {
-    ends.receiver = Decompressor(ends.sender.link)
+    ends.restart_receiver()
   } else {
     ends.deliver_until(200)
-    ends = Ends { ..Ends(), receiver: ends.receiver }
+    ends.restart_sender()
     ends.lose_until(1)
   }
 
   ends.accept(stale)
-  for end in 2..100 { expect ends.deliver_until(end) fails _ }
+  ends.refuse_until(99)
   ends.accept(ends.request())
   ends.deliver_until(300)
 }

@@ -1,6 +1,6 @@
 // The beacon, on a link that has a way back.
 
-import tersehead { Compressor, Decompressor, Link }
+import tersehead { Compressor, Link }
 import /demo/beacon { beacon, beacon_widths }
 import ./helpers/ends { Ends, numbers }
 
@@ -52,7 +52,7 @@ test "a request repairs an outage, and an acknowledgment ends its run" {
   var ends = Ends()
   ends.deliver_until(100)
   ends.lose_until(200)
-  expect ends.deliver_until(201) fails _
+  ends.refuse_until(201)
   request = ends.request()
   ends.lose_until(203)
   ends.accept(request)
@@ -75,7 +75,7 @@ test "an acknowledgment is refused once its packet has left the window" {
 test "an acknowledgment from before the receiver restarted leaves its request's run going" {
   var ends = Ends()
   acknowledgment = ends.acknowledgment_of(99)
-  ends.receiver = Decompressor(ends.sender.link)
+  ends.restart_receiver()
   expect ends.receiver.acknowledge(0) fails :no_context(0)
   ends.lose_until(103)
   ends.accept(ends.request())
@@ -127,9 +127,10 @@ test "where two runs overlap, an acknowledgment ends only the one that has its p
 }
 
 test "a sender that has restarted refuses an acknowledgment of what it sent before" {
-  var before = Ends()
-  acknowledgment = before.acknowledgment_of(2)
-  var ends = Ends { ..Ends(), receiver: before.receiver, skipped: 1000 }
+  var ends = Ends()
+  acknowledgment = ends.acknowledgment_of(2)
+  ends.restart_sender()
+  ends.skipped = 1000
   ends.lose_until(2)
   expect ends.sender.accept_reply(acknowledgment) fails :out_of_window(0)
   ends.lose_until(5)
