@@ -54,7 +54,7 @@ A single refresh follows `refresh_every - 1` deltas in a row. Losses can keep ti
 The check covers the header, and doesn't cover the payload or stop a forger. A header that's wrong, through damage or a long outage, passes it about once in 2^8, 2^16 or 2^32 tries, for `:crc8`, `:crc16` or `:crc32`, whatever your headers hold. If one does, each later packet is as likely to be refused as ever, until a refresh repairs the flow. Only the same mistake at the same 16-bit sequence gets the same answer. A refresh that has one flipped bit in its header is always refused, but two or more can pass by chance. Despite the names, a header's check isn't a CRC, but parities of bits that are picked anew for each packet. parity.stet describes it, and [Limits](#limits) says which check to choose.
 
 ## Replies
-If the link has a way back, the receiver can settle the sender's doubts. There's nothing to set. You decide when to reply, carry the bytes back whole, and keep them apart from packets. replies.stet describes them.
+If the link has a way back, the receiver can settle the sender's doubts. There's nothing to set. You decide when to reply, carry the bytes back whole, and keep them apart from packets. reply_format.stet describes them.
 
 ```stet
 import net/tersehead { Compressor, Decompressor, Link, Refused }
@@ -164,7 +164,7 @@ The first four rules are claims in proved.stet, on functions that make a caller'
 
 ## What's only tested
 - That format.stet, the check's seed and the bits that it picks are as wire.stet and parity.stet describe in words, and that the sequence, the flow's number and a field's index take no more bits than they need. Packets are compared, byte for byte, with those of a plain encoder that shares no code with the package, at windows of up to 20 and with up to 300 flows.
-- That replies are as replies.stet describes in words. They're compared with a plain version's, byte for byte, as are the packets that follow them, at windows of up to 8.
+- That replies are as reply_format.stet describes in words. They're compared with a plain version's, byte for byte, as are the packets that follow them, at windows of up to 8.
 - That the check catches a reply that's damaged, from a different link, or about another header or other patterns.
 - That a flow that's started afresh sends the kinds and sizes that an unused one would. The two are compared on generated traffic and replies, at windows of up to 31, and on examples at 62.
 - That some traffic reaches `link.max_compressed_size()`, so that no smaller frame would do.

@@ -8,7 +8,7 @@ import ./format { Message, Patch, Snapshot, passed }
 import ./history
 import ./link { Link }
 import ./packing { Writer }
-import ./replies { Reply, reply_in }
+import ./reply_format { Reply, reply_in }
 import ./schedule { RefreshInterval, Schedule }
 import ./sent { RecentPackets, References }
 import ./tracking { Tracker, Tracking }

@@ -12,7 +12,7 @@ import ./link { Field, Link }
 import ./lsb { BitCount }
 import ./packing { Writer, source }
 import ./patterns { Pattern, Patterns }
-import ./replies { Reply, reply_in }
+import ./reply_format { Reply, reply_in }
 import ./wire { Refused }
 
 // `payload` is the rest of the packet.
@@ -35,7 +35,7 @@ pub type Decompressor {
   draft: Draft,
   reply: Writer,
 }
-  claim @reply.capacity() == 8 * replies.max_size(@link)
+  claim @reply.capacity() == 8 * reply_format.max_size(@link)
   claim @contexts.size == @link.flows and @draft.suits(@link)
   claim every context in @contexts { context.suits(@link) and @link.check.fits(context.check) }
   claim every flow, context in @contexts { context.patterns.is_summarized(@link, flow) }
@@ -78,7 +78,7 @@ pub fn Decompressor.new(take link: Link) -> Decompressor {
       is_patched: List.filled(link.fields.size, false),
       patterns: Patterns(link, 0),
     },
-    reply: Writer(replies.max_size(link)),
+    reply: Writer(reply_format.max_size(link)),
     link,
   }
 }

@@ -4,7 +4,7 @@ part proofs/link
 
 import ./checks { Check }
 import ./lsb { BitCount, Width }
-import ./replies
+import ./reply_format
 import ./wire
 
 // A sequence number has 16 bits, and has to tell a repeat from each distance up to window + 1.
@@ -136,7 +136,7 @@ pub fn Link.max_reply_size(self) -> Size {
   claim never panics
   claim if @flows <= 128 and @check is :crc16 { result == 5 }
 
-  replies.max_size(self)
+  reply_format.max_size(self)
 }
 
 fn field_of_each_bit(fields: [Field]) -> List<u32> {

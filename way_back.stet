@@ -3,7 +3,7 @@
 import ./compressor { Compressor }
 import ./decompressor { Decompressor }
 import ./link { Link }
-import ./replies { Reply, reply_in }
+import ./reply_format { Reply, reply_in }
 
 // `made` has every acknowledgment that the receiver could have sent. Each may arrive at any time,
 // and any number of times.

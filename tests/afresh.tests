@@ -4,8 +4,8 @@ import random
 import tersehead { Compressor, Link, RefreshInterval }
 import /demo/beacon { beacon, beacon_widths }
 import ./helpers/ends { Ends, numbers }
-import ./helpers/traffic { Settings, Source }
 import ./helpers/packets { is_acknowledgment }
+import ./helpers/traffic { Settings, Source }
 
 test "a flow that carried noise learns the beacon at once" {
   var ends = Ends(), rng = random.new(1)

@@ -62,3 +62,17 @@ test "each repeat of a request begins a new run" {
   ends.deliver_until(30)
   expect ends.refreshes() == numbers(0, 5) + numbers(10, 15) + numbers(20, 25)
 }
+
+test "an acknowledgment that's 65,536 packets old is accepted, and costs headers" {
+  var ends = Ends.on(Link([64], window: 62), refresh_every: 128)
+  expect ends.marks("beacon-7", 201) == ".".repeat(201)
+  held_back = ends.acknowledgment()
+  expect ends.marks("beacon-7", 65_528) == ".".repeat(65_528)
+  expect ends.marks("harbor-2", 2) == ".."
+  ends.lose("beacon-7", 6)
+
+  var spared = copy ends
+  ends.accept(held_back)
+  expect ends.marks("beacon-7", 300) == "x".repeat(117) + ".".repeat(183)
+  expect spared.marks("beacon-7", 300) == ".".repeat(300)
+}

@@ -1,7 +1,9 @@
+// Losses that the window allows cost no header.
+
 import random
 import tersehead { Compressor, Decompressor, Link }
-import ./helpers/traffic { Settings, Source }
-import ./helpers/packets { receive }
+import ./helpers/packets { Outcome, receive }
+import ./helpers/traffic { Settings, Source, wide_windows }
 
 // If each packet takes every possible receiver to a good state, no pattern of losses can matter.
 test "every receiver that the window allows restores each header" (seed: u32) {
@@ -68,3 +70,24 @@ fn survives_full_windows(window: Int, packets: Int) -> Bool {
 test "the sequence number wraps around" { expect survives_full_windows(window: 6, packets: 66_000) }
 
 test "a wide window is kept" { expect survives_full_windows(window: 254, packets: 3000) }
+
+test "a stride can change just as a run of losses begins" {
+  window = each(wide_windows)
+  link = Link([32, 32], window)
+  var sender = Compressor(link, refresh_every: none), receiver = Decompressor(link)
+  var counter = u64(0)
+  for _ in 0..2 * window + 9 {
+    counter += 3
+    header = counter.be_bytes()
+    expect receive(edit receiver, sender.compress(0, header), header) == :restored
+  }
+
+  // Each packet is tried on a receiver that has lost all those since the change.
+  for lost in 0..=window + 1 {
+    counter += 1000
+    header = counter.be_bytes()
+    var trial = copy receiver
+    expected: Outcome = if lost <= window { :restored } else { :refused }
+    expect receive(edit trial, sender.compress(0, header), header) == expected
+  }
+}

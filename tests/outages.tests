@@ -3,8 +3,8 @@
 import random
 import tersehead { Compressor, Decompressor, Link }
 import /demo/beacon { beacon, beacon_widths }
-import ./helpers/traffic { Settings, Source }
 import ./helpers/packets { is_refresh, receive }
+import ./helpers/traffic { Settings, Source }
 
 test "an outage ends, though every other packet is lost after it" {
   link = Link(beacon_widths, window: 4)

@@ -1,8 +1,9 @@
 // Which of a flow's packets are refreshes.
 
-import tersehead { Compressor, Link, RefreshInterval }
+import tersehead { Compressor, Decompressor, Link, RefreshInterval }
 import /demo/beacon { beacon, beacon_widths }
-import ./helpers/packets { is_refresh }
+import ./helpers/packets { Outcome, is_refresh, receive }
+import ./helpers/traffic { wide_windows }
 
 // Sends the beacon's headers from `start` up to `end` as flow 0, and returns which were refreshes.
 fn refreshes_among(edit sender: Compressor, start: Int, end: Int) -> List<Int> {
@@ -59,4 +60,25 @@ test "with no interval, or a vast one, only the first packets are refreshes" {
   intervals: List<RefreshInterval?> = [none, Int.max_value(), 3_689_348_814_741_910_325]
   var sender = Compressor(Link(beacon_widths, window: 4), each(intervals))
   expect refreshes_among(edit sender, 0, 2000) == [0, 1, 2, 3, 4]
+}
+
+test "a request for a refresh gets one more than the window, and any of them repairs the flow" {
+  window = each(wide_windows)
+  link = Link([32, 32], window)
+  var sender = Compressor(link, refresh_every: none)
+  for _ in 0..3 * window + 3 { _ = sender.compress(0, "constant") }
+  sender.refresh(0)
+  for i in 0..window + 4 {
+    var receiver = Decompressor(link)
+    expected: Outcome = if i <= window { :restored } else { :refused }
+    expect receive(edit receiver, sender.compress(0, "constant"), "constant") == expected
+  }
+}
+
+test "at least one packet in every interval is a refresh, and no more are needed" {
+  interval = each(1, 2, 128, 257, 1000)
+  var sender = Compressor(Link([32, 32], window: 0), refresh_every: interval)
+  for i in 0..=2 * interval {
+    expect is_refresh(sender.compress(0, "constant")) == (i % interval == 0)
+  }
 }

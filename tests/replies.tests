@@ -1,8 +1,11 @@
-// The beacon, on a link that has a way back.
+// Acknowledgments and requests, and a way back that loses, repeats, reorders and delays them.
 
-import tersehead { Compressor, Link }
+import random
+import tersehead { Compressor, Decompressor, Link }
 import /demo/beacon { beacon, beacon_widths }
 import ./helpers/ends { Ends, numbers }
+import ./helpers/packets { is_refresh, receive }
+import ./helpers/traffic { Settings, Source, any_of }
 
 test "an acknowledgment ends a flow's first run, and no other flow's" {
   var ends = Ends(flows: 2), silent = Ends(flows: 2)
@@ -214,4 +217,105 @@ test "an acknowledgment is refused if only its packet's patterns differ" {
   acknowledgment = before.acknowledgment_of(5)
   for _ in 0..=5 { _ = sender.compress(0, beacon(5)) }
   expect sender.accept_reply(acknowledgment) fails :failed_check(0)
+}
+
+test "a request needs no context, and does just what `refresh` does" (seed: u32) {
+  var rng = random.new(seed)
+  settings = Settings.random(edit rng)
+  var sender = Compressor(settings.link(), refresh_every: rng.between(1, 30)), twin = copy sender
+  var receiver = Decompressor(settings.link())
+  var sources = List.filled_by(settings.flows, _ => Source(settings.widths, edit rng))
+  for _ in 0..200 {
+    flow = rng.below(settings.flows)
+    if rng.chance(0.1) {
+      expect sender.accept_reply(receiver.request_refresh(flow)) == flow
+      twin.refresh(flow)
+    } else {
+      header = sources[flow].next(edit rng)
+      expect sender.compress(flow, header) == twin.compress(flow, header)
+    }
+  }
+}
+
+test "there's no request for a flow that the link doesn't have" {
+  var receiver = Decompressor(Link(beacon_widths, window: 2, flows: 3))
+  expect receiver.request_refresh(3) fails :unknown_flow(3)
+  expect receiver.request_refresh(-1) fails :unknown_flow(-1)
+}
+
+test "a request's check covers all of its flow's number" {
+  link = Link(beacon_widths, window: 62, flows: 300)
+  var sender = Compressor(link), receiver = Decompressor(link)
+  intact = copy receiver.request_refresh(0)
+  expect intact == [0x00, 0x00, 0x6d, 0x47]
+  for flow in 1..300 {
+    var request = copy intact
+    request.store_be16(0, u16(flow))
+    expect sender.accept_reply(request) fails :failed_check(flow)
+  }
+
+  expect sender.accept_reply(intact) == 0
+}
+
+test "no reply costs a header, though whole windows are lost" (seed: u32) {
+  var rng = random.new(seed)
+  settings = Settings { ..Settings.random(edit rng), window: rng.below(1 << rng.below(7)) }
+  var sender = Compressor(settings.link(), refresh_every: rng.between(1, 60))
+  var receiver = Decompressor(settings.link()), replies = List<List<u8>>()
+  var sources = List.filled_by(settings.flows, _ => Source(settings.widths, edit rng))
+  var to_lose = List.filled(settings.flows, rng.between(0, settings.window))
+  starts_afresh = each(false, true)
+  for _ in 0..600 {
+    if starts_afresh and rng.chance(0.03) { sender.start_afresh(rng.below(settings.flows)) }
+    while rng.chance(0.4) and any_of(replies, edit rng) is some(reply) {
+      _ = sender.accept_reply(reply) catch :out_of_window(_) { continue }
+    }
+
+    flow = rng.below(settings.flows)
+    header = sources[flow].next(edit rng)
+    packet = sender.compress(flow, header)
+    if to_lose[flow] > 0 {
+      to_lose[flow] -= 1
+      continue
+    }
+
+    expect receive(edit receiver, packet, header) == :restored
+    replies.push(receiver.acknowledge(flow))
+    if rng.chance(0.02) { replies.push(receiver.request_refresh(flow)) }
+    to_lose[flow] = [0, 0, 0, rng.between(0, settings.window), settings.window][rng.below(5)]
+  }
+}
+
+test "an outage ends in time, though replies from before it keep arriving" (seed: u32) {
+  var rng = random.new(seed)
+  settings = Settings { ..Settings.random(edit rng), flows: 1 }
+  interval = rng.between(1, 6)
+  var sender = Compressor(settings.link(), interval), receiver = Decompressor(settings.link())
+  var source = Source(settings.widths, edit rng), replies = List<List<u8>>()
+  for _ in 0..rng.below(60) {
+    header = source.next(edit rng)
+    expect receive(edit receiver, sender.compress(0, header), header) == :restored
+    replies.push(receiver.acknowledge(0))
+  }
+
+  receiver = Decompressor(settings.link())
+  longest_wait = (settings.window + 1) * interval + settings.window
+  var lost = 0, is_alive = false
+  starts_afresh = each(false, true)
+  for count in 1..=longest_wait + 30 {
+    if starts_afresh and rng.chance(0.1) { sender.start_afresh(0) }
+    while rng.chance(0.7) and any_of(replies, edit rng) is some(reply) {
+      _ = sender.accept_reply(reply) catch :out_of_window(_) { continue }
+    }
+
+    header = source.next(edit rng)
+    packet = sender.compress(0, header)
+    lost = if is_refresh(packet) and lost < settings.window { lost + 1 } else { 0 }
+    if lost == 0 {
+      is_alive = receive(edit receiver, packet, header) is :restored
+    }
+
+    if is_alive { replies.push(receiver.acknowledge(0)) }
+    if count >= longest_wait { expect is_alive }
+  }
 }

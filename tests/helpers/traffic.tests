@@ -74,3 +74,13 @@ pub fn damaged(packet: [u8], edit rng: random.Rng) -> List<u8> {
 
   bytes
 }
+
+// Picks a reply to arrive. Recent ones are likelier, since the others are mostly refused.
+pub fn any_of(replies: [List<u8>], edit rng: random.Rng) -> List<u8>? {
+  recent = replies.last_items(1 << rng.below(6))
+  if recent.is_empty() { none } else { recent[rng.below(recent.size)] }
+}
+
+// Both sides of each size at which the sequence takes another bit, and some in between.
+// `Settings.random` only draws narrow ones.
+pub const wide_windows: List<Int> = [0, 1, 2, 3, 4, 5, 6, 7, 14, 15, 30, 31, 254, 255, 300]
