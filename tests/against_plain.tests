@@ -2,9 +2,28 @@
 
 import random
 import tersehead { Check, Compressor, Decompressor, RefreshInterval }
-import ./helpers/packets { is_refresh, receive }
+import ./helpers/packets { receive }
 import ./helpers/plain { Context }
 import ./helpers/traffic { Settings, Source, any_of, damaged }
+
+// Sends a header from the real sender and the plain one, and returns the packet that both must
+// give. The plain one doesn't learn, so it takes its patterns from the real packet.
+fn send_from_both(
+  edit sender: Compressor,
+  edit flows: [plain.Flow],
+  settings: Settings,
+  interval: RefreshInterval?,
+  flow: Int,
+  header: [u8],
+) -> List<u8> {
+  packet = copy sender.compress(flow, header)
+  (next, _) = plain.decode(settings, flows.map(one => one.past.last()), packet)
+    else panic("the plain decoder refused a packet")
+  expect next.flow == flow and plain.header_of(settings, next) == header
+  expect next.sequence == flows[flow].past.size + 1
+  expect packet == flows[flow].send(settings, interval, next)
+  packet
+}
 
 test "each packet is the shortest that's safe, byte for byte" (seed: u32) {
   set_time_limit(120s)
@@ -12,17 +31,11 @@ test "each packet is the shortest that's safe, byte for byte" (seed: u32) {
   settings = Settings.random(edit rng)
   var sender = Compressor(settings.link(), refresh_every: none)
   var sources = List.filled_by(settings.flows, _ => Source(settings.widths, edit rng))
-  var past = List.filled(settings.flows, List<Context>())
+  var flows = List.filled(settings.flows, plain.Flow {})
   for _ in 0..200 {
     flow = rng.below(settings.flows)
     header = sources[flow].next(edit rng)
-    packet = copy sender.compress(flow, header)
-    (next, _) = plain.decode(settings, past.map(each => each.last()), packet)
-      else panic("the plain decoder refused a packet")
-    expect next.flow == flow and plain.header_of(settings, next) == header
-
-    expect packet == plain.shortest(settings, past[flow], next)
-    past[flow].push(next)
+    _ = send_from_both(edit sender, edit flows, settings, none, flow, header)
   }
 }
 
@@ -32,24 +45,14 @@ test "a packet is a refresh when one is due, and otherwise the shortest" (seed: 
   settings = Settings { ..Settings.random(edit rng), flows: 1 }
   interval = rng.between(1, 12)
   var sender = Compressor(settings.link(), interval), source = Source(settings.widths, edit rng)
-  var past = List<Context>(), forms = List<Bool>(), requests = List<Int>()
-  for number in 0..130 {
+  var flows = [plain.Flow {}]
+  for _ in 0..130 {
     if rng.chance(0.03) {
       sender.refresh(0)
-      requests.push(number)
+      flows[0].ask_for_refresh()
     }
 
-    packet = copy sender.compress(0, source.next(edit rng))
-    (next, _) =
-      plain.decode(settings, [past.last()], packet) else panic("the plain decoder refused a packet")
-    if plain.is_refresh_due(settings.window, interval, forms, requests) {
-      expect packet == plain.refresh(settings, next)
-    } else {
-      expect packet == plain.shortest(settings, past, next)
-    }
-
-    past.push(next)
-    forms.push(is_refresh(packet))
+    _ = send_from_both(edit sender, edit flows, settings, interval, 0, source.next(edit rng))
   }
 }
 
@@ -68,39 +71,14 @@ test "on a wide link, each packet is the plain encoder's, and survives full wind
   flow = rng.below(settings.flows)
   var sender = Compressor(settings.link(), refresh_every: none), source = Source(widths, edit rng)
   var receiver = Decompressor(settings.link())
-  var past = List<Context>(), held = List<Context?>.filled(settings.flows, none)
+  var flows = List.filled(settings.flows, plain.Flow {})
   for i in 0..4 * (settings.window + 1) {
     header = source.next(edit rng)
-    packet = copy sender.compress(flow, header)
-    (next, _) = plain.decode(settings, held, packet) else panic("the plain decoder refused")
-    expect next.flow == flow and plain.header_of(settings, next) == header
-    expect packet == plain.shortest(settings, past, next)
+    packet = send_from_both(edit sender, edit flows, settings, none, flow, header)
     if i % (settings.window + 1) == settings.window {
       expect receive(edit receiver, packet, header) == :restored
     }
-
-    past.push(next)
-    held[flow] = next
   }
-}
-
-// Compares the bytes with every reply that has to be accepted, and returns the flow if they're one.
-fn accept_plainly(edit flows: [plain.Flow], settings: Settings, bytes: [u8]) -> Int? {
-  for index, edit flow in flows {
-    if bytes == plain.request(settings, index) {
-      flow.requests.push(flow.past.size)
-      return index
-    }
-
-    for number in max(flow.past.size - settings.window - 1, 0)..flow.past.size {
-      if bytes == plain.acknowledgment(settings, flow.past[number]) {
-        flow.acknowledged.push(number)
-        return index
-      }
-    }
-  }
-
-  none
 }
 
 test "replies, refusals and packets are the plain version's, byte for byte" (seed: u32) {
@@ -116,30 +94,24 @@ test "replies, refusals and packets are the plain version's, byte for byte" (see
     flow = rng.below(settings.flows)
     if starts_afresh and rng.chance(0.04) {
       sender.start_afresh(flow)
-      flows[flow].start = flows[flow].past.size
+      flows[flow].start_afresh()
     }
 
     header = sources[flow].next(edit rng)
-    packet = copy sender.compress(flow, header)
-    (next, _) = plain.decode(settings, flows.map(one => one.past.last()), packet)
-      else panic("the plain decoder refused a packet")
-    expect packet == flows[flow].packet(settings, interval, next)
-    expect next.sequence == flows[flow].past.size + 1
-    flows[flow].past.push(next)
-    flows[flow].forms.push(is_refresh(packet))
-
+    packet = send_from_both(edit sender, edit flows, settings, interval, flow, header)
     expect receive(edit receiver, packet, header) == :restored
     if rng.chance(0.05) {
       replies.push(receiver.request_refresh(flow))
       expect replies.last() == plain.request(settings, flow)
     } else {
       replies.push(receiver.acknowledge(flow))
-      expect replies.last() == plain.acknowledgment(settings, next)
+      expect replies.last()
+        == flows[flow].past.last().map(one => plain.acknowledgment(settings, one))
     }
 
     while rng.chance(0.3) and any_of(replies, edit rng) is some(intact) {
       reply = if rng.chance(0.2) { damaged(intact, edit rng) } else { intact }
-      if accept_plainly(edit flows, settings, reply) is some(named) {
+      if plain.accept_reply(edit flows, settings, reply) is some(named) {
         expect sender.accept_reply(reply) == named
       } else {
         expect sender.accept_reply(reply) fails _

@@ -3,6 +3,7 @@
 // told the patterns. Its fields are at most 64 bits wide.
 
 import splitmix
+import ./packets { is_refresh }
 import ./traffic { Settings }
 
 pub data Field { value: i128, stride: i128 = 0, usual_bits: Int = 0 }
@@ -123,24 +124,7 @@ fn item(settings: Settings, index: Int) -> Bits {
   bits_of(1, 1) + bits_of(index, digits(settings.widths.size - 1))
 }
 
-// The shortest safe packet that leaves the next context, given all the flow's earlier ones.
-pub fn shortest(settings: Settings, past: [Context], next: Context) -> List<u8> {
-  whole = refresh(settings, next)
-  if past.size <= settings.window { return whole }
-  delta = shortest_delta(settings, past.last_items(settings.window + 1), next)
-  if delta.size < whole.size { delta } else { whole }
-}
-
-// Whether a flow's next packet has to be a refresh. `forms` says which of its packets so far were,
-// and `requests` has the number of the packet that followed each request for one.
-pub fn is_refresh_due(window: Int, interval: Int, forms: [Bool], requests: [Int]) -> Bool {
-  number = forms.size
-  number % ((window + 1) * interval) <= window
-    or requests.any(first => number <= first + window)
-    or not forms.last_items(interval - 1).has(true)
-}
-
-pub fn refresh(settings: Settings, next: Context) -> List<u8> {
+fn refresh(settings: Settings, next: Context) -> List<u8> {
   var bits = bits_of(1, 1) + bits_of(next.flow, digits(settings.flows - 1))
   bits += bits_of(next.sequence, 16)
   for i, field in next.fields { bits += bits_of(field.value, settings.widths[i]) }
@@ -205,17 +189,30 @@ fn reply_opening(settings: Settings, kind: Int, flow: Int) -> Bits {
   bits_of(kind, 1) + bits_of(flow, count)
 }
 
-// All that one flow has sent and been told. Packets are numbered from 0.
+// The plain sender, for one flow. It keeps all that the flow has sent and been told. Packets are
+// numbered from 0.
 pub data Flow {
   past: List<Context> = [],
-  forms: List<Bool> = [],
-  requests: List<Int> = [],
-  acknowledged: List<Int> = [],
-  start: Int = 0,  // The first packet since the flow was last started afresh.
+  forms: List<Bool> = [],        // Whether each of those was sent in a refresh.
+  requests: List<Int> = [],      // The packet that followed each request.
+  acknowledged: List<Int> = [],  // The packet that each acknowledgment named.
+  start: Int = 0,                // The first packet since the flow was last started afresh.
 }
 
-// The packet that has to leave the next context.
-pub fn Flow.packet(self, settings: Settings, interval: Int?, next: Context) -> List<u8> {
+pub fn Flow.ask_for_refresh(edit self) { @requests.push(@past.size) }
+
+pub fn Flow.start_afresh(edit self) { @start = @past.size }
+
+// Returns the packet that has to leave the next context, and counts it as sent.
+pub fn Flow.send(edit self, settings: Settings, interval: Int?, next: Context) -> List<u8> {
+  packet = @packet(settings, interval, next)
+  @past.push(next)
+  @forms.push(is_refresh(packet))
+  packet
+}
+
+// A refresh if one is due, and otherwise the shortest packet that's safe.
+fn Flow.packet(self, settings: Settings, interval: Int?, next: Context) -> List<u8> {
   whole = refresh(settings, next)
   if @is_in_run(settings.window, interval) { return whole }
   if interval is some(most) and not @forms.last_items(most - 1).has(true) { return whole }
@@ -235,6 +232,25 @@ fn Flow.is_in_run(self, window: Int, interval: Int?) -> Bool {
   }
 
   false
+}
+
+// Compares the bytes with every reply that has to be accepted, and returns the flow if they're one.
+pub fn accept_reply(edit flows: [Flow], settings: Settings, bytes: [u8]) -> Int? {
+  for index, edit flow in flows {
+    if bytes == request(settings, index) {
+      flow.ask_for_refresh()
+      return index
+    }
+
+    for number in max(flow.past.size - settings.window - 1, 0)..flow.past.size {
+      if bytes == acknowledgment(settings, flow.past[number]) {
+        flow.acknowledged.push(number)
+        return index
+      }
+    }
+  }
+
+  none
 }
 
 type Reader { bits: Bits, at: Int = 0 }
@@ -259,9 +275,9 @@ fn Reader.pattern(edit self, value: i128, width: Int) -> Field? {
 // Returns the context that a packet leaves, and its payload, or none if it has to be refused.
 pub fn decode(settings: Settings, held: [Context?], packet: [u8]) -> (Context, List<u8>)? {
   var reader = Reader { bits: packet.flat_map(byte => bits_of(byte, 8)) }
-  is_refresh = (try reader.number(1)) == 1
+  is_whole = (try reader.number(1)) == 1
   flow = try reader.up_to(settings.flows - 1)
-  next = if is_refresh {
+  next = if is_whole {
     try reader.refresh(settings, flow)
   } else {
     try reader.delta(settings, try held[flow])
