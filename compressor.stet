@@ -81,8 +81,8 @@ pub fn Compressor.new(take link: Link, refresh_every: RefreshInterval? = 128) ->
   Compressor {
     refresh_every,
     flows: List.filled_by(link.flows, number => Flow(link, number)),
-    packet: Writer(wire.max_size(link)),
-    alternative: Writer(wire.max_size(link)),
+    packet: Writer(wire.buffer_size(link)),
+    alternative: Writer(wire.buffer_size(link)),
     link,
   }
 }
@@ -294,7 +294,7 @@ fn Flow.write_refresh(self, edit writer: Writer, link: Link, check: u32) {
   writer.clear()
   writer.put_flag(true)
   writer.put(u64(@number), link.flow_bits())
-  writer.put(@recent.sequence, 16)
+  writer.put(@recent.sequence, wire.whole_sequence_bits)
   spec opened = writer
   for index, field in link.fields {
     invariant writer.appended(opened, message.parts(link, :values, index))

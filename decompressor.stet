@@ -35,7 +35,7 @@ pub type Decompressor {
   draft: Draft,
   reply: Writer,
 }
-  claim @reply.capacity() == 8 * reply_format.max_size(@link)
+  claim @reply.capacity() == 8 * reply_format.acknowledgment_size(@link)
   claim @contexts.size == @link.flows and @draft.suits(@link)
   claim every context in @contexts { context.suits(@link) and @link.check.fits(context.check) }
   claim every flow, context in @contexts { context.patterns.is_summarized(@link, flow) }
@@ -78,7 +78,7 @@ pub fn Decompressor.new(take link: Link) -> Decompressor {
       is_patched: List.filled(link.fields.size, false),
       patterns: Patterns(link, 0),
     },
-    reply: Writer(reply_format.max_size(link)),
+    reply: Writer(reply_format.acknowledgment_size(link)),
     link,
   }
 }
@@ -274,7 +274,7 @@ fn Draft.read_refresh(edit self, edit reader: bits.Reader, link: Link) {
   }
 
   proof finds_any_opening(link, packet)
-  @sequence = u16(packing.read(edit reader, 16))
+  @sequence = u16(packing.read(edit reader, wire.whole_sequence_bits))
 
   // All of the sequence is sent. Saying so here saves a long search.
   prove every message: Message {

@@ -136,7 +136,7 @@ pub fn Link.max_reply_size(self) -> Size {
   claim never panics
   claim if @flows <= 128 and @check is :crc16 { result == 5 }
 
-  reply_format.max_size(self)
+  reply_format.acknowledgment_size(self)
 }
 
 fn field_of_each_bit(fields: [Field]) -> List<u32> {

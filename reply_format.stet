@@ -12,6 +12,7 @@ import ./checks
 import ./link { Link }
 import ./lsb { BitCount }
 import ./packing { Writer, flag_bits }
+import ./wire { kind_bits, whole_sequence_bits }
 
 // `sequence` is none in a request.
 pub data Reply { flow: Int, sequence: u16?, check: u32 }
@@ -21,12 +22,12 @@ pub spec fn reply_in(link: Link, bytes: [u8]) -> Reply? {
   opaque
 
   claim if result is some(reply) {
-    0 <= reply.flow < link.flows and bytes.size <= max_size(link)
+    0 <= reply.flow < link.flows and bytes.size <= acknowledgment_size(link)
   }
 
   is_acknowledgment = number(bytes, 0, 1) == 1
-  flow = number(bytes, 1, flow_bits(link))
-  check_at = 1 + flow_bits(link) + if is_acknowledgment { 16 } else { 0 }
+  flow = number(bytes, 1, padded_flow_bits(link))
+  check_at = 1 + padded_flow_bits(link) + if is_acknowledgment { 16 } else { 0 }
   if 8 * bytes.size != check_at + 8 * link.check.size or flow >= link.flows { return none }
   Reply {
     flow: Int(flow),
@@ -42,13 +43,18 @@ pub fn Reply.request(link: Link, flow: Int) -> Reply {
 }
 
 // Returns the size in bytes of an acknowledgment, which is the longer kind.
-pub fn max_size(link: Link) -> Size { (1 + flow_bits(link) + 16) / 8 + link.check.size }
+pub fn acknowledgment_size(link: Link) -> Size {
+  (kind_bits + padded_flow_bits(link) + whole_sequence_bits) / 8 + link.check.size
+}
 
-fn flow_bits(link: Link) -> BitCount { link.flow_bits() / 8 * 8 + 7 }
+// The flow's number takes all that the kind leaves of their bytes, so that the rest is whole bytes.
+fn padded_flow_bits(link: Link) -> BitCount {
+  (kind_bits + link.flow_bits()).round_up(8) - kind_bits
+}
 
 pub fn Reply.write(self, edit writer: Writer, link: Link) {
   proved require 0 <= @flow < link.flows, link.check.fits(@check)
-  proved require writer.capacity() == 8 * max_size(link)
+  proved require writer.capacity() == 8 * acknowledgment_size(link)
 
   claim never panics
   claim writer.capacity() == old writer.capacity()
@@ -56,8 +62,8 @@ pub fn Reply.write(self, edit writer: Writer, link: Link) {
 
   writer.clear()
   writer.put_flag(@sequence is not none)
-  writer.put(u64(@flow), flow_bits(link))
-  if @sequence is some(sequence) { writer.put(sequence, 16) }
+  writer.put(u64(@flow), padded_flow_bits(link))
+  if @sequence is some(sequence) { writer.put(sequence, whole_sequence_bits) }
   writer.put(@check, 8 * link.check.size)
   proof {
     packing.bytes_are_written(writer, [])
@@ -77,8 +83,13 @@ pub fn Reply.read(link: Link, bytes: [u8]) -> Reply? {
 
 fn read_fields(edit reader: bits.Reader, link: Link) -> Reply {
   is_acknowledgment = packing.read_flag(edit reader)
-  flow = Int(packing.read(edit reader, flow_bits(link)))
-  sequence: u16? = if is_acknowledgment { u16(packing.read(edit reader, 16)) } else { none }
+  flow = Int(packing.read(edit reader, padded_flow_bits(link)))
+  sequence: u16? = if is_acknowledgment {
+    u16(packing.read(edit reader, whole_sequence_bits))
+  } else {
+    none
+  }
+
   Reply { flow, sequence, check: u32(packing.read(edit reader, 8 * link.check.size)) }
 }
 
@@ -86,7 +97,7 @@ proof fn Reply.is_read_back(self, link: Link, bytes: [u8]) {
   require 0 <= @flow < link.flows, link.check.fits(@check)
 
   spec kind = flag_bits(@sequence is not none)
-  spec flow = bits_of(u64(@flow), flow_bits(link))
+  spec flow = bits_of(u64(@flow), padded_flow_bits(link))
   spec named = if @sequence is some(sequence) { bits_of(sequence, 16) } else { [] }
   spec check = bits_of(@check, 8 * link.check.size)
   spec whole = kind + flow + named + check

@@ -1,7 +1,7 @@
 import ./checks { Check }
 
 fn bytes_of(reply: Reply, link: Link) -> List<u8> {
-  var writer = Writer(max_size(link))
+  var writer = Writer(acknowledgment_size(link))
   reply.write(edit writer, link)
   writer.bytes()
 }

@@ -34,6 +34,13 @@ import ./lsb { BitCount }
 import ./packing { Writer, has_read, source }
 import ./patterns { Pattern }
 
+// The parts of a packet that have the same size on every link. A reply has the first two as well.
+pub const kind_bits = 1
+pub const whole_sequence_bits = 16
+const item_flag_bits = 1
+const list_end_bits = 1
+const has_pattern_bits = 1
+
 // The number is the flow that the packet names, which damage may have changed.
 pub type Refused = truncated | malformed | no_context(Int) | out_of_window(Int) | failed_check(Int)
 
@@ -52,8 +59,9 @@ Refused is Shown {
 // Whether a packet that starts with that byte is a refresh.
 pub fn marks_refresh(first_byte: u8) -> Bool { first_byte >= 0x80 }
 
-// Returns the most bytes that either form can take, even a delta that's too long to be sent.
-pub fn max_size(link: Link) -> Size {
+// Returns the room that the sender needs to write either form. A delta can be longer than any
+// packet that's sent, since it's only compared with a refresh once it has been written.
+pub fn buffer_size(link: Link) -> Size {
   claim never panics
   claim is_enough(link, 8 * result) by {
     prove every message: Message {
@@ -63,8 +71,11 @@ pub fn max_size(link: Link) -> Size {
     }
   }
 
-  items = link.fields.sum(field => 2 + link.index_bits() + 3 * count_bits(field) + 2 * field.width)
-  (1 + link.flow_bits() + 16 + items + 1).ceil_div(8) + link.check.size
+  // A field is longest in a patch that has the longest pattern, and then every bit.
+  packet_size(
+    link,
+    link.fields.sum(field => patch_size(link, field, field.width) + longest_pattern(field)),
+  )
 }
 
 // Returns the size in bytes of a refresh in which every field has a stride as wide as itself.
@@ -76,9 +87,24 @@ pub fn max_refresh_size(link: Link) -> Size {
     message.is_bounded(link)
   }
 
-  items = link.fields.sum(field => 1 + link.index_bits() + 2 * count_bits(field) + 2 * field.width)
-  (1 + link.flow_bits() + 16 + items + 1).ceil_div(8) + link.check.size
+  packet_size(
+    link,
+    link.fields.sum(field => field.width + item_bits(link) + longest_pattern(field)),
+  )
 }
+
+// Returns the size in bytes of a packet that has the whole sequence, and whose fields add that many
+// bits. Either form has one list.
+fn packet_size(link: Link, field_bits: Size) -> Size {
+  size = kind_bits + link.flow_bits() + whole_sequence_bits + field_bits + list_end_bits
+  size.ceil_div(8) + link.check.size
+}
+
+// Returns how many bits start an item of a list.
+fn item_bits(link: Link) -> BitCount { item_flag_bits + link.index_bits() }
+
+// Returns how many bits a pattern takes, if its stride is as wide as its field.
+fn longest_pattern(field: Field) -> Size { count_bits(field) + field.width + count_bits(field) }
 
 // Whether every packet of the link fits in that many bits.
 pub spec fn is_enough(link: Link, size: Int) -> Bool {
@@ -95,7 +121,7 @@ pub proof fn has_room_for(link: Link, size: Int, message: Message) {
 
 // Returns how many bits a patch takes, if it has no pattern.
 pub fn patch_size(link: Link, field: Field, count: BitCount) -> Size {
-  2 + link.index_bits() + count_bits(field) + count
+  item_bits(link) + has_pattern_bits + count_bits(field) + count
 }
 
 // A field is patched if its usual bits are too few, or so many that a patch is shorter.
@@ -119,7 +145,7 @@ pub fn put_item(edit writer: Writer, link: Link, index: Size) {
   claim writer.appended(old writer, format.item_bits(link, index))
 
   proof format.item_is_one_number(link, index)
-  writer.put((u64(1) << link.index_bits()) | u64(index), 1 + link.index_bits())
+  writer.put((u64(1) << link.index_bits()) | u64(index), item_bits(link))
 }
 
 pub fn put_list_end(edit writer: Writer) {

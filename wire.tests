@@ -1,10 +1,10 @@
 import ./checks { Check }
 
 // The longest that a field can be: a patch that has the longest pattern, and then every bit.
-test "max_size is just enough for a delta that patches everything at full length" {
+test "buffer_size is just enough for a delta that patches everything at full length" {
   (width, count) = (each(1, 7, 8, 33, 64), each(8, 304))
   link = Link(List.filled(count, width), window: 65_534, flows: 1 << 32, check: each(Check.all))
-  var writer = Writer(max_size(link))
+  var writer = Writer(buffer_size(link))
   writer.put(0, 1 + link.flow_bits() + link.sequence_bits())
   for index, field in link.fields {
     put_item(edit writer, link, index)
@@ -16,5 +16,5 @@ test "max_size is just enough for a delta that patches everything at full length
 
   put_list_end(edit writer)
   put_ending(edit writer, link, 0, 0)
-  expect writer.bytes().size == max_size(link)
+  expect writer.bytes().size == buffer_size(link)
 }
