@@ -71,7 +71,8 @@ pub fn History.new(link: Link) -> History {
 
 // Adds a header, and forgets the oldest.
 pub fn History.push(edit self, header: [u8]) {
-  // The exact size is only known to proofs. This is as much of it as a test's faults can respect.
+  // `stet test --thorough` calls this with headers of other sizes, unless a `require` that it can
+  // run rules them out. It can't run the second, since only proofs know `header_size`.
   require packing.word_count(header.size) * @slots == @rows.size
   proved require header.size == @header_size()
 
