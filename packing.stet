@@ -112,8 +112,7 @@ pub type Writer {
   buffer: List<u8>,
   pub readonly position: Size = 0,  // In bits.
   recent: u64 = 0,                  // The bits that were written last.
-}
-  claim @position <= 8 * @buffer.size
+} where position <= 8 * buffer.size
 
 // In bits.
 pub spec fn Writer.capacity(self) -> Int { 8 * (@buffer.size - 8) }
