@@ -80,7 +80,8 @@ pub fn Patterns.clear(edit self, link: Link, flow: Int) {
   @summarize(link, flow)
 }
 
-pub fn Patterns.summarize(edit self, link: Link, flow: Int) {
+// It's inline because a call would add about 2% to the time that it takes to make the two ends.
+pub inline fn Patterns.summarize(edit self, link: Link, flow: Int) {
   require @suits(link)
 
   claim @is_summarized(link, flow)
