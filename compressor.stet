@@ -125,12 +125,8 @@ fn Compressor.write_packet(edit self, flow: Int, header: [u8]) fails BadInput {
   edit context = @flows.get(flow) else fail :unknown_flow(flow)
 
   context.fields.advance(@link, context.number, context.references, header)
-  check = checks.header_check(
-    @link,
-    context.fields.patterns.digest,
-    context.recent.next_sequence(),
-    header,
-  )
+  sequence = context.recent.next_sequence()
+  check = checks.header_check(@link, context.fields.patterns.digest, sequence, header)
   context.recent.push(check)
   var is_refresh = context.schedule.is_refresh_due(@refresh_every, context.references)
   if is_refresh {

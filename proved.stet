@@ -49,7 +49,14 @@ pub fn restores_every_header(
     match event {
       :send(send) => {
         if not (0 <= send.flow < link.flows) or send.header.size != link.header_size { continue }
+        spec before = sender
         var packet = copy (sender.compress(send.flow, send.header) catch _ { return false })
+
+        // What the receiver holds is now one packet older, unless this one is another flow's.
+        prove if lost < min(too_many, before.fresh_packets(watched)) {
+          sender.sent(watched, lost + Int(send.flow == watched)) == before.sent(watched, lost)
+        }
+
         packet.extend(send.payload)
         proof sender.has_written(send.flow, send.payload)
         if send.flow == watched { back.sent += 1 }
