@@ -279,8 +279,6 @@ fn Draft.read_refresh(edit self, edit reader: bits.Reader, link: Link) {
   // All of the sequence is sent. Saying so here saves a long search.
   prove every message: Message {
     if message.is_refresh_in(link, packet) { @sequence == message.next.sequence }
-  } by {
-    lsb.keeps_fitting(message.next.sequence, 16)
   }
 
   @has_patterns = true

@@ -158,7 +158,6 @@ pub fn History.bits_needed(self, field: Field, pattern: Pattern, references: Siz
   claim result <= field.width
   claim is_fewest(result, @headers[..references + 1], field, pattern)
 
-  proof cell_is_inside(field.at / 64 + 1, @slots - 1, row_count(@header_size()), @slots)
   start = field.at / 64 * @slots
   (high, low) = (@rows[start..start + @slots], @rows[start + @slots..start + 2 * @slots])
   value = @value(field)

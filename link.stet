@@ -171,7 +171,6 @@ fn split_into_fields(widths: [Int]) -> List<Field> {
 
     end = at + whole_width
     while at < end {
-      invariant at <= end and fields.size <= at and is_layout(fields, at)
       invariant at == end - whole_width or (at > end - whole_width and (end - at) % 64 == 0)
 
       width = (end - at - 1) % 64 + 1

@@ -89,7 +89,7 @@ pub inline fn Patterns.summarize(edit self, link: Link, flow: Int) {
   @digest = checks.start_digest(link, flow)
   @moving_count = 0
   for index, pattern in @of_field {
-    invariant @moving_count <= index
+    // The digest and the list both cover just the fields so far.
     invariant @digest == digest_of(link, flow, @of_field, index)
     invariant lists_moving(@moving_fields[..@moving_count], @of_field, index)
 

@@ -108,7 +108,6 @@ proof fn Reply.is_read_back(self, link: Link, bytes: [u8]) {
 
   bitstring.has_both(bytes, 0, kind + flow + named, check)
   bitstring.has_both(bytes, 0, kind + flow, named)
-  bitstring.has_both(bytes, 0, kind, flow)
   bitstring.has_number(bytes, 0, u64(Int(@sequence is not none)), 1)
   bitstring.has_number(bytes, 1, u64(@flow), flow.size)
   lsb.keeps_fitting(u64(@flow), flow.size)

@@ -146,10 +146,7 @@ fn Tracking.track(edit self, link: Link, references: References, index: Size, st
   proved require step == history.step_of(@history.headers, link.fields[index])
 
   claim never panics
-  claim @is_tracked(link, index + 1) by {
-    unfold @view(link, index).is_current(link)
-    tracks_one(old self, self, link, index)
-  }
+  claim @is_tracked(link, index + 1) by { tracks_one(old self, self, link, index) }
 
   claim result or @patterns.of_field == old @patterns.of_field
   claim every bit in link.fields[index].end()..64 * @watched.size {

@@ -185,15 +185,7 @@ pub proof fn stride_carries_on(
       old_guess = pattern.guess(reference, u64.wrap(age - 1))
       if age > 1 { unfold needed_from(before, age - 1, field, pattern) }
       lsb.needs_nothing(last, old_guess, field.width)
-      one_more_stride(pattern, reference, age)
       lsb.steps_together(value, last, old_guess, field.width)
     }
   }
-}
-
-proof fn one_more_stride(pattern: Pattern, reference: u64, age: Int) {
-  require 0 < age <= 1 << 16
-
-  claim pattern.guess(reference, u64.wrap(age))
-    == pattern.guess(reference, u64.wrap(age - 1)) +% pattern.stride
 }

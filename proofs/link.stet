@@ -10,13 +10,6 @@ internal proof fn Link.is_split_at(self, count: Int) {
   }
 }
 
-internal proof fn Link.has_field_at(self, bit: Int) {
-  require 0 <= bit < 8 * @header_size
-
-  spec index = @field_of_bit[bit]
-  claim index < @fields.size and @fields[index].at <= bit < @fields[index].end()
-}
-
 internal proof fn Link.has_bits(self, index: Int) {
   require 0 <= index < @fields.size
 

@@ -104,7 +104,7 @@ proof fn loaded_bit(bytes: [u8], at: Int, bit: Int) {
   claim has_bit(bytes.load_be64(at), 63 - bit) == is_set(bytes, 8 * at + bit)
 
   word = bytes.load_be64(at)
-  prove u8.wrap(word >> (56 - 8 * (bit / 8))) == bytes[at + bit / 8] by { cases bit / 8 }
+  prove u8.wrap(word >> (56 - 8 * (bit / 8))) == bytes[at + bit / 8]
 }
 
 proof fn loaded_word(header: [u8], index: Int) {
@@ -171,7 +171,6 @@ proof fn stored(before: Writer, after: Writer, value: u64, count: BitCount) {
       k = after.position - 1 - at
       loaded_bit(after.buffer, byte, at - 8 * byte)
       prove after.bit(at) == has_bit(after.recent, k)
-      left_bit(before.recent, count, k)
       if at >= before.position { bitstring.bit_of(value, count, at - before.position) }
     }
   }

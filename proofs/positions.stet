@@ -121,7 +121,6 @@ pub proof fn Message.finds_item(self, link: Link, packet: [u8], from: Int) {
     @finds_contents(link, packet, next)
     bitstring.has_both(packet, at, flag_bits(true), bits_of(u64(next), link.index_bits()))
     bitstring.has_number(packet, at, 1, 1)
-    bitstring.has_number(packet, at + 1, u64(next), link.index_bits())
     lsb.keeps_smaller(u64(next), u64(link.fields.size - 1))
   }
 }

@@ -330,11 +330,9 @@ proof fn restores_header(link: Link, words: [u64], bytes: [u8], snapshot: Snapsh
 
   claim bytes[..link.header_size] == snapshot.header
 
-  bitstring.prefix_has_bits(bytes, link.header_size)
   prove every bit in 0..8 * link.header_size {
     bitstring.is_set(bytes, bit) == bitstring.is_set(snapshot.header, bit)
   } by {
-    link.has_field_at(bit)
     index = link.field_of_bit[bit]
     field = link.fields[index]
     value_has_bits(link, words, index)

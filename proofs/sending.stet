@@ -261,8 +261,6 @@ proof fn lists_its_parts(flow: Flow, link: Link, is_refresh: Bool) {
     (moving.has(index) or message.part(link, :patterns, index).is_empty())
       and (moving.has(index) or message.part(link, :usual_bits, index).is_empty())
       and (patched.has(index) or message.part(link, :patches, index).is_empty())
-  } by {
-    unfold message.part(link, :usual_bits, index)
   }
 }
 
@@ -278,7 +276,6 @@ proof fn is_safe_for_all(flow: Flow, link: Link, is_refresh: Bool) {
   } by {
     reference = flow.snapshot(age)
     values = reference.values(link)
-    prove message.next.sequence -% reference.sequence == age
     prove every index in 0..link.fields.size {
       message.is_safe_at(link, index, values[index], reference.patterns[index], u64(age))
     } by {

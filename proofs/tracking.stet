@@ -235,7 +235,6 @@ proof fn tracks_one(before: Tracking, after: Tracking, link: Link, index: Int) {
 
   claim after.is_tracked(link, index + 1)
 
-  unfold is_watching(before.watched, link, before.trackers, before.patterns.of_field)
   link.has_bits(index)
   prove lists_patched(after.patched(), after.trackers, index + 1)
 }
@@ -304,7 +303,6 @@ proof fn is_quiet(fields: Tracking, link: Link, index: Int) {
 
   field = link.fields[index]
   link.has_bits(index)
-  unfold is_watching(fields.watched, link, fields.trackers, fields.patterns.of_field)
   prove not fields.is_pending(field.at)
   bitstring.same_numbers(
     fields.history.headers[0],
@@ -327,7 +325,6 @@ proof fn skips_to(fields: Tracking, link: Link, done: Int, found: Int) {
   claim done <= next < link.fields.size and found < link.fields[next].end()
   claim fields.is_tracked(link, next)
 
-  link.has_field_at(found)
   link.is_split_at(done)
   link.is_split_at(next)
   prove every index in done..next {
