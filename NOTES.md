@@ -11,20 +11,21 @@ None.
 5. A header that fails its check is never delivered, and a refresh that has one flipped bit in its header always fails it.
 6. A wrong header, or an acknowledgment of one, passes a check of n bits only by chance, about once in 2^n tries. That's so whatever the headers hold, and even if it passed in an earlier packet and was acknowledged.
 7. As surely as the check allows, a reply is refused if it's damaged, too short, too long or from a different link. So is an acknowledgment, unless it names one of the flow's last `window + 1` packets, with the header and patterns that this sender gave it.
-8. A call that fails changes no context, so a refused packet or reply does no more harm than a lost one. Making a reply changes none either. No bytes crash either end.
+8. A call that fails changes no context, so a refused packet or reply counts as a lost one, and does no more harm. Making a reply changes none either. No bytes crash either end.
 9. One flow's traffic, losses, replies and fresh starts never disturb another flow.
 10. A flow that's started afresh compresses as well as an unused one, whatever it carried before. Its packets have the same kinds and sizes, given the same headers, and replies at the same points.
 11. Contexts never grow. All memory is set aside when the two ends are made.
 12. `compress` never returns more than `link.max_compressed_size()` bytes. No reply is longer than `link.max_reply_size()`, which is 5 bytes with up to 128 flows and the default check.
 
 ## Other rules
-- A check depends only on the link, the flow, the 16-bit sequence, the patterns and the header.
-- Ends whose links differ refuse each other's packets, as surely as the check allows.
-- The fields have to add up to whole bytes. The format allows a window of up to 65,534, up to 2^32 flows, and up to 2^32 bits in a header.
-- A flow's first `window + 1` packets are a run of refreshes, so a sender can restart at any time.
-- For its periodic runs, a flow's packets are counted on past 65,535, and only a fresh start moves them. Where one overlaps a run that was asked for, a packet counts toward both.
-- Any refresh, whatever it was sent for, restarts the count toward the next single one.
+- The format allows a window of up to 65,534, up to 2^32 flows, and up to 2^32 bits in a header. A field of over 64 bits is treated as several, cut from its low end.
+- A check depends only on the link, the flow, the 16-bit sequence, the patterns and the header. So the same mistake at the same sequence isn't a new try, and gets the same answer.
+- A single refresh follows `refresh_every - 1` deltas in a row. Any refresh, whatever it was sent for, restarts that count.
+- A periodic run of refreshes begins at each multiple of `(window + 1) × refresh_every`. A flow's packets are counted from 0 at its start or its last fresh start, and on past 65,535, and nothing else moves those runs. Where one overlaps a run that was asked for, a packet counts toward both.
 - When a refresh is no longer than the delta, the refresh is sent.
-- A flow's sequence carries on when it's started afresh, so that a late acknowledgment of the old traffic can't pass for one of the new. So its bytes may differ from an unused flow's.
-- A delta that repeats the last packet is refused. As surely as the check allows, so is one that comes after a later packet, or after more losses than the window allows, even if it might have been restored.
+- A delta that comes after a later packet is refused, as surely as the check allows. So is one that follows more losses than the window allows, even if it might have been restored.
+- An acknowledgment ends each run that it names a packet of, even if the receiver has restarted since it was made. It leaves a run that began after that packet going.
+- An acknowledgment that's in the window is accepted and changes nothing if it's no newer than one already accepted, or is from before a fresh start.
+- A request is heeded whatever its age, and can be made for a flow that has restored no packet. An acknowledgment can't, and the call fails with a `CannotReply`.
+- A flow's sequence carries on when it's started afresh, so that a late acknowledgment of the old traffic can't pass for one of the new. So its bytes may differ from an unused flow's. Starting afresh changes nothing if the flow has sent no packet since it was made or last started afresh.
 - Which `Refused` a packet gets, or which `BadReply` a reply gets, is only a hint. Damage or a stale context can cause any of them.

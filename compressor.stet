@@ -173,7 +173,8 @@ pub fn Compressor.refresh(edit self, flow: Int) fails BadInput {
 }
 
 // Makes a flow forget what it has learned, so that its packets have the kinds and sizes that an
-// unused flow's would. Call it when the flow's number goes to traffic that's unlike the last.
+// unused flow's would. That usually saves bytes if its number goes to traffic that's unlike the
+// last.
 pub fn Compressor.start_afresh(edit self, flow: Int) fails BadInput {
   claim never allocates
   claim never panics
