@@ -2,7 +2,6 @@
 
 import random
 import tersehead { Compressor, Decompressor, Link }
-import ../tests/helpers/packets { is_refresh }
 
 fn main() {
   widest_window()
@@ -17,6 +16,9 @@ fn main() {
   each_afresh(Link([32, 32], window: 3, flows: 70_000))
   each_afresh(Link(List.filled(70_000, 8), window: 3))
 }
+
+// A script can't import the tests' helpers.
+fn is_refresh(packet: [u8]) -> Bool { packet[0] >= 0x80 }
 
 fn deliver(edit receiver: Decompressor, packet: [u8], flow: Int, sent: [u8]) {
   var header = List.filled(sent.size, u8(0))

@@ -1,4 +1,4 @@
-// What tests ask about one packet or reply. It isn't a .tests file, so that scripts can import it.
+// What tests ask about one packet or reply.
 
 import tersehead { Decompressor }
 
